@@ -1,0 +1,71 @@
+// The plain version, which the fast code is compared with: a height for each column of cubes, and
+// one cube at a time. It only shares the coins with the program.
+import random
+import ./coins { Coins }
+import ./hexagon { Hexagon, Site }
+import ./layout { Bits, Layout }
+
+pub data Stack { box: Hexagon, heights: List<List<Int>> }
+
+pub fn Stack.level_with(box: Hexagon, height: Int) -> Stack {
+  Stack { box, heights: List.filled(box.a, List.filled(box.b, height)) }
+}
+
+// A bumpy stack, which has sites that can flip all over it.
+pub fn Stack.bumpy(box: Hexagon, seed: u64) -> Stack {
+  var stack = Stack.level_with(box, 0), rng = random.new(seed)
+  for i in 0..box.a {
+    for j in 0..box.b {
+      slope = box.c - box.c * (i + j) / (box.a + box.b)
+      room = min(stack.height(i - 1, j), stack.height(i, j - 1))
+      stack.heights[i][j] = (slope - rng.below(2)).clamp(0, room)
+    }
+  }
+
+  stack
+}
+
+// The box acts as full columns behind the stack, and empty ones in front.
+fn Stack.height(self, i: Int, j: Int) -> Int {
+  if i < 0 or j < 0 { @box.c } else if i >= @box.a or j >= @box.b { 0 } else { @heights[i][j] }
+}
+
+// Each cube that could be added or removed is there afterward if its coin is heads.
+pub fn Stack.sweep(edit self, seed: u64, time: Int) {
+  layout = Layout.new(@box)
+  coins = Coins.new(seed, layout)
+  for turn in 0..3 {
+    for i in 0..@box.a {
+      for j in 0..@box.b {
+        height = @heights[i][j]
+        can_add = height < min(@height(i - 1, j), @height(i, j - 1))
+        can_remove = height > max(@height(i + 1, j), @height(i, j + 1))
+        if can_add and (i + j + height) % 3 == turn {
+          if is_heads(layout, coins, time, i, j, height) { @heights[i][j] += 1 }
+        } else if can_remove and (i + j + height - 1) % 3 == turn {
+          if not is_heads(layout, coins, time, i, j, height - 1) { @heights[i][j] -= 1 }
+        }
+      }
+    }
+  }
+}
+
+fn is_heads(layout: Layout, coins: Coins, time: Int, i: Int, j: Int, k: Int) -> Bool {
+  place = layout.place(Site { x: i - k, y: j - k })
+  (coins.of_word(time, place.sublattice, place.word) >> place.bit) & 1 == 1
+}
+
+pub fn Stack.is_nowhere_above(self, other: Stack) -> Bool {
+  every i in 0..@box.a {
+    every j in 0..@box.b { @heights[i][j] <= other.heights[i][j] }
+  }
+}
+
+// Follows the line of sight through the site, from the back of the box, until it leaves the cubes.
+pub fn Stack.level(self, site: Site) -> Int {
+  var k = max(0, max(-site.x, -site.y))
+  while k < @height(site.x + k, site.y + k) { k += 1 }
+  site.x + site.y + 3 * k
+}
+
+pub fn Stack.bits(self) -> Bits { Layout.new(@box).pack(site => @level(site) % 2 == 1) }

@@ -1,0 +1,42 @@
+import ./plain { Stack }
+
+type Small = Int where 1 <= it <= 6
+
+// Runs both versions, and compares every bit after each sweep.
+fn check_sweeps(take lower: Stack, take upper: Stack, seed: u64, count: Size) {
+  sweeper = Sweeper.new(lower.box, seed)
+  var pair = Pair { lower: lower.bits(), upper: upper.bits() }
+  for time in reverse 1..count + 1 {
+    for sublattice in 0..3 {
+      sweeper.flip_span(edit pair, time, sublattice, sweeper.layout.span())
+    }
+
+    lower.sweep(seed, time)
+    upper.sweep(seed, time)
+    expect pair == Pair { lower: lower.bits(), upper: upper.bits() }
+    expect lower.is_nowhere_above(upper)
+  }
+}
+
+test "the stacks start empty and full" (a: Small, b: Small, c: Small) {
+  box = Hexagon { a, b, c }
+  expect Pair.empty_and_full(Layout.new(box))
+    == Pair { lower: Stack.level_with(box, 0).bits(), upper: Stack.level_with(box, c).bits() }
+}
+
+test "sweeps match the plain version, and the lower stack stays lower" (
+  a: Small,
+  b: Small,
+  c: Small,
+  seed: u64,
+) {
+  box = Hexagon { a, b, c }
+  check_sweeps(Stack.level_with(box, 0), Stack.level_with(box, c), seed, 40)
+}
+
+test "so they do in rooms whose rows take several words, or wrap around a word's bits" {
+  (a, b, c) = each((63, 64, 64), (64, 64, 64), (2, 150, 3), (3, 2, 150), (260, 64, 5))
+  box = Hexagon { a, b, c }
+  check_sweeps(Stack.level_with(box, 0), Stack.bumpy(box, 1), 7, 2)
+  check_sweeps(Stack.bumpy(box, 2), Stack.level_with(box, c), 8, 2)
+}
