@@ -1,15 +1,16 @@
-// lozenge SIDE [SIDE SIDE] [--out FILE]
+// lozenge SIDE [SIDE SIDE] [--seed N] [--out FILE]
 //
-// Draws a lozenge tiling of a hexagonal floor, as an SVG picture.
+// Draws a random lozenge tiling of a hexagonal floor, as an SVG picture.
 import cli
 import io
-import ./floor { Floor }
 import ./hexagon { Hexagon, Side }
 import ./picture
+import ./sample
 
-// Draws a lozenge tiling of a hexagonal floor, as an SVG picture.
+// Draws a random lozenge tiling of a hexagonal floor, as an SVG picture.
 data Options {
   sides: Sides,    // tiles along each wall: one number, or three for an uneven room
+  seed: u64?,      // the same seed draws the same floor (default: a new one)
   out: cli.File?,  // save the picture here instead of printing it
 }
 
@@ -22,11 +23,19 @@ fn hexagon_of(sides: Sides) -> Hexagon {
   Hexagon { a: sides[0], b: sides[0], c: sides[0] }
 }
 
+// Tells the user the seed, so that a floor that they like can be drawn again.
+fn new_seed() -> u64 {
+  seed = Random.bytes(8).load_le64(0)
+  Log.line("lozenge: using --seed {seed}")
+  seed
+}
+
 fn main() -> u8 {
   options = cli.read<Options>("lozenge") catch e { return cli.report(e) }
   hexagon = hexagon_of(options.sides)
-  floor = Floor.of(hexagon, site => hexagon.empty_level(site) % 2 == 1)
-  svg = picture.svg(floor, "Lozenge floor {hexagon.a} by {hexagon.b} by {hexagon.c}")
+  seed = options.seed else new_seed()
+  title = "Lozenge floor {hexagon.a} by {hexagon.b} by {hexagon.c}, seed {seed}"
+  svg = picture.svg(sample.random_floor(hexagon, seed), title)
   io.save_or_print(options.out?.path(), add => add(svg)) catch e {
     return io.report(1, "lozenge: {e}")
   }

@@ -12,8 +12,8 @@ test "one side makes a regular room, and three an uneven one" with scenarios {
 
 test "--out saves what would have been printed" with scenarios {
   with_tool(() => {
-    expect run_command("2 --out floor.svg") == CommandResult {}
-    expect read_file("floor.svg") == run_command("2").stdout
+    expect run_command("2 --seed 1 --out floor.svg") == CommandResult {}
+    expect read_file("floor.svg") == run_command("2 --seed 1").stdout
   })
 }
 
@@ -30,5 +30,27 @@ test "a picture that can't be saved exits with 1" with scenarios {
   with_tool(() => {
     result = run_command("2 --out missing/floor.svg")
     expect result.exit_code == 1 and result.stderr.contains("no such file or folder")
+  })
+}
+
+test "a seed is any 64-bit number" with scenarios {
+  with_tool(() => {
+    for seed in ["0", "18446744073709551615"] {
+      expect run_command("2 --seed {seed}").stdout.contains(", seed {seed}</title>")
+    }
+
+    for seed in ["-1", "18446744073709551616", "lucky"] {
+      result = run_command("2 --seed {seed}")
+      expect result.exit_code == 2 and result.stdout == "" and result.stderr.contains("--seed")
+    }
+  })
+}
+
+test "without a seed, it picks a new one and says how to draw that floor again" with scenarios {
+  with_tool(() => {
+    first = run_command("4")
+    option = first.stderr.trim().strip_prefix("lozenge: using ") else panic("no seed was reported")
+    expect run_command("4 {option}") == CommandResult { stdout: first.stdout }
+    expect run_command("4").stderr != first.stderr
   })
 }

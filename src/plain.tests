@@ -2,7 +2,8 @@
 // one cube at a time. It only shares the coins with the program.
 import random
 import ./coins { Coins }
-import ./hexagon { Hexagon, Site }
+import ./floor { Tile }
+import ./hexagon { Axis, Hexagon, Site }
 import ./layout { Bits, Layout }
 
 pub data Stack { box: Hexagon, heights: List<List<Int>> }
@@ -69,3 +70,41 @@ pub fn Stack.level(self, site: Site) -> Int {
 }
 
 pub fn Stack.bits(self) -> Bits { Layout.new(@box).pack(site => @level(site) % 2 == 1) }
+
+// The faces that can be seen, each by its corner that is nearest to the viewer.
+pub fn Stack.faces(self) -> Set<Tile> {
+  var faces = Set<Tile>()
+  for i in 0..@box.a {
+    for j in 0..@box.b { faces.add(face(i + 1, j + 1, @heights[i][j], :k)) }
+  }
+
+  for k in 0..@box.c {
+    for j in 0..@box.b {
+      faces.add(face(@heights.count(row => row[j] > k), j + 1, k + 1, :i))
+    }
+
+    for i in 0..@box.a {
+      faces.add(face(i + 1, @heights[i].count(top => top > k), k + 1, :j))
+    }
+  }
+
+  faces
+}
+
+fn face(i: Int, j: Int, k: Int, axis: Axis) -> Tile {
+  Tile { from: Site { x: i - k, y: j - k }, axis }
+}
+
+pub fn couple_from_the_past(box: Hexagon, seed: u64) -> Stack {
+  var start = 1
+  loop {
+    var lower = Stack.level_with(box, 0), upper = Stack.level_with(box, box.c)
+    for time in reverse 1..start + 1 {
+      lower.sweep(seed, time)
+      upper.sweep(seed, time)
+    }
+
+    if lower == upper { return lower }
+    start *= 2
+  }
+}

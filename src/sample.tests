@@ -1,0 +1,37 @@
+import ./floor { Tile }
+import ./plain { Stack }
+
+type Small = Int where 1 <= it <= 4
+
+test "the floor is the plain version's" (a: Small, b: Small, c: Small, seed: u64) {
+  box = Hexagon { a, b, c }
+  expect Set.of(random_floor(box, seed).tiles) == plain.couple_from_the_past(box, seed).faces()
+}
+
+// This fails if a restart changes the coins of any time that was already visited.
+test "how far back it starts makes no difference" (a: Small, b: Small, seed: u64, start: u8) {
+  sweeper = Sweeper.new(Hexagon { a, b, c: 3 }, seed)
+  expect couple(sweeper, Int(start) + 1).tiles == couple(sweeper, 1).tiles
+}
+
+test "any stack from long ago ends up as the same floor" (seed: u64, shape: u64) {
+  box = Hexagon { a: 2, b: 3, c: 3 }
+  var stack = Stack.bumpy(box, shape)
+  for time in reverse 1..500 { stack.sweep(seed, time) }
+  expect stack.faces() == Set.of(random_floor(box, seed).tiles)
+}
+
+// The numbers of tilings are from MacMahon's formula. A fair sampler's chi-squared statistic is
+// over the limit once in a thousand times.
+test "every tiling comes up, and about equally often" {
+  (box, tilings, limit) = each(
+    (Hexagon { a: 1, b: 1, c: 1 }, 2, 10.83),
+    (Hexagon { a: 1, b: 2, c: 3 }, 10, 27.88),
+    (Hexagon { a: 2, b: 2, c: 2 }, 20, 43.82),
+  )
+  expected = 100
+  var counts = Map<List<Tile>, Int>()
+  for seed in 0..tilings * expected { counts.increment(random_floor(box, u64(seed)).tiles) }
+  expect counts.size == tilings
+  expect F64(counts.values().sum(count => (count - expected).pow(2))) / F64(expected) < limit
+}
