@@ -21,6 +21,23 @@ pub data Span { start: Size, end: Size } where start <= end
 
 pub fn Span.size(self) -> Size { @end - @start }
 
+// Returns part number n of the span, when it's cut into nearly equal parts.
+pub fn Span.part(self, n: Size, parts: Size) -> Span {
+  require n < parts
+
+  Span { start: @start + @size() * n / parts, end: @start + @size() * (n + 1) / parts }
+}
+
+// Adds some words at each end, as far as the limit allows.
+pub fn Span.widened(self, words: Size, limit: Span) -> Span {
+  Span { start: max(@start - words, limit.start), end: min(@end + words, limit.end) }
+}
+
+pub fn Span.overlap(self, other: Span) -> Span? {
+  (start, end) = (max(@start, other.start), min(@end, other.end))
+  if start < end { Span { start, end } } else { none }
+}
+
 // row_step is how much further along a plane the next row is, so the stride is 3 * row_step + 1.
 pub type Layout { pub readonly hexagon: Hexagon, pub readonly row_step: Size }
 
@@ -72,4 +89,12 @@ pub fn Layout.pack(self, is_set: fn(Site) -> Bool) -> Bits {
 
 pub fn Bits.has(self, place: Place) -> Bool {
   (@planes[place.sublattice][place.word] >> place.bit) & 1 == 1
+}
+
+pub fn Bits.copy_span(edit self, from: Bits, span: Span) {
+  for sublattice in 0..3 {
+    @planes[sublattice][span.start..span.end].copy_from(
+      from.planes[sublattice][span.start..span.end]
+    )
+  }
 }

@@ -1,7 +1,8 @@
-// lozenge SIDE [SIDE SIDE] [--seed N] [--out FILE]
+// lozenge SIDE [SIDE SIDE] [--seed N] [--threads N] [--out FILE]
 //
 // Draws a random lozenge tiling of a hexagonal floor, as an SVG picture.
 import cli
+import cores
 import io
 import ./hexagon { Hexagon, Side }
 import ./picture
@@ -9,12 +10,14 @@ import ./sample
 
 // Draws a random lozenge tiling of a hexagonal floor, as an SVG picture.
 data Options {
-  sides: Sides,    // tiles along each wall: one number, or three for an uneven room
-  seed: u64?,      // the same seed draws the same floor (default: a new one)
-  out: cli.File?,  // save the picture here instead of printing it
+  sides: Sides,       // tiles along each wall: one number, or three for an uneven room
+  seed: u64?,         // the same seed draws the same floor (default: a new one)
+  threads: Threads?,  // use at most this many threads (default: one for each core)
+  out: cli.File?,     // save the picture here instead of printing it
 }
 
 type Sides = List<Side> where it.size == 1 or it.size == 3, "takes one number or three"
+type Threads = Int where it >= 1
 
 Options is cli.Cli { sides as "SIDE", out as "-o --out FILE" }
 
@@ -32,10 +35,11 @@ fn new_seed() -> u64 {
 
 fn main() -> u8 {
   options = cli.read<Options>("lozenge") catch e { return cli.report(e) }
+  if options.threads is some(threads) { cores.at_most(threads) }
   hexagon = hexagon_of(options.sides)
   seed = options.seed else new_seed()
   title = "Lozenge floor {hexagon.a} by {hexagon.b} by {hexagon.c}, seed {seed}"
-  svg = picture.svg(sample.random_floor(hexagon, seed), title)
+  svg = picture.svg(sample.random_floor(hexagon, seed, cores.count()), title)
   io.save_or_print(options.out?.path(), add => add(svg)) catch e {
     return io.report(1, "lozenge: {e}")
   }

@@ -54,3 +54,14 @@ test "without a seed, it picks a new one and says how to draw that floor again" 
     expect run_command("4").stderr != first.stderr
   })
 }
+
+test "--threads takes any positive number, and doesn't change the floor" with scenarios {
+  with_tool(() => {
+    expected = run_command("5 --seed 9")
+    for threads in [1, 3, 1000] {
+      expect run_command("5 --seed 9 --threads {threads}") == expected
+    }
+
+    expect run_command("5 --threads 0").exit_code == 2
+  })
+}

@@ -1,0 +1,39 @@
+import ./hexagon { Hexagon }
+
+type Length = Int where 1 <= it <= 12
+type Count = Int where 1 <= it <= 9
+
+fn without_bands(sweeper: Sweeper, start: Time) -> Pair {
+  var pair = Pair.empty_and_full(sweeper.layout)
+  for time in reverse 1..start + 1 {
+    for sublattice in 0..3 {
+      sweeper.flip_span(edit pair, time, sublattice, sweeper.layout.span())
+    }
+  }
+
+  pair
+}
+
+test "any division of the work gives the same stacks" (
+  sides: (Length, Length, Length),
+  seed: u64,
+  bands: Count,
+  sweeps_per_round: Count,
+  start: u8,
+) {
+  sweeper = Sweeper.new(Hexagon { a: sides.0, b: sides.1, c: sides.2 }, seed)
+  expect run_from(sweeper, Plan { bands, sweeps_per_round }, start) == without_bands(sweeper, start)
+}
+
+test "so it does when a row takes several words" {
+  sweeper = Sweeper.new(Hexagon { a: 66, b: 64, c: 64 }, 3)
+  expected = without_bands(sweeper, 301)
+  for plan in [Plan.new(sweeper.layout, 4), Plan { bands: 11, sweeps_per_round: 1 }] {
+    expect plan.bands > 1 and run_from(sweeper, plan, 301) == expected
+  }
+}
+
+test "a large floor uses every thread, and a small one isn't split" {
+  plans = [10, 300].map(n => Plan.new(Layout.new(Hexagon { a: n, b: n, c: n }), 8))
+  expect plans.map(plan => plan.bands) == [1, 8]
+}
