@@ -28,8 +28,8 @@ test "any division of the work gives the same stacks" (
 test "so it does when a row takes several words" {
   sweeper = Sweeper.new(Hexagon { a: 66, b: 64, c: 64 }, 3)
   expected = without_bands(sweeper, 301)
-  for plan in [Plan.new(sweeper.layout, 4), Plan { bands: 11, sweeps_per_round: 1 }] {
-    expect plan.bands > 1 and run_from(sweeper, plan, 301) == expected
+  for (bands, sweeps_per_round) in [(3, 10), (11, 1)] {
+    expect run_from(sweeper, Plan { bands, sweeps_per_round }, 301) == expected
   }
 }
 

@@ -103,3 +103,8 @@ inline fn flip_lanes(
 
   for lane in 0..lanes { own[at + lane] = flipped[lane] }
 }
+
+pub fn Pair.copy_span(edit self, from: Pair, span: Span) {
+  @lower.copy_span(from.lower, span)
+  @upper.copy_span(from.upper, span)
+}
