@@ -32,8 +32,9 @@ pub fn Plan.new(layout: Layout, threads: Int) -> Plan {
 }
 
 // A band is up to date only in its own words. Its copy for the other threads to read is up to date
-// only at the edges of those, where their fringes reach.
-type Band { own: Span, pair: Pair }
+// only at the edges of those, where their fringes reach. Each step writes to the headers of the
+// pair's lists, so the padding keeps two threads' headers out of the same cache line.
+type Band { own: Span, pair: Pair, padding: [u8; 128] = [0; 128] }
 
 // Returns the stacks at time zero, if they were empty and full `start` sweeps before it.
 pub fn run_from(sweeper: Sweeper, plan: Plan, start: Time) -> Pair {
