@@ -14,7 +14,14 @@ pub fn random_floor(hexagon: Hexagon, seed: u64, threads: Int) -> Floor {
   require threads > 0
 
   sweeper = Sweeper.new(hexagon, seed)
-  couple(sweeper, Plan.new(sweeper.layout, threads), 1)
+  couple(sweeper, Plan.new(sweeper.layout, threads), likely_start(hexagon))
+}
+
+// In measurements, the stacks agreed within this many sweeps for about nine seeds in ten. Starting
+// there takes about a third of the time that doubling from 1 does.
+fn likely_start(hexagon: Hexagon) -> Time {
+  length = hexagon.a + hexagon.b + hexagon.c
+  length * length * u64(length).bit_width() / 10
 }
 
 // The floor doesn't depend on first_start, which only decides how much work is wasted.

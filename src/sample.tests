@@ -36,3 +36,17 @@ test "every tiling comes up, and about equally often" {
   expect counts.size == tilings
   expect F64(counts.values().sum(count => (count - expected).pow(2))) / F64(expected) < limit
 }
+
+test "the first start is usually far enough back, but not twice as far as it need be" {
+  box = Hexagon { a: 8, b: 8, c: 8 }
+  expect seeds_that_agree(box, likely_start(box)) >= 15
+  expect seeds_that_agree(box, likely_start(box) / 2) <= 10
+}
+
+// Counts them among 20 seeds.
+fn seeds_that_agree(box: Hexagon, start: Time) -> Int {
+  List.filled_by(20, seed => Sweeper.new(box, u64(seed))).count(sweeper => {
+    pair = bands.run_from(sweeper, Plan.new(sweeper.layout, 1), start)
+    pair.lower == pair.upper
+  })
+}
