@@ -6,7 +6,7 @@
 // list of its own, called a plane. A word's 64 neighbors in any direction are then another whole
 // word, at a fixed distance, and rotated by one bit if the direction changes y. Rows need no
 // special ends.
-import ./hexagon { Hexagon, Site }
+import ./hexagon { Axis, Hexagon, Site }
 
 // The number of words that are flipped side by side.
 pub const lanes = 8
@@ -38,8 +38,12 @@ pub fn Span.overlap(self, other: Span) -> Span? {
   if start < end { Span { start, end } } else { none }
 }
 
-// row_step is how much further along a plane the next row is, so the stride is 3 * row_step + 1.
-pub type Layout { pub readonly hexagon: Hexagon, pub readonly row_step: Size }
+// How much further along a plane the next row is, so the stride is 3 * row_step + 1. The limit is
+// what the widest room needs.
+pub type RowStep = Int where 0 <= it <= 683
+
+pub type Layout { pub readonly hexagon: Hexagon, pub readonly row_step: RowStep }
+  claim 64 * (3 * @row_step + 1) > min(@hexagon.a + @hexagon.c, @hexagon.a + @hexagon.b - 64)
 
 // Two sites would share a bit if they were 64 rows and 64 strides apart. This picks the shortest
 // stride with which two such sites can't both be in the room.
@@ -49,6 +53,8 @@ pub fn Layout.new(hexagon: Hexagon) -> Layout {
 }
 
 pub fn Layout.place(self, site: Site) -> Place {
+  claim result.sublattice == (site.x + site.y).floor_mod(3)
+
   number = site.x + (3 * @row_step + 1) * site.y
   Place {
     sublattice: number.floor_mod(3),
@@ -97,4 +103,22 @@ pub fn Bits.copy_span(edit self, from: Bits, span: Span) {
       from.planes[sublattice][span.start..span.end]
     )
   }
+}
+
+// No two sites of the room share a bit, so flipping one can't disturb another.
+pub proof fn places_differ(layout: Layout, one: Site, other: Site) {
+  require layout.hexagon.has(one), layout.hexagon.has(other), one != other
+
+  claim layout.place(one) != layout.place(other)
+
+  spec stride = 3 * layout.row_step + 1
+  prove if one.y >= other.y + 64 { stride * one.y >= stride * other.y + 64 * stride }
+  prove if other.y >= one.y + 64 { stride * other.y >= stride * one.y + 64 * stride }
+}
+
+// Neighbors are never in the same sublattice, so a whole one can be flipped at once.
+pub proof fn sublattices_are_independent(layout: Layout, site: Site, axis: Axis) {
+  require layout.hexagon.has(site)
+
+  claim layout.place(site).sublattice != layout.place(site.ahead(axis)).sublattice
 }

@@ -1,5 +1,3 @@
-import ./hexagon { Axis }
-
 type Small = Int where 1 <= it <= 8
 
 fn check_places(hexagon: Hexagon) {
