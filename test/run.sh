@@ -1,8 +1,23 @@
 #!/bin/sh
-# Runs the built program, $PROGRAM, in an empty folder.
+# Runs the built program, $PROGRAM, on real threads and at real sizes, in an empty folder.
 set -eu
 
 "$PROGRAM" 3 4 5 --seed 1 --out saved.svg
 "$PROGRAM" 3 4 5 --seed 1 > printed.svg
 cmp saved.svg printed.svg
 test "$(grep -c '<polygon' saved.svg)" = 47
+
+# A floor a few dozen tiles along each side takes seconds at most.
+timeout 5 "$PROGRAM" 60 --seed 1 --out dozens.svg
+
+# A seed's floor is the same on every processor, and in later versions.
+test "$(grep '<polygon' dozens.svg | cksum)" = "1822431067 620905"
+
+# These rooms are large enough to be split. STET_CORES lifts the limit of one thread for each core.
+for sides in "120" "20 170 90"; do
+  "$PROGRAM" $sides --seed 7 --threads 1 --out one.svg
+  for threads in 2 3; do
+    STET_CORES=$threads "$PROGRAM" $sides --seed 7 --threads $threads --out several.svg
+    cmp one.svg several.svg
+  done
+done
