@@ -2,6 +2,8 @@
 
 ## Open questions
 - The spec doesn't say whether the hexagon is regular. The tool takes one side, or three.
+- Should a small floor use several threads even though that's slower? The spec asks for threads that
+  spend little time waiting, so a regular floor is only split from a side of about 90.
 
 ## Rules that must always hold
 1. Every floor is covered exactly: no gap, no overlap, and no tile outside the walls.
@@ -10,3 +12,14 @@
 4. Starting further back reuses exactly the same choices for the times already visited.
 5. One seed gives one floor, whatever the number of threads.
 6. A floor a few dozen tiles along each side takes seconds at most.
+
+## Other rules
+- A side is from 1 to 65,535, which keeps the arithmetic in range. Time runs out long before that,
+  since doubling the sides takes about 16 times as long.
+- Three sides are the lengths of the upper right, upper left and upright walls, in that order.
+- A seed is from 0 to 2^64 - 1.
+- `--threads` is an upper limit. The tool uses no more threads than there are cores, and fewer if the
+  floor is too small to keep them busy.
+- `--out` replaces its file all at once, and only opens it when the floor is finished. So Ctrl-C
+  during the sweeps leaves nothing behind, but a wrong path is reported late.
+- The picture's longer side is 900 pixels, and it can be zoomed freely.
