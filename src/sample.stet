@@ -18,7 +18,7 @@ pub fn random_floor(hexagon: Hexagon, seed: u64, threads: Int) -> Floor {
 }
 
 // In measurements, the stacks agreed within this many sweeps for about nine seeds in ten. Starting
-// there takes about a third of the time that doubling from 1 does.
+// there takes about half the time that doubling from 1 does.
 fn likely_start(hexagon: Hexagon) -> Time {
   length = hexagon.a + hexagon.b + hexagon.c
   length * length * u64(length).bit_width() / 10
