@@ -39,8 +39,8 @@ fn main() -> u8 {
   hexagon = hexagon_of(options.sides)
   seed = options.seed else new_seed()
   title = "Lozenge floor {hexagon.a} by {hexagon.b} by {hexagon.c}, seed {seed}"
-  svg = picture.svg(sample.random_floor(hexagon, seed, cores.count()), title)
-  io.save_or_print(options.out?.path(), add => add(svg)) catch e {
+  floor = sample.random_floor(hexagon, seed, cores.count())
+  io.save_or_print(options.out?.path(), add => picture.draw(floor, title, add)) catch e {
     return io.report(1, "lozenge: {e}")
   }
 

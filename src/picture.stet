@@ -1,7 +1,7 @@
 // Draws a floor as an SVG picture.
 import markup
 import ./floor { Floor, Tile }
-import ./hexagon { Axis, Site }
+import ./hexagon { Axis, Hexagon }
 
 // A tile's side is 30 units long. 26 is within 0.1% of the width that a slanted side should have,
 // and whole numbers make neighboring tiles meet exactly.
@@ -19,8 +19,35 @@ table glaze(axis: Axis) -> Str {
   :i => "#1f4a63"
 }
 
-pub fn svg(floor: Floor, title: Str) -> Text {
-  (a, b, c) = (floor.hexagon.a, floor.hexagon.b, floor.hexagon.c)
+// The picture is passed on in pieces of about this size, so that it's never all in memory.
+const piece_size = 64 * 1024
+
+// Passes the picture to `add`, a piece at a time.
+pub fn draw<E>(floor: Floor, title: Str, add: fn([u8]) fails E) {
+  rulers = Rulers.new(floor.hexagon)
+  var piece = Piece { bytes: List.filled(piece_size + spare_bytes, u8(0)) }
+  add(opening(floor.hexagon, title))
+  for axis in Axis.all {
+    piece.add("<g fill=\"{glaze(axis)}\">\n")
+    for tile in floor.tiles {
+      if tile.axis != axis { continue }
+      piece.add_tile(rulers, tile)
+      if piece.size >= piece_size {
+        add(piece.bytes[..piece.size])
+        piece.size = 0
+      }
+    }
+
+    piece.add("</g>\n")
+  }
+
+  piece.add("</g>\n</svg>\n")
+  add(piece.bytes[..piece.size])
+}
+
+// All that comes before the tiles.
+fn opening(hexagon: Hexagon, title: Str) -> Text {
+  Hexagon { a, b, c } = hexagon
   left = -b * slant_width - margin
   top = -2 * c * slant_height - margin
   width = (a + b) * slant_width + 2 * margin
@@ -29,31 +56,67 @@ pub fn svg(floor: Floor, title: Str) -> Text {
   pixels_wide = (width * longer_side_pixels).ceil_div(longer)
   pixels_high = (height * longer_side_pixels).ceil_div(longer)
 
-  groups = Axis.all.map(axis => draw_group(floor, axis))
-  picture: Html = """
+  heading: Html = "<title>{title}</title>"
+  """
     <svg xmlns="http://www.w3.org/2000/svg" width="{pixels_wide}" height="{pixels_high}" viewBox="{left} {top} {width} {height}">
-    <title>{title}</title>
+    {heading.xml()}
     <rect x="{left}" y="{top}" width="{width}" height="{height}" fill="{grout}"/>
     <g stroke="{grout}" stroke-width="2" stroke-linejoin="round">
-    {groups}</g>
-    </svg>
 
     """
-  picture.xml()
 }
 
-// Draws all the tiles that face one way.
-fn draw_group(floor: Floor, axis: Axis) -> Html {
-  tiles = floor.tiles.filter(tile => tile.axis == axis).map(tile => draw_tile(tile))
-  "<g fill=\"{glaze(axis)}\">\n{tiles}</g>\n"
+// A coordinate and the separator after it. Padding it lets one instruction copy it.
+type Numeral { padded: [u8; 16], size: u8 where it <= 16 }
+
+fn Numeral.new(text: Str) -> Numeral {
+  var padded = [u8(0); 16]
+  padded[..text.size].copy_from(text)
+  Numeral { padded, size: u8(text.size) }
 }
 
-fn draw_tile(tile: Tile) -> Html {
-  points = tile.corners().map(corner => point(corner)).join(" ")
-  "<polygon points=\"{points}\"/>\n"
+// Every coordinate that the room has, from left to right and from top to bottom.
+type Rulers { hexagon: Hexagon, across: List<Numeral>, down: List<Numeral> }
+
+fn Rulers.new(hexagon: Hexagon) -> Rulers {
+  Hexagon { a, b, c } = hexagon
+  Rulers {
+    hexagon,
+    across: List.filled_by(a + b + 1, n => Numeral.new("{(n - b) * slant_width},")),
+    down: List.filled_by(a + b + 2 * c + 1, n => Numeral.new("{(n - 2 * c) * slant_height} ")),
+  }
 }
 
-// The k axis points straight up the page.
-fn point(site: Site) -> Text {
-  "{(site.x - site.y) * slant_width},{(site.x + site.y) * slant_height}"
+// Enough for the tags between two groups, and then a tile with its padding.
+const spare_bytes = 256
+
+// The part of the picture that hasn't been passed on yet.
+type Piece { bytes: List<u8>, size: Size = 0 }
+
+fn Piece.add(edit self, text: Str) {
+  @bytes[@size..][..text.size].copy_from(text)
+  @size += text.size
+}
+
+const tile_start = `<polygon points="`
+const tile_end = "\"/>\n"
+
+inline fn Piece.add_tile(edit self, rulers: Rulers, tile: Tile) {
+  edit line = @bytes[@size..]
+  line[..tile_start.size].copy_from(tile_start)
+  var size: Size = tile_start.size
+  for corner in tile.corners() {
+    // The k axis points straight up the page.
+    put(edit line, edit size, rulers.across[corner.x - corner.y + rulers.hexagon.b])
+    put(edit line, edit size, rulers.down[corner.x + corner.y + 2 * rulers.hexagon.c])
+  }
+
+  size -= 1  // The last corner has no space after it.
+  line[size..][..tile_end.size].copy_from(tile_end)
+  @size += size + tile_end.size
+}
+
+inline fn put(edit line: [u8], edit size: Size, numeral: Numeral) {
+  line[size..][..16].copy_from(numeral.padded)
+  size += numeral.size
 }

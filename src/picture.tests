@@ -1,4 +1,76 @@
-import ./hexagon { Hexagon }
+import ./hexagon { Site }
+import ./plain { Stack }
+
+type Small = Int where 1 <= it <= 9
+
+fn svg(floor: Floor, title: Str) -> Text {
+  var bytes = List<u8>()
+  draw(floor, title, piece => bytes.extend(piece))
+  bytes.into_text() else panic("the picture isn't UTF-8")
+}
+
+// The plain version, which builds the whole picture as markup.
+fn plain_svg(floor: Floor, title: Str) -> Text {
+  (a, b, c) = (floor.hexagon.a, floor.hexagon.b, floor.hexagon.c)
+  left = -b * slant_width - margin
+  top = -2 * c * slant_height - margin
+  width = (a + b) * slant_width + 2 * margin
+  height = (a + b + 2 * c) * slant_height + 2 * margin
+  longer = max(width, height)
+  pixels_wide = (width * longer_side_pixels).ceil_div(longer)
+  pixels_high = (height * longer_side_pixels).ceil_div(longer)
+
+  groups = Axis.all.map(axis => plain_group(floor, axis))
+  picture: Html = """
+    <svg xmlns="http://www.w3.org/2000/svg" width="{pixels_wide}" height="{pixels_high}" viewBox="{left} {top} {width} {height}">
+    <title>{title}</title>
+    <rect x="{left}" y="{top}" width="{width}" height="{height}" fill="{grout}"/>
+    <g stroke="{grout}" stroke-width="2" stroke-linejoin="round">
+    {groups}</g>
+    </svg>
+
+    """
+  picture.xml()
+}
+
+// Draws all the tiles that face one way.
+fn plain_group(floor: Floor, axis: Axis) -> Html {
+  tiles = floor.tiles.filter(tile => tile.axis == axis).map(tile => plain_tile(tile))
+  "<g fill=\"{glaze(axis)}\">\n{tiles}</g>\n"
+}
+
+fn plain_tile(tile: Tile) -> Html {
+  points = tile.corners().map(corner => plain_point(corner)).join(" ")
+  "<polygon points=\"{points}\"/>\n"
+}
+
+// The k axis points straight up the page.
+fn plain_point(site: Site) -> Text {
+  "{(site.x - site.y) * slant_width},{(site.x + site.y) * slant_height}"
+}
+
+fn check_picture(box: Hexagon, seed: u64, title: Str) {
+  stack = Stack.bumpy(box, seed)
+  floor = Floor.of(box, site => stack.level(site) % 2 == 1)
+  expect svg(floor, title) == plain_svg(floor, title)
+}
+
+test "the picture is the plain version's" (a: Small, b: Small, c: Small, seed: u64, title: Text) {
+  check_picture(Hexagon { a, b, c }, seed, title)
+}
+
+test "so it is when it takes several pieces, and has long numbers" {
+  (a, b, c) = each((30, 40, 50), (700, 1, 2), (1, 700, 2), (2, 1, 700))
+  check_picture(Hexagon { a, b, c }, 1, "<Hall> & \"stairs\"")
+}
+
+test "the largest room's coordinates fit" {
+  rulers = Rulers.new(Hexagon { a: 65_535, b: 65_535, c: 65_535 })
+  var piece = Piece { bytes: List.filled(spare_bytes / 2, u8(0)) }
+  piece.add_tile(rulers, Tile { from: Site { x: -65_535, y: -1 }, axis: :i })
+  expect piece.bytes[..piece.size].utf8()
+    == "<polygon points=\"-1703884,-983040 -1703858,-983055 -1703858,-983025 -1703884,-983010\"/>\n"
+}
 
 test "a full box of one cube is drawn with its light face on top" {
   hexagon = Hexagon { a: 1, b: 1, c: 1 }
