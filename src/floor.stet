@@ -1,4 +1,5 @@
 // A tiled floor. There is no way to make one that has a gap or an overlap.
+import masks
 import ./hexagon { Axis, Hexagon, Site }
 
 // A lozenge is two triangles of the grid. The edge that they share, which is its short diagonal,
@@ -12,34 +13,83 @@ pub fn Tile.corners(self) -> [Site; 4] {
   [@from, @from.behind(left), @from.ahead(@axis), @from.behind(right)]
 }
 
-pub type Floor { pub readonly hexagon: Hexagon, pub readonly tiles: List<Tile> }
-  where covers_exactly(hexagon, tiles)
+pub type Floor { odd: Grid } where covers_exactly(odd.hexagon, (run, axis) => odd.tiles(run, axis))
 
-// Returns the floor that a stack of cubes looks like, given which of its levels are odd. The level
-// changes by 1 along the side of a tile and by 2 across one, so that is all it takes.
+// Returns the floor that a stack of cubes looks like, given which of its levels are odd.
 pub fn Floor.of(hexagon: Hexagon, is_odd: fn(Site) -> Bool) -> Floor {
-  var tiles = List<Tile>()
-  hexagon.each_site(from => {
+  var odd = Grid.new(hexagon)
+  hexagon.each_site(site => odd.add(site, is_odd(site)))
+  Floor { odd }
+}
+
+pub fn Floor.hexagon(self) -> Hexagon { @odd.hexagon }
+
+// Visits the tiles that face one way, a row at a time.
+pub inline fn Floor.each_tile<E>(self, axis: Axis, visit: fn(Tile) fails E) {
+  @odd.hexagon.each_run(run => {
+    var tiles = @odd.tiles(run, axis)
+    while tiles != 0 {
+      visit(Tile { from: Site { x: run.x + masks.first_set_bit(tiles), y: run.y }, axis })
+      tiles = masks.clear_first_set_bit(tiles)
+    }
+  })
+}
+
+// A bit for each site, which says whether its level is odd. The rows come one after another.
+type Grid { hexagon: Hexagon, row_size: Size, words: List<u64> }
+
+// A spare word at each end lets any run be read, if it has a site of the room.
+fn Grid.new(hexagon: Hexagon) -> Grid {
+  row_size = hexagon.a + min(hexagon.b, hexagon.c) + 1
+  bits = row_size * (hexagon.b + hexagon.c + 1)
+  Grid { hexagon, row_size, words: List.filled(bits.ceil_div(64) + 2, u64(0)) }
+}
+
+inline fn Grid.position(self, site: Site) -> Size {
+  64 + (site.y + @hexagon.c) * @row_size + site.x - @hexagon.first_x(site.y)
+}
+
+inline fn Grid.add(edit self, site: Site, is_odd: Bool) {
+  at = @position(site)
+  @words[at / 64] |= u64(Int(is_odd)) << (at % 64)
+}
+
+inline fn Grid.read(self, run: Site) -> u64 {
+  at = @position(run)
+  (@words[at / 64] >> (at % 64)) | ((@words[at / 64 + 1] <<% 1) <<% (63 - at % 64))
+}
+
+// Which sites of a run have a tile that goes ahead along the axis. The level changes by 1 along the
+// side of a tile and by 2 across one, so that's wherever both ends of the step are odd or even.
+fn Grid.tiles(self, run: Site, axis: Axis) -> u64 {
+  steps = @hexagon.has_run(run) & @hexagon.has_run(run.ahead(axis))
+  if steps == 0 { 0 } else { steps & ~(@read(run) ^ @read(run.ahead(axis))) }
+}
+
+// Whether no tile crosses a wall, and each of the room's triangles is under just one tile.
+fn covers_exactly(hexagon: Hexagon, tiles: fn(Site, Axis) -> u64) -> Bool {
+  var faults: u64 = 0
+  hexagon.each_run(run => {
     for axis in Axis.all {
-      to = from.ahead(axis)
-      if hexagon.has(to) and is_odd(from) == is_odd(to) { tiles.push(Tile { from, axis }) }
+      faults |= tiles(run, axis) & ~has_all(hexagon, Tile { from: run, axis }.corners())
+    }
+
+    // Every triangle is three steps ahead, along i, j and k or along j, i and k.
+    for (first, second) in [(Axis.i, Axis.j), (Axis.j, Axis.i)] {
+      middle = run.ahead(first)
+      last = middle.ahead(second)
+      once = just_one(tiles(run, first), tiles(middle, second), tiles(last, :k))
+      faults |= has_all(hexagon, [run, middle, last]) & ~once
     }
   })
 
-  Floor { hexagon, tiles }
+  faults == 0
 }
 
-// If the tiles are all in the room, don't overlap and have the room's area, they leave no gap.
-fn covers_exactly(hexagon: Hexagon, tiles: [Tile]) -> Bool {
-  var covered = Set<(Int, Int)>()
-  for tile in tiles {
-    corners = tile.corners()
-    if not corners.all(corner => hexagon.has(corner)) { return false }
-
-    // No two triangles have the same center, so the sum of a triangle's corners identifies it.
-    [from, left, to, right] = corners
-    for tip in [left, right] { covered.add((from.x + to.x + tip.x, from.y + to.y + tip.y)) }
-  }
-
-  covered.size == 2 * tiles.size and tiles.size == hexagon.tile_count()
+fn has_all(hexagon: Hexagon, runs: [Site]) -> u64 {
+  var all = u64.max_value()
+  for run in runs { all &= hexagon.has_run(run) }
+  all
 }
+
+fn just_one(a: u64, b: u64, c: u64) -> u64 { (a ^ b ^ c) & ~(a & b & c) }

@@ -38,8 +38,29 @@ pub fn Hexagon.has(self, site: Site) -> Bool {
 // Visits every site that the hexagon has, a row at a time.
 pub fn Hexagon.each_site(self, visit: fn(Site)) {
   for y in -@c..=@b {
-    for x in max(-@c, y - @b)..=min(@a, y + @a) { visit(Site { x, y }) }
+    for x in @first_x(y)..=@last_x(y) { visit(Site { x, y }) }
   }
+}
+
+// The two ends of a row, which are on walls.
+pub fn Hexagon.first_x(self, y: Int) -> Int { max(-@c, y - @b) }
+
+pub fn Hexagon.last_x(self, y: Int) -> Int { min(@a, y + @a) }
+
+// A run is 64 sites of a row, and is named by its first. Bit n of a word is about the site that's n
+// steps further on. This visits runs that hold all of the room's sites, in the same order as above.
+pub inline fn Hexagon.each_run<E>(self, visit: fn(Site) fails E) {
+  for y in -@c..=@b {
+    for x in @first_x(y)..@last_x(y) + 1 by 64 { visit(Site { x, y }) }
+  }
+}
+
+// Which sites of a run the hexagon has.
+pub fn Hexagon.has_run(self, run: Site) -> u64 {
+  start = max(@first_x(run.y) - run.x, 0)
+  end = min(@last_x(run.y) + 1 - run.x, 64)
+  if start >= end or run.y < -@c or run.y > @b { return 0 }
+  (u64.max_value() <<% start) & (u64.max_value() >> (64 - end))
 }
 
 // The number of tiles that it takes to cover the floor.

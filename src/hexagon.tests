@@ -26,3 +26,15 @@ test "the sites and levels are those of the box's points" (a: Small, b: Small, c
     }
   }
 }
+
+test "a run has a bit for each of its sites that's in the room" (
+  sides: (u8, u8, u8),
+  x: i8,
+  y: i8,
+) {
+  hexagon = Hexagon { a: Int(sides.0) + 1, b: Int(sides.1) + 1, c: Int(sides.2) + 1 }
+  bits = hexagon.has_run(Site { x, y })
+  for n in 0..64 {
+    expect ((bits >> n) & 1 == 1) == hexagon.has(Site { x: Int(x) + n, y })
+  }
+}

@@ -24,19 +24,18 @@ const piece_size = 64 * 1024
 
 // Passes the picture to `add`, a piece at a time.
 pub fn draw<E>(floor: Floor, title: Str, add: fn([u8]) fails E) {
-  rulers = Rulers.new(floor.hexagon)
+  rulers = Rulers.new(floor.hexagon())
   var piece = Piece { bytes: List.filled(piece_size + spare_bytes, u8(0)) }
-  add(opening(floor.hexagon, title))
+  add(opening(floor.hexagon(), title))
   for axis in Axis.all {
     piece.add("<g fill=\"{glaze(axis)}\">\n")
-    for tile in floor.tiles {
-      if tile.axis != axis { continue }
+    floor.each_tile(axis, tile => {
       piece.add_tile(rulers, tile)
       if piece.size >= piece_size {
         add(piece.bytes[..piece.size])
         piece.size = 0
       }
-    }
+    })
 
     piece.add("</g>\n")
   }

@@ -11,7 +11,7 @@ fn svg(floor: Floor, title: Str) -> Text {
 
 // The plain version, which builds the whole picture as markup.
 fn plain_svg(floor: Floor, title: Str) -> Text {
-  (a, b, c) = (floor.hexagon.a, floor.hexagon.b, floor.hexagon.c)
+  Hexagon { a, b, c } = floor.hexagon()
   left = -b * slant_width - margin
   top = -2 * c * slant_height - margin
   width = (a + b) * slant_width + 2 * margin
@@ -35,7 +35,7 @@ fn plain_svg(floor: Floor, title: Str) -> Text {
 
 // Draws all the tiles that face one way.
 fn plain_group(floor: Floor, axis: Axis) -> Html {
-  tiles = floor.tiles.filter(tile => tile.axis == axis).map(tile => plain_tile(tile))
+  tiles = plain.tiles(floor).filter(tile => tile.axis == axis).map(tile => plain_tile(tile))
   "<g fill=\"{glaze(axis)}\">\n{tiles}</g>\n"
 }
 

@@ -2,7 +2,7 @@
 // one cube at a time. It only shares the coins with the program.
 import random
 import ./coins { Coins }
-import ./floor { Tile }
+import ./floor { Floor, Tile }
 import ./hexagon { Axis, Hexagon, Site }
 import ./layout { Bits, Layout }
 
@@ -107,4 +107,10 @@ pub fn couple_from_the_past(box: Hexagon, seed: u64) -> Stack {
     if lower == upper { return lower }
     start *= 2
   }
+}
+
+pub fn tiles(floor: Floor) -> List<Tile> {
+  var all = List<Tile>()
+  for axis in Axis.all { floor.each_tile(axis, tile => all.push(tile)) }
+  all
 }

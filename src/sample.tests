@@ -5,21 +5,22 @@ type Small = Int where 1 <= it <= 4
 
 test "the floor is the plain version's" (a: Small, b: Small, c: Small, seed: u64) {
   box = Hexagon { a, b, c }
-  expect Set.of(random_floor(box, seed, 1).tiles) == plain.couple_from_the_past(box, seed).faces()
+  expect Set.of(plain.tiles(random_floor(box, seed, 1)))
+    == plain.couple_from_the_past(box, seed).faces()
 }
 
 // This fails if a restart changes the coins of any time that was already visited.
 test "how far back it starts makes no difference" (a: Small, b: Small, seed: u64, start: u8) {
   sweeper = Sweeper.new(Hexagon { a, b, c: 3 }, seed)
   plan = Plan.new(sweeper.layout, 1)
-  expect couple(sweeper, plan, Int(start) + 1).tiles == couple(sweeper, plan, 1).tiles
+  expect plain.tiles(couple(sweeper, plan, Int(start) + 1)) == plain.tiles(couple(sweeper, plan, 1))
 }
 
 test "any stack from long ago ends up as the same floor" (seed: u64, shape: u64) {
   box = Hexagon { a: 2, b: 3, c: 3 }
   var stack = Stack.bumpy(box, shape)
   for time in reverse 1..500 { stack.sweep(seed, time) }
-  expect stack.faces() == Set.of(random_floor(box, seed, 1).tiles)
+  expect stack.faces() == Set.of(plain.tiles(random_floor(box, seed, 1)))
 }
 
 // The numbers of tilings are from MacMahon's formula. A fair sampler's chi-squared statistic is
@@ -32,7 +33,10 @@ test "every tiling comes up, and about equally often" {
   )
   expected = 100
   var counts = Map<List<Tile>, Int>()
-  for seed in 0..tilings * expected { counts.increment(random_floor(box, u64(seed), 1).tiles) }
+  for seed in 0..tilings * expected {
+    counts.increment(plain.tiles(random_floor(box, u64(seed), 1)))
+  }
+
   expect counts.size == tilings
   expect F64(counts.values().sum(count => (count - expected).pow(2))) / F64(expected) < limit
 }
