@@ -17,11 +17,14 @@ pub fn random_floor(hexagon: Hexagon, seed: u64, threads: Int) -> Floor {
   couple(sweeper, Plan.new(sweeper.layout, threads), likely_start(hexagon))
 }
 
-// In measurements, the stacks agreed within this many sweeps for about nine seeds in ten. Starting
-// there takes about half the time that doubling from 1 does.
+// In measurements, the chance that the stacks still differ fell by a factor of e in every
+// 0.08 * length^2 sweeps, after a delay that grows with the logarithm of the box's cross-section.
+// This is fitted to the start that wastes least on average. It's enough for about 19 seeds in 20.
 fn likely_start(hexagon: Hexagon) -> Time {
-  length = hexagon.a + hexagon.b + hexagon.c
-  length * length * u64(length).bit_width() / 10
+  length = F64(hexagon.a + hexagon.b + hexagon.c)
+  cross_section = F64(hexagon.a * hexagon.b * hexagon.c) / length
+  sweeps = length * length * (0.3 + 0.06 * cross_section.ln())
+  sweeps.ceil().to_int() else panic("the sides' limits keep the start in range")
 }
 
 // The floor doesn't depend on first_start, which only decides how much work is wasted.
@@ -36,6 +39,7 @@ fn couple(sweeper: Sweeper, plan: Plan, first_start: Time) -> Floor {
       return Floor.of(layout.hexagon, site => pair.lower.has(layout.place(site)))
     }
 
-    start *= 2
+    // Stacks that differ after a likely start nearly agree, so doubling it would be wasteful.
+    start += start.ceil_div(3)
   }
 }

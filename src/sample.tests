@@ -54,3 +54,7 @@ fn seeds_that_agree(box: Hexagon, start: Time) -> Int {
     pair.lower == pair.upper
   })
 }
+
+test "the smallest and largest rooms have a start" {
+  expect likely_start(Hexagon { a: each(1, 65_535), b: each(1, 65_535), c: each(1, 65_535) }) > 0
+}
