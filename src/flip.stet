@@ -1,38 +1,39 @@
 // The move: adding or removing one cube, which flips the three tiles around a site.
 //
-// A stack is stored as one bit for each site, which says whether its level is odd.
+// A stack is stored as one bit for each step along the i axis. It's 1 if the step follows grout,
+// which is the side of a tile, and 0 if it crosses a tile or is outside the room.
 
-// The bits of 64 sites' neighbors in three directions, each lined up with its own site's.
-pub data Neighbors { i: u64, j: u64, k: u64 }
+// For 64 sites, the steps along i that arrive at them and that leave them.
+pub data Steps { arriving: u64, leaving: u64 }
 
-// Returns the new bits of 64 sites. A site can flip if the three neighbors ahead of it agree, and
-// the three behind all differ from those. It then has a cube if its coin is 1, and none if it's 0.
+// The parallel steps that pass those sites, in the rows before and after theirs.
+pub data Flanks { before: u64, after: u64 }
+
+// Returns the sites' new steps. A site can flip if both flanks are grout and just one of its own
+// steps is, and flipping swaps those. It then has a cube if its coin is 1, and none if it's 0.
 // The coin has to choose the outcome, and not whether to flip, or two stacks could pass each other.
-pub inline fn flip(own: u64, ahead: Neighbors, behind: Neighbors, movable: u64, coins: u64) -> u64 {
-  claim every bit in 0..64 {
-    has(result, bit)
-      == if has(movable, bit) and alternates(ahead, behind, bit) {
-        has(coins, bit) == has(ahead.i, bit)
-      } else {
-        has(own, bit)
-      }
-  } by bits
+pub inline fn flip(own: Steps, flanks: Flanks, coins: u64) -> Steps {
+  tested claim every bit in 0..64 {
+    has(result.arriving, bit)
+      == if swaps(own, flanks, coins, bit) { has(own.leaving, bit) } else { has(own.arriving, bit) }
+  }
 
-  can_flip = movable & agree(ahead) & agree(behind) & (ahead.i ^ behind.i)
-  own ^ (can_flip & (own ^ behind.i ^ coins))
+  tested claim every bit in 0..64 {
+    has(result.leaving, bit)
+      == if swaps(own, flanks, coins, bit) { has(own.arriving, bit) } else { has(own.leaving, bit) }
+  }
+
+  swapped = (own.arriving ^ coins) & flanks.after & flanks.before
+  Steps {
+    arriving: (swapped & own.leaving) | (~swapped & own.arriving),
+    leaving: (swapped & own.arriving) | (~swapped & own.leaving),
+  }
 }
-
-inline fn agree(three: Neighbors) -> u64 { ~((three.i ^ three.j) | (three.i ^ three.k)) }
 
 spec fn has(word: u64, bit: Int) -> Bool { 0 <= bit < 64 and (word >> bit) & 1 == 1 }
 
-spec fn alternates(ahead: Neighbors, behind: Neighbors, bit: Int) -> Bool {
-  odd = has(ahead.i, bit)
-  are(ahead, bit, odd, odd, odd) and are(behind, bit, not odd, not odd, not odd)
-}
-
-spec fn are(three: Neighbors, bit: Int, i: Bool, j: Bool, k: Bool) -> Bool {
-  has(three.i, bit) == i and has(three.j, bit) == j and has(three.k, bit) == k
+spec fn swaps(own: Steps, flanks: Flanks, coins: u64, bit: Int) -> Bool {
+  has(flanks.before, bit) and has(flanks.after, bit) and has(own.arriving, bit) != has(coins, bit)
 }
 
 // The rest of this file says what the move means for real cubes, and proves that the bits agree.
@@ -69,27 +70,31 @@ pub spec fn after_toss(patch: Patch, heads: Bool) -> Patch {
   if is_tiled(moved) { moved } else { patch }
 }
 
-spec fn is_odd(level: Int) -> Bool { level % 2 != 0 }
+spec fn is_grout(from: Int, to: Int) -> Bool { to == from + 1 }
 
-spec fn stores(three: Neighbors, bit: Int, levels: Levels) -> Bool {
-  are(three, bit, is_odd(levels.i), is_odd(levels.j), is_odd(levels.k))
+spec fn stores(own: Steps, bit: Int, patch: Patch) -> Bool {
+  has(own.arriving, bit) == is_grout(patch.behind.i, patch.own)
+    and has(own.leaving, bit) == is_grout(patch.own, patch.ahead.i)
 }
 
-// In each of its 64 bits, `flip` makes exactly that move, and it never moves a wall.
-pub proof fn flip_moves_a_cube(
-  own: u64,
-  ahead: Neighbors,
-  behind: Neighbors,
-  movable: u64,
-  coins: u64,
-  bit: Int,
-  patch: Patch,
-) {
-  require 0 <= bit < 64, is_tiled(patch), has(own, bit) == is_odd(patch.own)
-  require stores(ahead, bit, patch.ahead), stores(behind, bit, patch.behind)
+// In each of its 64 bits, `flip` makes exactly that move.
+pub proof fn flip_moves_a_cube(own: Steps, flanks: Flanks, coins: u64, bit: Int, patch: Patch) {
+  require 0 <= bit < 64, is_tiled(patch), stores(own, bit, patch)
+  require has(flanks.before, bit) == is_grout(patch.ahead.k, patch.behind.j)
+  require has(flanks.after, bit) == is_grout(patch.ahead.j, patch.behind.k)
 
-  claim has(flip(own, ahead, behind, movable, coins), bit)
-    == is_odd(if has(movable, bit) { after_toss(patch, has(coins, bit)).own } else { patch.own })
+  claim stores(flip(own, flanks, coins), bit, after_toss(patch, has(coins, bit)))
+}
+
+// A site on a wall has a flank outside the room, or has the wall's own grout for both its steps.
+pub proof fn flip_leaves_a_wall(own: Steps, flanks: Flanks, coins: u64, bit: Int) {
+  require 0 <= bit < 64
+  require not has(flanks.before, bit)
+    or not has(flanks.after, bit)
+    or (has(own.arriving, bit) and has(own.leaving, bit))
+
+  claim has(flip(own, flanks, coins).arriving, bit) == has(own.arriving, bit)
+  claim has(flip(own, flanks, coins).leaving, bit) == has(own.leaving, bit)
 }
 
 // A site's levels in any two stacks differ by whole cubes, which is a multiple of 3.

@@ -15,10 +15,18 @@ pub fn Tile.corners(self) -> [Site; 4] {
 
 pub type Floor { odd: Grid } where covers_exactly(odd.hexagon, (run, axis) => odd.tiles(run, axis))
 
-// Returns the floor that a stack of cubes looks like, given which of its levels are odd.
-pub fn Floor.of(hexagon: Hexagon, is_odd: fn(Site) -> Bool) -> Floor {
+// Returns the floor that a stack of cubes looks like, given which sites have grout ahead of them
+// along i. The level changes by 1 along grout and by 2 across a tile, and is fixed at the walls.
+pub fn Floor.of(hexagon: Hexagon, has_grout: fn(Site) -> Bool) -> Floor {
   var odd = Grid.new(hexagon)
-  hexagon.each_site(site => odd.add(site, is_odd(site)))
+  for y in -hexagon.c..=hexagon.b {
+    var is_odd = hexagon.empty_level(Site { x: hexagon.first_x(y), y }) % 2 == 1
+    for x in hexagon.first_x(y)..=hexagon.last_x(y) {
+      odd.add(Site { x, y }, is_odd)
+      is_odd = is_odd != has_grout(Site { x, y })
+    }
+  }
+
   Floor { odd }
 }
 
@@ -59,8 +67,8 @@ inline fn Grid.read(self, run: Site) -> u64 {
   (@words[at / 64] >> (at % 64)) | ((@words[at / 64 + 1] <<% 1) <<% (63 - at % 64))
 }
 
-// Which sites of a run have a tile that goes ahead along the axis. The level changes by 1 along the
-// side of a tile and by 2 across one, so that's wherever both ends of the step are odd or even.
+// Which sites of a run have a tile that goes ahead along the axis. That's wherever both ends of the
+// step are odd, or both are even.
 fn Grid.tiles(self, run: Site, axis: Axis) -> u64 {
   steps = @hexagon.has_run(run) & @hexagon.has_run(run.ahead(axis))
   if steps == 0 { 0 } else { steps & ~(@read(run) ^ @read(run.ahead(axis))) }

@@ -2,9 +2,7 @@ import ./plain { Stack }
 
 type Small = Int where 1 <= it <= 5
 
-fn empty_floor(hexagon: Hexagon) -> Floor {
-  Floor.of(hexagon, site => hexagon.empty_level(site) % 2 == 1)
-}
+fn empty_floor(hexagon: Hexagon) -> Floor { Stack.level_with(hexagon, 0).floor() }
 
 // If the tiles are all in the room, don't overlap and have the room's area, they leave no gap.
 fn plain_covers_exactly(hexagon: Hexagon, tiles: [Tile]) -> Bool {
@@ -89,7 +87,7 @@ test "a floor with an extra tile is refused, even one that's wholly outside a co
 test "the tiles are a stack's faces, in order, even if a row takes several runs" {
   (a, b, c) = each((3, 4, 5), (61, 2, 3), (62, 3, 2), (130, 2, 2), (2, 70, 1), (1, 66, 66))
   stack = Stack.bumpy(Hexagon { a, b, c }, 1)
-  expect plain.tiles(Floor.of(stack.box, site => stack.level(site) % 2 == 1))
+  expect plain.tiles(stack.floor())
     == stack.faces().keys().sorted_by(tile => (Int(tile.axis), tile.from.y, tile.from.x))
 }
 

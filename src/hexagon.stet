@@ -73,10 +73,3 @@ pub fn Hexagon.empty_level(self, site: Site) -> Int {
 
   site.x + site.y + 3 * max(0, max(-site.x, -site.y))
 }
-
-// The level when the box is full.
-pub fn Hexagon.full_level(self, site: Site) -> Int {
-  require @has(site)
-
-  site.x + site.y + 3 * min(@c, min(@a - site.x, @b - site.y))
-}

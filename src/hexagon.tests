@@ -1,3 +1,5 @@
+import ./plain { Stack }
+
 type Small = Int where 1 <= it <= 6
 
 test "the sites and levels are those of the box's points" (a: Small, b: Small, c: Small) {
@@ -17,7 +19,7 @@ test "the sites and levels are those of the box's points" (a: Small, b: Small, c
 
   for site, seen in levels {
     expect seen.min() == hexagon.empty_level(site)
-    expect seen.max() == hexagon.full_level(site)
+    expect seen.max() == Stack.level_with(hexagon, c).level(site)
   }
 
   for x in -8..=8 {

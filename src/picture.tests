@@ -50,8 +50,7 @@ fn plain_point(site: Site) -> Text {
 }
 
 fn check_picture(box: Hexagon, seed: u64, title: Str) {
-  stack = Stack.bumpy(box, seed)
-  floor = Floor.of(box, site => stack.level(site) % 2 == 1)
+  floor = Stack.bumpy(box, seed).floor()
   expect svg(floor, title) == plain_svg(floor, title)
 }
 
@@ -74,7 +73,7 @@ test "the largest room's coordinates fit" {
 
 test "a full box of one cube is drawn with its light face on top" {
   hexagon = Hexagon { a: 1, b: 1, c: 1 }
-  floor = Floor.of(hexagon, site => hexagon.full_level(site) % 2 == 1)
+  floor = Stack.level_with(hexagon, 1).floor()
   expect svg(floor, "One cube") == """
     <svg xmlns="http://www.w3.org/2000/svg" width="840" height="900" viewBox="-56 -60 112 120">
     <title>One cube</title>

@@ -69,7 +69,13 @@ pub fn Stack.level(self, site: Site) -> Int {
   site.x + site.y + 3 * k
 }
 
-pub fn Stack.bits(self) -> Bits { Layout.new(@box).pack(site => @level(site) % 2 == 1) }
+fn Stack.has_grout(self, site: Site) -> Bool {
+  @box.has(site.ahead(:i)) and @level(site.ahead(:i)) == @level(site) + 1
+}
+
+pub fn Stack.bits(self) -> Bits { Layout.new(@box).pack(site => @has_grout(site)) }
+
+pub fn Stack.floor(self) -> Floor { Floor.of(@box, site => @has_grout(site)) }
 
 // The faces that can be seen, each by its corner that is nearest to the viewer.
 pub fn Stack.faces(self) -> Set<Tile> {

@@ -40,3 +40,18 @@ test "so they do in rooms whose rows take several words, or wrap around a word's
   check_sweeps(Stack.level_with(box, 0), Stack.bumpy(box, 1), 7, 2)
   check_sweeps(Stack.bumpy(box, 2), Stack.level_with(box, c), 8, 2)
 }
+
+// Nothing marks the walls, so they'd move if a flank outside the room shared a bit with a step
+// inside.
+test "only the sites inside the walls can ever flip, even in a room that only just fits its stride" {
+  (a, b, c) =
+    each((63, 64, 64), (1, 200, 62), (62, 200, 1), (126, 1, 70), (255, 64, 2), (254, 99, 1))
+  room = Hexagon { a, b, c }
+  layout = Layout.new(room)
+  steps = layout.pack(site => room.has(site.ahead(:i)))
+  room.each_site(site => {
+    has_flanks = steps.has(layout.place(site.ahead(:j))) and steps.has(layout.place(site.ahead(:k)))
+    is_between_ends = room.first_x(site.y) < site.x < room.last_x(site.y)
+    expect is_between_ends or not has_flanks
+  })
+}
