@@ -1,97 +1,147 @@
 // Shares the sweeps among threads.
 //
 // Each thread flips a band of the floor, one sublattice at a time. That takes well under a
-// microsecond, which is too little to wait for the others after. So the threads only meet between
-// rounds of several sweeps, and each also works out the fringe of its neighbors' bands that can
-// affect its own within a round. A coin doesn't depend on who asks for it, so they all get the same
-// answers as one thread would.
+// microsecond, which is too little to wait for the others after. But a band that narrows at each
+// turn, by the distance between neighbors, needs nothing from outside it. And once the bands on
+// both sides have done that, the one between them has all that it needs to widen into the gap.
+//
+// So the even and the odd bands take rounds in turn. In its round, a band widens for some sweeps,
+// and then narrows for as many again. Time runs down this picture, and the numbers are rounds:
+//
+//     11111111 22 11111111111 22222
+//     111111 222222 1111111 2222222
+//     1111 2222222222 111 222222222
+//     3333 2222222222 333 222222222
+//     333333 222222 3333333 2222222
+//     33333333 22 33333333333 22222
+//
+// Each site still takes its turns between those of its neighbors, so the answers are the same as
+// for whole sweeps. Nothing is copied between threads, and a band stays in its core's nearest
+// cache.
 import parallel
 import ./coins { Time }
-import ./layout { Layout, Span }
-import ./sweep { Pair, Sweeper }
+import ./layout { Layout, lanes }
+import ./sweep { Edge, Pair, Stretch, Sweeper, Window }
 
 // How the work is divided. It affects only the speed.
 pub data Plan { bands: Size where it > 0, sweeps_per_round: Size where it > 0 }
 
-// A meeting of the threads takes about as long as flipping this many words.
-const meeting_cost = 2000
+// Narrower bands than this, in words, would save less time than the threads' meetings take.
+const min_band_width = 24
 
-// A thread with fewer words than this would save less time than its meetings and fringes take.
-const min_band_words = 150
+// A band of this width works in 36 KB, which about fills a core's nearest cache.
+const cached_band_width = 384
 
-// A lone band has no fringe, so its rounds can be of any length.
-const lone_round_sweeps = 10_000
+// A lone band never narrows, so its rounds can be of any length.
+const lone_round_sweeps = 64
 
-// Longer rounds need fewer meetings but wider fringes. The total is least where they cost the same.
+// Each thread gets as many even bands as odd ones, and the rounds are as long as those allow.
 pub fn Plan.new(layout: Layout, threads: Int) -> Plan {
   require threads > 0
 
-  bands = (layout.span().size() / min_band_words).clamp(1, threads)
-  if bands == 1 { return Plan { bands, sweeps_per_round: lone_round_sweeps } }
-  Plan { bands, sweeps_per_round: max((meeting_cost / layout.reach()).isqrt() / 3, 1) }
-}
+  words = layout.movable_span().size()
+  most_pairs = words / (2 * max(min_band_width, width_for(layout, 4)))
+  workers = most_pairs.clamp(1, threads)
+  if workers == 1 and (words <= 2 * cached_band_width or most_pairs == 0) {
+    return Plan { bands: 1, sweeps_per_round: lone_round_sweeps }
+  }
 
-// A band is up to date only in its own words. Its copy for the other threads to read is up to date
-// only at the edges of those, where their fringes reach. Each step writes to the headers of the
-// pair's lists, so the padding keeps two threads' headers out of the same cache line.
-type Band { own: Span, pair: Pair, padding: [u8; 128] = [0; 128] }
+  pairs_each = min(words.ceil_div(2 * cached_band_width * workers), most_pairs / workers)
+  bands = 2 * workers * pairs_each
+  spare = words.ceil_div(bands) - width_for(layout, 1)
+  Plan { bands, sweeps_per_round: 1 + spare / layout.neighbor_distance() }
+}
 
 // Returns the stacks at time zero, if they were empty and full `start` sweeps before it.
 pub fn run_from(sweeper: Sweeper, plan: Plan, start: Time) -> Pair {
-  whole = sweeper.layout.span()
-  fringe = fringe_for(sweeper.layout, plan.sweeps_per_round)
-  var pair = Pair.empty_and_full(sweeper.layout)
-  var bands = List.filled_by(plan.bands, n => Band { own: whole.part(n, plan.bands), pair })
-
-  // A round reads one list of copies and writes the other, so it needs no locks.
-  var edges = copy bands, next_edges = copy bands
-  var time = start
-  while time > 0 {
-    sweeps = min(plan.sweeps_per_round, time)
-    parallel.each_index(plan.bands, n => {
-      edit band = bands[n]
-      band.read_fringes(edges, band.own.widened(fringe, whole))
-      band.run_round(sweeper, time, sweeps)
-      band.write_edges(edit next_edges[n], fringe)
-    })
-
-    swap(edit edges, edit next_edges)
-    time -= sweeps
+  layout = sweeper.layout
+  bands = Bands.new(layout, plan)
+  var pair = Pair.empty_and_full(layout)
+  pair.shift(bands.shift, (plan.bands + 1) * bands.width)
+  for round in reverse 0..start.ceil_div(plan.sweeps_per_round) + 1 {
+    run_round(sweeper, bands, edit pair, round, start)
   }
 
-  gather(edit pair, bands, whole)
+  pair.shift(-bands.shift, layout.plane_size())
   pair
 }
 
-// How many words away a change can have an effect, within that many sweeps.
-fn fringe_for(layout: Layout, sweeps: Size) -> Size { 3 * sweeps * layout.reach() }
+// Rounds count backward, as times do.
+fn run_round(sweeper: Sweeper, bands: Bands, edit pair: Pair, round: Size, start: Time) {
+  first_band = round % 2
+  (skipped, size) = (first_band * bands.width, 2 * bands.width)
+  pair.edit_planes(skipped, (lower_0, lower_1, lower_2, upper_0, upper_1, upper_2) => {
+    parallel.each_index((bands.plan.bands - first_band).ceil_div(2), n => {
+      sweeper.run(
+        bands.window(first_band + 2 * n, round, start),
+        edit lower_0.chunk(n, size),
+        edit lower_1.chunk(n, size),
+        edit lower_2.chunk(n, size),
+        edit upper_0.chunk(n, size),
+        edit upper_1.chunk(n, size),
+        edit upper_2.chunk(n, size),
+      )
+    })
+  })
+}
 
-// The fringe narrows at each step, as there are fewer steps left for it to have an effect in.
-fn Band.run_round(edit self, sweeper: Sweeper, start: Time, sweeps: Size) {
-  whole = sweeper.layout.span()
-  var fringe = fringe_for(sweeper.layout, sweeps)
-  for done in 0..sweeps {
-    for sublattice in 0..3 {
-      fringe -= sweeper.layout.reach()
-      sweeper.flip_span(edit @pair, start - done, sublattice, @own.widened(fringe, whole))
-    }
+// Where the bands are. The planes are shifted along and cut into parts of `width` words. Band n
+// has parts n and n + 1 to itself in its rounds, and each of its edges moves within one of those.
+type Bands { layout: Layout, plan: Plan, width: Size, shift: Int }
+
+// The room goes in the middle, so that the first and last bands have as much to do as the others.
+fn Bands.new(layout: Layout, plan: Plan) -> Bands {
+  movable = layout.movable_span()
+  sweeps = if plan.bands == 1 { 1 } else { plan.sweeps_per_round }
+  width = max(
+    movable.size().ceil_div(plan.bands),
+    max(width_for(layout, sweeps), 2 * (margin(layout) + lanes)),
+  )
+  spare = (plan.bands + 1) * width - movable.size()
+  Bands { layout, plan, width, shift: spare / 2 / lanes * lanes - movable.start }
+}
+
+// How many words an edge stays away from the ends of its part. That lets a band read its neighbors
+// when it's widest, and fill the lanes when it's narrowest.
+fn margin(layout: Layout) -> Size { max(layout.reach(), lanes / 2) }
+
+// How many numbers an edge moves by, between the first and last turns of that many sweeps.
+fn travel(layout: Layout, sweeps: Size) -> Int { (3 * sweeps - 1) * layout.neighbor_distance() }
+
+// The narrowest part in which an edge can keep moving for that many sweeps.
+fn width_for(layout: Layout, sweeps: Size) -> Size {
+  travel(layout, sweeps).ceil_div(3) + 2 * margin(layout)
+}
+
+// What a band does in a round, leaving out any times before the start.
+fn Bands.window(self, band: Size, round: Size, start: Time) -> Window {
+  sweeps = @plan.sweeps_per_round
+  speed = @layout.neighbor_distance()
+  near = 3 * margin(@layout)
+  forth = Edge { number: near, speed }
+  back = Edge { number: near + travel(@layout, sweeps), speed: -speed }
+  widening = @stretch(band, (round + 1) * sweeps, back, forth)
+  narrowing = @stretch(band, round * sweeps, forth, back)
+  Window {
+    first_word: band * @width - @shift,
+    misalignment: band * @width % lanes,
+    stretches: [widening.since(start), narrowing.since(start)],
   }
 }
 
-fn Band.read_fringes(edit self, edges: [Band], wanted: Span) {
-  gather(edit @pair, edges, Span { start: wanted.start, end: @own.start })
-  gather(edit @pair, edges, Span { start: @own.end, end: wanted.end })
-}
-
-fn Band.write_edges(self, edit edges: Band, fringe: Size) {
-  width = min(fringe, @own.size())
-  edges.pair.copy_span(@pair, Span { start: @own.start, end: @own.start + width })
-  edges.pair.copy_span(@pair, Span { start: @own.end - width, end: @own.end })
-}
-
-// Copies each of the wanted words from the band that owns it.
-fn gather(edit pair: Pair, bands: [Band], wanted: Span) {
-  for band in bands {
-    if band.own.overlap(wanted) is some(common) { pair.copy_span(band.pair, common) }
+// Takes each edge's path within its own part. An edge with no band beyond it stays at the wall.
+fn Bands.stretch(self, band: Size, time: Time, left: Edge, right: Edge) -> Stretch {
+  movable = @layout.movable_span()
+  left_wall = min(movable.start + @shift, @width - margin(@layout))
+  right_wall = max(movable.end + @shift - band * @width, @width + margin(@layout))
+  Stretch {
+    time,
+    sweeps: min(@plan.sweeps_per_round, time),
+    left: if band == 0 { Edge { number: 3 * left_wall } } else { left },
+    right: if band == @plan.bands - 1 {
+      Edge { number: 3 * right_wall }
+    } else {
+      Edge { ..right, number: 3 * @width + right.number }
+    },
   }
 }

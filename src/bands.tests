@@ -1,15 +1,12 @@
 import ./hexagon { Hexagon }
+import ./unbanded
 
 type Length = Int where 1 <= it <= 12
 type Count = Int where 1 <= it <= 9
 
 fn without_bands(sweeper: Sweeper, start: Time) -> Pair {
   var pair = Pair.empty_and_full(sweeper.layout)
-  for time in reverse 1..start + 1 {
-    for sublattice in 0..3 {
-      sweeper.flip_span(edit pair, time, sublattice, sweeper.layout.span())
-    }
-  }
+  for time in reverse 1..start + 1 { unbanded.sweep_whole(sweeper, edit pair, time) }
 
   pair
 }
@@ -35,5 +32,14 @@ test "so it does when a row takes several words" {
 
 test "a large floor uses every thread, and a small one isn't split" {
   plans = [10, 300].map(n => Plan.new(Layout.new(Hexagon { a: n, b: n, c: n }), 8))
-  expect plans.map(plan => plan.bands) == [1, 8]
+  expect plans.map(plan => plan.bands) == [1, 2 * 8]
+}
+
+test "the plans that the program picks give the same stacks too" {
+  (a, b, c) = each((10, 10, 500), (500, 3, 4), (70, 90, 110), (200, 200, 200), (900, 64, 1))
+  sweeper = Sweeper.new(Hexagon { a, b, c }, 5)
+  expected = without_bands(sweeper, 100)
+  for threads in [1, 3, 64] {
+    expect run_from(sweeper, Plan.new(sweeper.layout, threads), 100) == expected
+  }
 }

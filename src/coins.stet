@@ -24,7 +24,7 @@ pub fn Coins.of_word(self, time: Time, sublattice: Sublattice, word: Size) -> u6
 // The coins for consecutive words. Stepping through them saves a multiplication for each.
 pub type Stream { states: [u64; lanes] }
 
-pub inline fn Coins.stream(self, time: Time, sublattice: Sublattice, first_word: Size) -> Stream {
+pub inline fn Coins.stream(self, time: Time, sublattice: Sublattice, first_word: Int) -> Stream {
   first = @state(time, sublattice, first_word)
   var states = [u64(0); lanes]
   for lane in 0..lanes { states[lane] = first +% u64(lane) *% gamma }
@@ -41,8 +41,9 @@ pub inline fn Stream.next(edit self) -> [u64; lanes] {
   words
 }
 
-inline fn Coins.state(self, time: Time, sublattice: Sublattice, word: Size) -> u64 {
-  position = u64(3 * time + sublattice) *% u64(@plane_size) +% u64(word)
+// Positions go around the generator's cycle. A band may ask for a word before the planes' first.
+inline fn Coins.state(self, time: Time, sublattice: Sublattice, word: Int) -> u64 {
+  position = u64(3 * time + sublattice) *% u64(@plane_size) +% u64.wrap(word)
   @key +% position *% gamma
 }
 

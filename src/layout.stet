@@ -11,6 +11,7 @@ import ./hexagon { Axis, Hexagon, Site }
 // The number of words that are flipped side by side.
 pub const lanes = 8
 
+pub type Lanes = [u64; lanes]
 pub type Sublattice = Int where 0 <= it < 3
 pub type Bit = Int where 0 <= it < 64
 
@@ -20,23 +21,6 @@ pub data Place { sublattice: Sublattice, word: Int, bit: Bit }
 pub data Span { start: Size, end: Size } where start <= end
 
 pub fn Span.size(self) -> Size { @end - @start }
-
-// Returns part number n of the span, when it's cut into nearly equal parts.
-pub fn Span.part(self, n: Size, parts: Size) -> Span {
-  require n < parts
-
-  Span { start: @start + @size() * n / parts, end: @start + @size() * (n + 1) / parts }
-}
-
-// Adds some words at each end, as far as the limit allows.
-pub fn Span.widened(self, words: Size, limit: Span) -> Span {
-  Span { start: max(@start - words, limit.start), end: min(@end + words, limit.end) }
-}
-
-pub fn Span.overlap(self, other: Span) -> Span? {
-  (start, end) = (max(@start, other.start), min(@end, other.end))
-  if start < end { Span { start, end } } else { none }
-}
 
 // How much further along a plane the next row is, so the stride is 3 * row_step + 1. The limit is
 // what the widest room needs.
@@ -66,12 +50,23 @@ pub fn Layout.place(self, site: Site) -> Place {
 // A site's neighbors are within this many words of it.
 pub fn Layout.reach(self) -> Size { @row_step + 1 }
 
+// The most that two neighbors' word numbers, x + stride * y, differ by.
+pub fn Layout.neighbor_distance(self) -> Size { 3 * @row_step + 2 }
+
+// The words that hold the sites inside the walls, and a few more to fill the lanes.
+pub fn Layout.movable_span(self) -> Span {
+  start = @place(Site { x: 1 - @hexagon.c, y: 1 - @hexagon.c }).word
+  last = @place(Site { x: @hexagon.a - 1, y: @hexagon.b - 1 }).word
+  Span { start, end: start + (last + 1 - start).round_up(lanes) }
+}
+
 // The words that hold the room's sites.
 pub fn Layout.span(self) -> Span {
   Span { start: @reach(), end: @place(Site { x: @hexagon.a, y: @hexagon.b }).word + 1 }
 }
 
-// Spare words at both ends let any word of the span read its neighbors, with all of its lanes.
+// This includes spare words at both ends. The coins are numbered by it, so a seed's floor depends
+// on it.
 pub fn Layout.plane_size(self) -> Size { @span().end + lanes + @reach() }
 
 // The word of the site (0, 0). The room's first site is (-c, -c).
@@ -97,11 +92,19 @@ pub fn Bits.has(self, place: Place) -> Bool {
   (@planes[place.sublattice][place.word] >> place.bit) & 1 == 1
 }
 
-pub fn Bits.copy_span(edit self, from: Bits, span: Span) {
-  for sublattice in 0..3 {
-    @planes[sublattice][span.start..span.end].copy_from(
-      from.planes[sublattice][span.start..span.end]
-    )
+pub inline fn Bits.edit_planes(edit self, start: Size, f: fn(edit [u64], edit [u64], edit [u64])) {
+  @planes.edit_three(0, 1, 2, (a, b, c) => f(edit a[start..], edit b[start..], edit c[start..]))
+}
+
+// Moves every word along by that many, into planes of a new size. Only words of 0 may fall off.
+pub fn Bits.shift(edit self, words: Int, plane_size: Size) {
+  for edit plane in @planes {
+    var moved = List.filled(plane_size, u64(0))
+    for at, word in plane {
+      if word != 0 { moved[at + words] = word }
+    }
+
+    plane = moved
   }
 }
 

@@ -2,7 +2,7 @@
 import ./coins { Coins, Stream, Time }
 import ./flip { Flanks, Steps, flip }
 import ./hexagon { Hexagon }
-import ./layout { Bits, Layout, Span, Sublattice, lanes }
+import ./layout { Bits, Lanes, Layout, RowStep, Sublattice, lanes }
 
 // Each stack says which of its steps along the i axis are grout.
 pub data Pair { lower: Bits, upper: Bits }
@@ -24,73 +24,146 @@ pub fn Pair.empty_and_full(layout: Layout) -> Pair {
   }
 }
 
-pub fn Pair.copy_span(edit self, from: Pair, span: Span) {
-  @lower.copy_span(from.lower, span)
-  @upper.copy_span(from.upper, span)
+pub fn Pair.shift(edit self, words: Int, plane_size: Size) {
+  @lower.shift(words, plane_size)
+  @upper.shift(words, plane_size)
 }
 
-// Flips one sublattice's sites in both stacks, for the words of the span. To fill its lanes, it may
-// go on for a few words more. A sweep is this for the sublattices 0, 1 and 2 in turn.
-pub fn Sweeper.flip_span(self, edit pair: Pair, time: Time, sublattice: Sublattice, span: Span) {
-  row = @layout.row_step
-  words = Span { start: span.start, end: span.start + span.size().round_up(lanes) }
-  coins = @coins.stream(time, sublattice, words.start)
-  edit_words(edit pair.lower, sublattice, words, row, (low_in, low_out, low_flanks) => {
-    edit_words(edit pair.upper, sublattice, words, row, (high_in, high_out, high_flanks) => {
-      flip_words(
-        edit low_in,
-        edit low_out,
-        low_flanks,
-        edit high_in,
-        edit high_out,
-        high_flanks,
-        coins,
-      )
+// Passes f the lower stack's planes and then the upper one's, from that word on.
+pub inline fn Pair.edit_planes(
+  edit self,
+  start: Size,
+  f: fn(edit [u64], edit [u64], edit [u64], edit [u64], edit [u64], edit [u64]),
+) {
+  @lower.edit_planes(start, (lower_0, lower_1, lower_2) => {
+    @upper.edit_planes(start, (upper_0, upper_1, upper_2) => {
+      f(edit lower_0, edit lower_1, edit lower_2, edit upper_0, edit upper_1, edit upper_2)
     })
   })
 }
 
-// Passes f the steps that arrive at some words' sites, those that leave them, and their flanks.
-inline fn edit_words(
-  edit bits: Bits,
-  sublattice: Sublattice,
-  words: Span,
-  row: Size,
-  f: fn(edit [u64], edit [u64], [u64]),
+// A boundary between sites, just before those whose 3 * word + sublattice is its number. A turn is
+// the flipping of one sublattice, and the boundary moves on by its speed after each.
+pub data Edge { number: Int, speed: Int = 0 }
+
+fn Edge.after(self, turns: Int) -> Edge { Edge { ..self, number: @number + turns * @speed } }
+
+// The first of a sublattice's words that's beyond the edge.
+inline fn Edge.word(self, sublattice: Sublattice) -> Size { Size(@number + 2 - sublattice) / 3 }
+
+// Some sweeps, from `time` on, of the sites between two edges. Those stay `lanes` words apart or
+// more.
+pub data Stretch { time: Time, sweeps: Size, left: Edge, right: Edge }
+
+// Leaves out any sweeps before the start.
+pub fn Stretch.since(self, start: Time) -> Stretch {
+  early = (@time - start).clamp(0, @sweeps)
+  Stretch {
+    time: @time - early,
+    sweeps: @sweeps - early,
+    left: @left.after(3 * early),
+    right: @right.after(3 * early),
+  }
+}
+
+// The work to do in a piece of the planes. Its edges count words from the piece's start.
+pub data Window {
+  first_word: Int,                          // the layout's number for the piece's first word
+  misalignment: Int where 0 <= it < lanes,  // how far that word is into its cache line
+  stretches: [Stretch; 2],
+}
+
+// Sweeps a piece of each stack's three planes. Doing both together computes each coin only once.
+pub simd fn Sweeper.run(
+  self,
+  window: Window,
+  edit lower_0: [u64],
+  edit lower_1: [u64],
+  edit lower_2: [u64],
+  edit upper_0: [u64],
+  edit upper_1: [u64],
+  edit upper_2: [u64],
 ) {
-  // Going from plane 2 to plane 0 also moves on by a word, and going back returns by one.
-  flanks_start = words.start + Int(sublattice == 2) - (row + 1)
-  arriving_start = words.start - Int(sublattice == 0)
-  size = words.size()
-  (next, previous) = ((sublattice + 1) % 3, (sublattice + 2) % 3)
-  bits.planes.edit_three(previous, sublattice, next, (arriving, leaving, flanks) => {
-    f(
-      edit arriving[arriving_start..][..size],
-      edit leaving[words.start..words.end],
-      flanks[flanks_start..][..size + 2 * row + 1],
-    )
+  require lower_1.size == lower_0.size, lower_2.size == lower_0.size
+  require upper_0.size == lower_0.size, upper_1.size == lower_0.size, upper_2.size == lower_0.size
+
+  row = @layout.row_step
+  @each_toss(window, row, lower_0.size, (sublattice, at, tosses) => {
+    flip_planes(edit lower_0, edit lower_1, edit lower_2, sublattice, at, row, tosses)
+    flip_planes(edit upper_0, edit upper_1, edit upper_2, sublattice, at, row, tosses)
   })
 }
 
-// The hot loop. Doing both stacks in it means that each coin is only computed once.
-simd fn flip_words(
-  edit low_in: [u64],
-  edit low_out: [u64],
-  low_flanks: [u64],
-  edit high_in: [u64],
-  edit high_out: [u64],
-  high_flanks: [u64],
-  first_coins: Stream,
+// Calls `visit` with each group of words to flip, and its coins. A sweep is the sublattices 0, 1
+// and 2 in turn. They're written out so that each gets its own copy of the hot loop.
+inline fn Sweeper.each_toss(
+  self,
+  window: Window,
+  row: RowStep,
+  size: Size,
+  visit: fn(Sublattice, Size, Lanes),
 ) {
-  require low_out.size == low_in.size, high_in.size == low_in.size, high_out.size == low_in.size
-  require low_flanks.size >= low_in.size, high_flanks.size == low_flanks.size
+  for stretch in window.stretches {
+    var rest = stretch
+    while rest.sweeps > 0 {
+      @turn(window, row, size, edit rest, 0, visit)
+      @turn(window, row, size, edit rest, 1, visit)
+      @turn(window, row, size, edit rest, 2, visit)
+      rest.time -= 1
+      rest.sweeps -= 1
+    }
+  }
+}
 
-  var coins = first_coins, at: Size = 0
-  while at + lanes <= low_in.size {
-    tosses = coins.next()
-    flip_lanes(edit low_in, edit low_out, low_flanks, at, tosses)
-    flip_lanes(edit high_in, edit high_out, high_flanks, at, tosses)
+// The groups in the middle are whole cache lines, and the two at the edges usually overlap those.
+// That's harmless, since flipping a site again with the same coin changes nothing.
+inline fn Sweeper.turn(
+  self,
+  window: Window,
+  row: RowStep,
+  size: Size,
+  edit rest: Stretch,
+  sublattice: Sublattice,
+  visit: fn(Sublattice, Size, Lanes),
+) {
+  (first, last) = (rest.left.word(sublattice), rest.right.word(sublattice) - lanes)
+  if not (row < first <= last < size - lanes - row) { panic("a stretch must stay in its window") }
+  var at: Size = first + lanes - (first + window.misalignment) % lanes
+  var coins = @coins.stream(rest.time, sublattice, window.first_word + at)
+  while at < last {
+    visit(sublattice, at, coins.next())
     at += lanes
+  }
+
+  coins = @coins.stream(rest.time, sublattice, window.first_word + first)
+  visit(sublattice, first, coins.next())
+  coins = @coins.stream(rest.time, sublattice, window.first_word + last)
+  visit(sublattice, last, coins.next())
+  (rest.left, rest.right) = (rest.left.after(1), rest.right.after(1))
+}
+
+// A site's leaving step is in its own plane, its arriving one in the plane before, and its flanks
+// in the plane after. Going from plane 2 to plane 0 moves on by a word, and going back returns by
+// one.
+inline fn flip_planes(
+  edit plane_0: [u64],
+  edit plane_1: [u64],
+  edit plane_2: [u64],
+  sublattice: Sublattice,
+  at: Size,
+  row: RowStep,
+  tosses: Lanes,
+) {
+  match sublattice {
+    0 => flip_lanes(
+      edit plane_2[at - 1..],
+      edit plane_0[at..],
+      plane_1[at - row - 1..],
+      row,
+      tosses,
+    )
+    1 => flip_lanes(edit plane_0[at..], edit plane_1[at..], plane_2[at - row - 1..], row, tosses)
+    else => flip_lanes(edit plane_1[at..], edit plane_2[at..], plane_0[at - row..], row, tosses)
   }
 }
 
@@ -99,21 +172,20 @@ inline fn flip_lanes(
   edit arriving: [u64],
   edit leaving: [u64],
   passing: [u64],
-  at: Size,
-  tosses: [u64; lanes],
+  row: RowStep,
+  tosses: Lanes,
 ) {
-  var arrived = [u64(0); lanes], left = [u64(0); lanes]
+  var new_arriving = [u64(0); lanes], new_leaving = [u64(0); lanes]
   for lane in 0..lanes {
-    word = at + lane
     flanks = Flanks {
-      before: passing[word].rotate_left(1),
-      after: passing[word + passing.size - leaving.size].rotate_right(1),
+      before: passing[lane].rotate_left(1),
+      after: passing[lane + 2 * row + 1].rotate_right(1),
     }
 
-    steps = flip(Steps { arriving: arriving[word], leaving: leaving[word] }, flanks, tosses[lane])
-    (arrived[lane], left[lane]) = (steps.arriving, steps.leaving)
+    steps = flip(Steps { arriving: arriving[lane], leaving: leaving[lane] }, flanks, tosses[lane])
+    (new_arriving[lane], new_leaving[lane]) = (steps.arriving, steps.leaving)
   }
 
-  for lane in 0..lanes { arriving[at + lane] = arrived[lane] }
-  for lane in 0..lanes { leaving[at + lane] = left[lane] }
+  for lane in 0..lanes { arriving[lane] = new_arriving[lane] }
+  for lane in 0..lanes { leaving[lane] = new_leaving[lane] }
 }

@@ -1,4 +1,5 @@
 import ./plain { Stack }
+import ./unbanded
 
 type Small = Int where 1 <= it <= 6
 
@@ -7,10 +8,7 @@ fn check_sweeps(take lower: Stack, take upper: Stack, seed: u64, count: Size) {
   sweeper = Sweeper.new(lower.box, seed)
   var pair = Pair { lower: lower.bits(), upper: upper.bits() }
   for time in reverse 1..count + 1 {
-    for sublattice in 0..3 {
-      sweeper.flip_span(edit pair, time, sublattice, sweeper.layout.span())
-    }
-
+    unbanded.sweep_whole(sweeper, edit pair, time)
     lower.sweep(seed, time)
     upper.sweep(seed, time)
     expect pair == Pair { lower: lower.bits(), upper: upper.bits() }
