@@ -21,7 +21,8 @@
 import parallel
 import ./coins { Time }
 import ./layout { Layout, lanes }
-import ./sweep { Edge, Pair, Stretch, Sweeper, Window }
+import ./stretch { Edge, Stretch }
+import ./sweep { Pair, Sweeper }
 
 // How the work is divided. It affects only the speed.
 pub data Plan { bands: Size where it > 0, sweeps_per_round: Size where it > 0 }
@@ -57,7 +58,7 @@ pub fn run_from(sweeper: Sweeper, plan: Plan, start: Time) -> Pair {
   layout = sweeper.layout
   bands = Bands.new(layout, plan)
   var pair = Pair.empty_and_full(layout)
-  pair.shift(bands.shift, (plan.bands + 1) * bands.width)
+  pair.shift(bands.shift, bands.part_start(plan.bands + 1))
   for round in reverse 0..start.ceil_div(plan.sweeps_per_round) + 1 {
     run_round(sweeper, bands, edit pair, round, start)
   }
@@ -69,20 +70,27 @@ pub fn run_from(sweeper: Sweeper, plan: Plan, start: Time) -> Pair {
 // Rounds count backward, as times do.
 fn run_round(sweeper: Sweeper, bands: Bands, edit pair: Pair, round: Size, start: Time) {
   first_band = round % 2
-  (skipped, size) = (first_band * bands.width, 2 * bands.width)
-  pair.edit_planes(skipped, (lower_0, lower_1, lower_2, upper_0, upper_1, upper_2) => {
-    parallel.each_index((bands.plan.bands - first_band).ceil_div(2), n => {
-      sweeper.run(
-        bands.window(first_band + 2 * n, round, start),
-        edit lower_0.chunk(n, size),
-        edit lower_1.chunk(n, size),
-        edit lower_2.chunk(n, size),
-        edit upper_0.chunk(n, size),
-        edit upper_1.chunk(n, size),
-        edit upper_2.chunk(n, size),
-      )
-    })
-  })
+  size = 2 * bands.width
+  pair.edit_planes(
+    bands.part_start(first_band),
+    (lower_0, lower_1, lower_2, upper_0, upper_1, upper_2) => {
+      parallel.each_index((bands.plan.bands - first_band).ceil_div(2), n => {
+        band = first_band + 2 * n
+        for stretch in bands.stretches(band, round) {
+          sweeper.run(
+            stretch.since(start) else continue,
+            bands.part_start(band) - bands.shift,
+            edit lower_0.chunk(n, size),
+            edit lower_1.chunk(n, size),
+            edit lower_2.chunk(n, size),
+            edit upper_0.chunk(n, size),
+            edit upper_1.chunk(n, size),
+            edit upper_2.chunk(n, size),
+          )
+        }
+      })
+    },
+  )
 }
 
 // Where the bands are. The planes are shifted along and cut into parts of `width` words. Band n
@@ -93,47 +101,39 @@ type Bands { layout: Layout, plan: Plan, width: Size, shift: Int }
 fn Bands.new(layout: Layout, plan: Plan) -> Bands {
   movable = layout.movable_span()
   sweeps = if plan.bands == 1 { 1 } else { plan.sweeps_per_round }
-  width = max(
-    movable.size().ceil_div(plan.bands),
-    max(width_for(layout, sweeps), 2 * (margin(layout) + lanes)),
-  )
+  share = max(movable.size().ceil_div(plan.bands), 3 * lanes)
+  width = max(share, max(width_for(layout, sweeps), 2 * (layout.margin() + lanes))).round_up(lanes)
   spare = (plan.bands + 1) * width - movable.size()
-  Bands { layout, plan, width, shift: spare / 2 / lanes * lanes - movable.start }
+  Bands { layout, plan, width, shift: (spare / 2).round_up(lanes) - movable.start }
 }
 
-// How many words an edge stays away from the ends of its part. That lets a band read its neighbors
-// when it's widest, and fill the lanes when it's narrowest.
-fn margin(layout: Layout) -> Size { max(layout.reach(), lanes / 2) }
+// A cache line starts just after each part's margin, so that a group of lanes fills one.
+fn Bands.part_start(self, part: Size) -> Size { @layout.margin() % lanes + part * @width }
 
 // How many numbers an edge moves by, between the first and last turns of that many sweeps.
 fn travel(layout: Layout, sweeps: Size) -> Int { (3 * sweeps - 1) * layout.neighbor_distance() }
 
 // The narrowest part in which an edge can keep moving for that many sweeps.
 fn width_for(layout: Layout, sweeps: Size) -> Size {
-  travel(layout, sweeps).ceil_div(3) + 2 * margin(layout)
+  travel(layout, sweeps).ceil_div(3) + 2 * layout.margin()
 }
 
-// What a band does in a round, leaving out any times before the start.
-fn Bands.window(self, band: Size, round: Size, start: Time) -> Window {
+// What a band does in a round: it widens, and then narrows.
+fn Bands.stretches(self, band: Size, round: Size) -> [Stretch; 2] {
   sweeps = @plan.sweeps_per_round
-  speed = @layout.neighbor_distance()
-  near = 3 * margin(@layout)
+  speed = i16(@layout.neighbor_distance())
+  near = 3 * @layout.margin()
   forth = Edge { number: near, speed }
   back = Edge { number: near + travel(@layout, sweeps), speed: -speed }
-  widening = @stretch(band, (round + 1) * sweeps, back, forth)
-  narrowing = @stretch(band, round * sweeps, forth, back)
-  Window {
-    first_word: band * @width - @shift,
-    misalignment: band * @width % lanes,
-    stretches: [widening.since(start), narrowing.since(start)],
-  }
+  [@stretch(band, (round + 1) * sweeps, back, forth), @stretch(band, round * sweeps, forth, back)]
 }
 
 // Takes each edge's path within its own part. An edge with no band beyond it stays at the wall.
 fn Bands.stretch(self, band: Size, time: Time, left: Edge, right: Edge) -> Stretch {
   movable = @layout.movable_span()
-  left_wall = min(movable.start + @shift, @width - margin(@layout))
-  right_wall = max(movable.end + @shift - band * @width, @width + margin(@layout))
+  shift = @shift - @part_start(band)
+  left_wall = min(movable.start + shift, @width - @layout.margin())
+  right_wall = max(movable.end + shift, @width + @layout.margin())
   Stretch {
     time,
     sweeps: min(@plan.sweeps_per_round, time),

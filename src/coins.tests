@@ -15,11 +15,20 @@ test "a stream gives each word's own coins, wherever it starts" (
   first: u16,
 ) {
   coins = Coins.new(seed, small_layout())
-  var stream = coins.stream(time, sublattice, first)
+  var stream = Stream.new(coins.from(first).position(time, sublattice, 0))
   for group in 0..3 {
     for lane, word in stream.next() {
       expect word == coins.of_word(time, sublattice, Int(first) + group * lanes + lane)
     }
+  }
+}
+
+test "a stream finishes two groups before it jumps" (seed: u64, time: Time) {
+  coins = Coins.new(seed, small_layout())
+  var stream = Stream.new(coins.position(time, 0, 0))
+  stream.jump_after_two(coins.position(time, 1, 5))
+  for (sublattice, word) in [(0, 0), (0, lanes), (1, 5), (1, 5 + lanes)] {
+    expect stream.next()[0] == coins.of_word(time, sublattice, word)
   }
 }
 

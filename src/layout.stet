@@ -50,6 +50,10 @@ pub fn Layout.place(self, site: Site) -> Place {
 // A site's neighbors are within this many words of it.
 pub fn Layout.reach(self) -> Size { @row_step + 1 }
 
+// How many words a sweep leaves alone at each end of a piece of the planes, so that it can read
+// their neighbors. Two margins make a whole number of groups of lanes.
+pub fn Layout.margin(self) -> Size { @reach().round_up(lanes / 2) }
+
 // The most that two neighbors' word numbers, x + stride * y, differ by.
 pub fn Layout.neighbor_distance(self) -> Size { 3 * @row_step + 2 }
 

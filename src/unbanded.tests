@@ -1,15 +1,17 @@
 // Runs the fast code with no bands. Its sweeps are compared with the plain version, and bands with
 // it.
 import ./layout { lanes }
-import ./sweep { Edge, Pair, Stretch, Sweeper, Window }
+import ./stretch { Edge, Stretch }
+import ./sweep { Pair, Sweeper }
 
 pub fn sweep_whole(sweeper: Sweeper, edit pair: Pair, time: Int) {
-  span = sweeper.layout.span()
-  (left, right) = (Edge { number: 3 * span.start }, Edge { number: 3 * (span.end + lanes) })
+  (margin, size) = (sweeper.layout.margin(), sweeper.layout.plane_size())
+  (left, right) = (Edge { number: 3 * margin }, Edge { number: 3 * (margin + size) })
   whole = Stretch { time, sweeps: 1, left, right }
-  stretches = [whole, Stretch { ..whole, sweeps: 0 }]
-  window = Window { first_word: 0, misalignment: 0, stretches }
+  pair.shift(margin, size + 2 * (margin + lanes))
   pair.edit_planes(0, (a, b, c, d, e, f) => {
-    sweeper.run(window, edit a, edit b, edit c, edit d, edit e, edit f)
+    sweeper.run(whole, -margin, edit a, edit b, edit c, edit d, edit e, edit f)
   })
+
+  pair.shift(-margin, size)
 }
