@@ -23,12 +23,19 @@ import ./coins { Time }
 import ./layout { Layout, lanes }
 import ./stretch { Edge, Stretch }
 import ./sweep { Pair, Sweeper }
+import ./workspace { Workspace }
 
 // How the work is divided. It affects only the speed.
 pub data Plan { bands: Size where it > 0, sweeps_per_round: Size where it > 0 }
 
-// Narrower bands than this, in words, would save less time than the threads' meetings take.
-const min_band_width = 24
+// With narrower bands or shorter rounds than these, threads would save less time than their
+// meetings take.
+const min_band_width = 32
+const min_round_sweeps = 4
+
+// The processor reads ahead of a loop, and would take cache lines from the next thread if that were
+// within this many words.
+const gap = 8
 
 // A band of this width works in 36 KB, which about fills a core's nearest cache.
 const cached_band_width = 384
@@ -41,7 +48,7 @@ pub fn Plan.new(layout: Layout, threads: Int) -> Plan {
   require threads > 0
 
   words = layout.movable_span().size()
-  most_pairs = words / (2 * max(min_band_width, width_for(layout, 4)))
+  most_pairs = words / (2 * max(min_band_width, width_for(layout, min_round_sweeps) + gap))
   workers = most_pairs.clamp(1, threads)
   if workers == 1 and (words <= 2 * cached_band_width or most_pairs == 0) {
     return Plan { bands: 1, sweeps_per_round: lone_round_sweeps }
@@ -49,7 +56,7 @@ pub fn Plan.new(layout: Layout, threads: Int) -> Plan {
 
   pairs_each = min(words.ceil_div(2 * cached_band_width * workers), most_pairs / workers)
   bands = 2 * workers * pairs_each
-  spare = words.ceil_div(bands) - width_for(layout, 1)
+  spare = words.ceil_div(bands).round_up(lanes) - gap - width_for(layout, 1)
   Plan { bands, sweeps_per_round: 1 + spare / layout.neighbor_distance() }
 }
 
@@ -57,21 +64,20 @@ pub fn Plan.new(layout: Layout, threads: Int) -> Plan {
 pub fn run_from(sweeper: Sweeper, plan: Plan, start: Time) -> Pair {
   layout = sweeper.layout
   bands = Bands.new(layout, plan)
-  var pair = Pair.empty_and_full(layout)
-  pair.shift(bands.shift, bands.part_start(plan.bands + 1))
+  size = bands.part_start(plan.bands + 1)
+  var stacks = Workspace.new(layout, Pair.empty_and_full(layout), bands.shift, size)
   for round in reverse 0..start.ceil_div(plan.sweeps_per_round) + 1 {
-    run_round(sweeper, bands, edit pair, round, start)
+    run_round(sweeper, bands, edit stacks, round, start)
   }
 
-  pair.shift(-bands.shift, layout.plane_size())
-  pair
+  stacks.pair()
 }
 
 // Rounds count backward, as times do.
-fn run_round(sweeper: Sweeper, bands: Bands, edit pair: Pair, round: Size, start: Time) {
+fn run_round(sweeper: Sweeper, bands: Bands, edit stacks: Workspace, round: Size, start: Time) {
   first_band = round % 2
   size = 2 * bands.width
-  pair.edit_planes(
+  stacks.edit_planes(
     bands.part_start(first_band),
     (lower_0, lower_1, lower_2, upper_0, upper_1, upper_2) => {
       parallel.each_index((bands.plan.bands - first_band).ceil_div(2), n => {
@@ -95,16 +101,22 @@ fn run_round(sweeper: Sweeper, bands: Bands, edit pair: Pair, round: Size, start
 
 // Where the bands are. The planes are shifted along and cut into parts of `width` words. Band n
 // has parts n and n + 1 to itself in its rounds, and each of its edges moves within one of those.
-type Bands { layout: Layout, plan: Plan, width: Size, shift: Int }
+type Bands { layout: Layout, plan: Plan, width: Size, shift: Size }
 
-// The room goes in the middle, so that the first and last bands have as much to do as the others.
+// The room's middle goes where the middle edge is on average, so that the first and last bands have
+// as much to do as each other. Even a narrow part has room for the three groups that a turn takes.
 fn Bands.new(layout: Layout, plan: Plan) -> Bands {
   movable = layout.movable_span()
-  sweeps = if plan.bands == 1 { 1 } else { plan.sweeps_per_round }
-  share = max(movable.size().ceil_div(plan.bands), 3 * lanes)
-  width = max(share, max(width_for(layout, sweeps), 2 * (layout.margin() + lanes))).round_up(lanes)
-  spare = (plan.bands + 1) * width - movable.size()
-  Bands { layout, plan, width, shift: (spare / 2).round_up(lanes) - movable.start }
+  used = if plan.bands == 1 { movable.size() } else { width_for(layout, plan.sweeps_per_round) }
+  share = max(movable.size().ceil_div(plan.bands), 4 * layout.margin() + 2 * lanes)
+  width = max(share, used).round_up(lanes)
+  start = (plan.bands * width + used - movable.size()) / 2
+  Bands {
+    layout,
+    plan,
+    width,
+    shift: max(start, 2 * layout.margin()).round_up(lanes) - movable.start,
+  }
 }
 
 // A cache line starts just after each part's margin, so that a group of lanes fills one.

@@ -96,22 +96,6 @@ pub fn Bits.has(self, place: Place) -> Bool {
   (@planes[place.sublattice][place.word] >> place.bit) & 1 == 1
 }
 
-pub inline fn Bits.edit_planes(edit self, start: Size, f: fn(edit [u64], edit [u64], edit [u64])) {
-  @planes.edit_three(0, 1, 2, (a, b, c) => f(edit a[start..], edit b[start..], edit c[start..]))
-}
-
-// Moves every word along by that many, into planes of a new size. Only words of 0 may fall off.
-pub fn Bits.shift(edit self, words: Int, plane_size: Size) {
-  for edit plane in @planes {
-    var moved = List.filled(plane_size, u64(0))
-    for at, word in plane {
-      if word != 0 { moved[at + words] = word }
-    }
-
-    plane = moved
-  }
-}
-
 // No two sites of the room share a bit, so flipping one can't disturb another.
 pub proof fn places_differ(layout: Layout, one: Site, other: Site) {
   require layout.hexagon.has(one), layout.hexagon.has(other), one != other

@@ -25,24 +25,6 @@ pub fn Pair.empty_and_full(layout: Layout) -> Pair {
   }
 }
 
-pub fn Pair.shift(edit self, words: Int, plane_size: Size) {
-  @lower.shift(words, plane_size)
-  @upper.shift(words, plane_size)
-}
-
-// Passes f the lower stack's planes and then the upper one's, from that word on.
-pub inline fn Pair.edit_planes(
-  edit self,
-  start: Size,
-  f: fn(edit [u64], edit [u64], edit [u64], edit [u64], edit [u64], edit [u64]),
-) {
-  @lower.edit_planes(start, (lower_0, lower_1, lower_2) => {
-    @upper.edit_planes(start, (upper_0, upper_1, upper_2) => {
-      f(edit lower_0, edit lower_1, edit lower_2, edit upper_0, edit upper_1, edit upper_2)
-    })
-  })
-}
-
 // Sweeps a window of each stack's three planes, which starts at the layout's `first_word`. Doing
 // both stacks together means that each coin is only computed once.
 pub simd fn Sweeper.run(

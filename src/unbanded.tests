@@ -3,15 +3,16 @@
 import ./layout { lanes }
 import ./stretch { Edge, Stretch }
 import ./sweep { Pair, Sweeper }
+import ./workspace { Workspace }
 
 pub fn sweep_whole(sweeper: Sweeper, edit pair: Pair, time: Int) {
   (margin, size) = (sweeper.layout.margin(), sweeper.layout.plane_size())
   (left, right) = (Edge { number: 3 * margin }, Edge { number: 3 * (margin + size) })
   whole = Stretch { time, sweeps: 1, left, right }
-  pair.shift(margin, size + 2 * (margin + lanes))
-  pair.edit_planes(0, (a, b, c, d, e, f) => {
+  var stacks = Workspace.new(sweeper.layout, pair, margin, size + 2 * (margin + lanes))
+  stacks.edit_planes(0, (a, b, c, d, e, f) => {
     sweeper.run(whole, -margin, edit a, edit b, edit c, edit d, edit e, edit f)
   })
 
-  pair.shift(-margin, size)
+  pair = stacks.pair()
 }
