@@ -60,14 +60,20 @@ pub fn Plan.new(layout: Layout, threads: Int) -> Plan {
   Plan { bands, sweeps_per_round: 1 + spare / layout.neighbor_distance() }
 }
 
+// How many times in a run to look whether the stacks have met.
+const comparisons = 100
+
 // Returns the stacks at time zero, if they were empty and full `start` sweeps before it.
 pub fn run_from(sweeper: Sweeper, plan: Plan, start: Time) -> Pair {
   layout = sweeper.layout
   bands = Bands.new(layout, plan)
   size = bands.part_start(plan.bands + 1)
   var stacks = Workspace.new(layout, Pair.empty_and_full(layout), bands.shift, size)
-  for round in reverse 0..start.ceil_div(plan.sweeps_per_round) + 1 {
+  rounds = start.ceil_div(plan.sweeps_per_round) + 1
+  rounds_per_comparison = rounds.ceil_div(comparisons)
+  for round in reverse 0..rounds {
     run_round(sweeper, bands, edit stacks, round, start)
+    if round % rounds_per_comparison == 0 { stacks.compare() }
   }
 
   stacks.pair()
@@ -77,6 +83,7 @@ pub fn run_from(sweeper: Sweeper, plan: Plan, start: Time) -> Pair {
 fn run_round(sweeper: Sweeper, bands: Bands, edit stacks: Workspace, round: Size, start: Time) {
   first_band = round % 2
   size = 2 * bands.width
+  have_met = stacks.have_met
   stacks.edit_planes(
     bands.part_start(first_band),
     (lower_0, lower_1, lower_2, upper_0, upper_1, upper_2) => {
@@ -86,6 +93,7 @@ fn run_round(sweeper: Sweeper, bands: Bands, edit stacks: Workspace, round: Size
           sweeper.run(
             stretch.since(start) else continue,
             bands.part_start(band) - bands.shift,
+            have_met,
             edit lower_0.chunk(n, size),
             edit lower_1.chunk(n, size),
             edit lower_2.chunk(n, size),

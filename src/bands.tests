@@ -43,3 +43,8 @@ test "the plans that the program picks give the same stacks too" {
     expect run_from(sweeper, Plan.new(sweeper.layout, threads), 100) == expected
   }
 }
+
+test "stacks that meet early still end up where they would have" (seed: u64, bands: Count) {
+  sweeper = Sweeper.new(Hexagon { a: 1, b: 2, c: 12 }, seed)
+  expect run_from(sweeper, Plan { bands, sweeps_per_round: 2 }, 300) == without_bands(sweeper, 300)
+}

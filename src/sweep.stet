@@ -26,11 +26,13 @@ pub fn Pair.empty_and_full(layout: Layout) -> Pair {
 }
 
 // Sweeps a window of each stack's three planes, which starts at the layout's `first_word`. Doing
-// both stacks together means that each coin is only computed once.
+// both stacks together means that each coin is only computed once. If they have met, the upper one
+// would just repeat what the lower one does, so it's left alone.
 pub simd fn Sweeper.run(
   self,
   stretch: Stretch,
   first_word: Int,
+  have_met: Bool,
   edit lower_0: [u64],
   edit lower_1: [u64],
   edit lower_2: [u64],
@@ -47,6 +49,12 @@ pub simd fn Sweeper.run(
     size: lower_0.size,
     margin: @layout.margin(),
     row_step: row,
+  }
+
+  if have_met {
+    return window.each_group(stretch, group => {
+      flip_group(edit lower_0, edit lower_1, edit lower_2, group, row)
+    })
   }
 
   window.each_group(stretch, group => {

@@ -11,7 +11,7 @@ pub fn sweep_whole(sweeper: Sweeper, edit pair: Pair, time: Int) {
   whole = Stretch { time, sweeps: 1, left, right }
   var stacks = Workspace.new(sweeper.layout, pair, margin, size + 2 * (margin + lanes))
   stacks.edit_planes(0, (a, b, c, d, e, f) => {
-    sweeper.run(whole, -margin, edit a, edit b, edit c, edit d, edit e, edit f)
+    sweeper.run(whole, -margin, false, edit a, edit b, edit c, edit d, edit e, edit f)
   })
 
   pair = stacks.pair()

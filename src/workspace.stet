@@ -3,8 +3,13 @@ import ./layout { Bits, Layout }
 import ./sweep { Pair }
 
 // The lower stack's planes, and then the upper one's. Every word is `shift` further along than the
-// layout has it.
-pub type Workspace { layout: Layout, shift: Size, planes: [[List<u64>; 3]; 2] }
+// layout has it. Once the stacks have met, the lower one stands for both.
+pub type Workspace {
+  layout: Layout,
+  shift: Size,
+  planes: [[List<u64>; 3]; 2],
+  pub readonly have_met: Bool = false,
+}
 
 // Each plane also starts this many words further into its list than the last. Lists tend to start
 // at the same place in a page, and the processor delays a load after a store to such a place.
@@ -29,7 +34,15 @@ fn padded(plane: [u64], start: Size, shift: Size, size: Size) -> List<u64> {
   words
 }
 
-pub fn Workspace.pair(self) -> Pair { Pair { lower: @bits(0), upper: @bits(1) } }
+// Stacks that are equal stay equal, even if some of their sites have had more turns than others.
+pub fn Workspace.compare(edit self) {
+  @have_met =
+    @have_met or [0, 1, 2].all(sublattice => @plane(0, sublattice) == @plane(1, sublattice))
+}
+
+pub fn Workspace.pair(self) -> Pair {
+  Pair { lower: @bits(0), upper: @bits(if @have_met { 0 } else { 1 }) }
+}
 
 fn Workspace.bits(self, stack: Size) -> Bits {
   Bits { planes: [@plane(stack, 0), @plane(stack, 1), @plane(stack, 2)] }
