@@ -24,10 +24,8 @@ pub inline fn flip(own: Steps, flanks: Flanks, coins: u64) -> Steps {
   }
 
   swapped = (own.arriving ^ coins) & flanks.after & flanks.before
-  Steps {
-    arriving: (swapped & own.leaving) | (~swapped & own.arriving),
-    leaving: (swapped & own.arriving) | (~swapped & own.leaving),
-  }
+  arriving = (swapped & own.leaving) | (~swapped & own.arriving)
+  Steps { arriving, leaving: arriving ^ own.arriving ^ own.leaving }
 }
 
 spec fn has(word: u64, bit: Int) -> Bool { 0 <= bit < 64 and (word >> bit) & 1 == 1 }

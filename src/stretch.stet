@@ -44,7 +44,8 @@ pub data Group {
   sublattice: Sublattice,
   at: Size,  // the first word
   tosses: Lanes,
-  wanted: Lanes,  // which bits are between the edges
+  wanted: Lanes,          // which bits are between the edges
+  upcoming: Int? = none,  // a word that the band will soon widen to, and that's worth fetching now
 }
 
 // Visits the stretch's groups in order. Edges that stand still get a simpler copy of the code.
@@ -63,11 +64,11 @@ inline fn Window.sweep(self, stretch: Stretch, edges_move: Bool, visit: fn(Group
   var coins = Stream.new(turn_0.coins)
   for done in 0..stretch.sweeps {
     turn_1 = @turn(stretch, done, 1, edges_move)
-    @take_turn(turn_0, 0, turn_1.coins, edit coins, edges_move, visit)
+    @take_turn(stretch, turn_0, 0, turn_1.coins, edit coins, edges_move, visit)
     turn_2 = @turn(stretch, done, 2, edges_move)
-    @take_turn(turn_1, 1, turn_2.coins, edit coins, edges_move, visit)
+    @take_turn(stretch, turn_1, 1, turn_2.coins, edit coins, edges_move, visit)
     turn_0 = @turn(stretch, done + 1, 0, edges_move)
-    @take_turn(turn_2, 2, turn_0.coins, edit coins, edges_move, visit)
+    @take_turn(stretch, turn_2, 2, turn_0.coins, edit coins, edges_move, visit)
   }
 }
 
@@ -96,6 +97,7 @@ inline fn Window.turn(
 // the next turn's, and a turn takes at least three.
 inline fn Window.take_turn(
   self,
+  stretch: Stretch,
   turn: Turn,
   sublattice: Sublattice,
   next_coins: Position,
@@ -110,7 +112,8 @@ inline fn Window.take_turn(
   }
 
   var wanted = if edges_move { lanes_from(turn.start - first) } else { all_lanes }
-  visit(Group { sublattice, at: first, tosses: coins.next(), wanted })
+  leftward = if edges_move and stretch.left.speed < 0 { @within(first - lookahead) } else { none }
+  visit(Group { sublattice, at: first, tosses: coins.next(), wanted, upcoming: leftward })
 
   var at: Size = first + lanes
   while at < last - lanes {
@@ -122,7 +125,15 @@ inline fn Window.take_turn(
   if edges_move { wanted = lanes_before(turn.end - (last - lanes)) }
   visit(Group { sublattice, at: last - lanes, tosses: coins.next(), wanted })
   if edges_move { wanted = lanes_before(turn.end - last) }
-  visit(Group { sublattice, at: last, tosses: coins.next(), wanted })
+  rightward = if edges_move and stretch.right.speed > 0 { @within(last + lookahead) } else { none }
+  visit(Group { sublattice, at: last, tosses: coins.next(), wanted, upcoming: rightward })
+}
+
+const lookahead = 3 * lanes
+
+// Fetching a word beyond the window would take it from the thread that's using it.
+inline fn Window.within(self, word: Int) -> Int? {
+  if 0 <= word < @size - lanes { word } else { none }
 }
 
 const all_lanes: Lanes = [u64.max_value(); lanes]

@@ -73,6 +73,12 @@ inline fn flip_group(
   group: Group,
   row: RowStep,
 ) {
+  if group.upcoming is some(word) {
+    plane_0.prefetch(word)
+    plane_1.prefetch(word)
+    plane_2.prefetch(word)
+  }
+
   at = group.at
   match group.sublattice {
     0 => flip_lanes(edit plane_2[at - 1..], edit plane_0[at..], plane_1[at - row - 1..], group, row)
