@@ -28,10 +28,10 @@ import ./workspace { Workspace }
 // How the work is divided. It affects only the speed.
 pub data Plan { bands: Size where it > 0, sweeps_per_round: Size where it > 0 }
 
-// With narrower bands or shorter rounds than these, threads would save less time than their
-// meetings take.
-const min_band_width = 32
-const min_round_sweeps = 4
+// A meeting of the threads takes about as long as a sweep of this many words, and a band's two
+// edges add about this many to each sweep.
+const meeting_cost = 2000
+const edges_cost = 12
 
 // The processor reads ahead of a loop, and would take cache lines from the next thread if that were
 // within this many words.
@@ -40,23 +40,35 @@ const gap = 8
 // A band of this width works in 36 KB, which about fills a core's nearest cache.
 const cached_band_width = 384
 
+// Bands aren't made narrower for the cache's sake if their rounds would be shorter than this.
+const short_round_sweeps = 8
+
 // A lone band never narrows, so its rounds can be of any length.
 const lone_round_sweeps = 64
 
-// Each thread gets as many even bands as odd ones, and the rounds are as long as those allow.
+// Uses as many of the threads as are likely to save time.
 pub fn Plan.new(layout: Layout, threads: Int) -> Plan {
   require threads > 0
 
   words = layout.movable_span().size()
-  most_pairs = words / (2 * max(min_band_width, width_for(layout, min_round_sweeps) + gap))
-  workers = most_pairs.clamp(1, threads)
-  if workers == 1 and (words <= 2 * cached_band_width or most_pairs == 0) {
-    return Plan { bands: 1, sweeps_per_round: lone_round_sweeps }
+  var best = Plan { bands: 1, sweeps_per_round: lone_round_sweeps }, least_cost = words
+  if words > 2 * cached_band_width { best = Plan.shared_by(layout, 1) else best }
+  for workers in 2..threads + 1 {
+    plan = Plan.shared_by(layout, workers) else break
+    cost = (words + plan.bands * edges_cost) / workers + meeting_cost / plan.sweeps_per_round
+    if cost < least_cost { (best, least_cost) = (plan, cost) }
   }
 
-  pairs_each = min(words.ceil_div(2 * cached_band_width * workers), most_pairs / workers)
-  bands = 2 * workers * pairs_each
-  spare = words.ceil_div(bands).round_up(lanes) - gap - width_for(layout, 1)
+  best
+}
+
+// Each worker gets as many even bands as odd ones, and the rounds are as long as those allow.
+// Returns none if the bands would be too narrow for even one sweep.
+fn Plan.shared_by(layout: Layout, workers: Size) -> Plan? {
+  words = layout.movable_span().size()
+  widest = max(cached_band_width, width_for(layout, short_round_sweeps))
+  bands = 2 * workers * words.ceil_div(2 * workers * widest)
+  spare = try Size.of(words.ceil_div(bands).round_up(lanes) - gap - width_for(layout, 1))
   Plan { bands, sweeps_per_round: 1 + spare / layout.neighbor_distance() }
 }
 

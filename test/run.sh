@@ -14,10 +14,14 @@ timeout 5 "$PROGRAM" 60 --seed 1 --out dozens.svg
 test "$(grep '<polygon' dozens.svg | cksum)" = "1822431067 620905"
 
 # These rooms are large enough to be split. STET_CORES lifts the limit of one thread for each core.
-for sides in "120" "20 170 90"; do
+for sides in "120" "20 170 90" "10 10 500" "170"; do
   "$PROGRAM" $sides --seed 7 --threads 1 --out one.svg
-  for threads in 2 3; do
+  for threads in 2 3 4; do
     STET_CORES=$threads "$PROGRAM" $sides --seed 7 --threads $threads --out several.svg
     cmp one.svg several.svg
   done
+  cat one.svg >> large.svg
 done
+
+# This sum is from the version before the tuning.
+test "$(cksum < large.svg)" = "3563284957 9838913"
