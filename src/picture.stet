@@ -1,7 +1,8 @@
 // Draws a floor as an SVG picture.
+import arrays
 import markup
 import ./floor { Floor, Tile }
-import ./hexagon { Axis, Hexagon }
+import ./hexagon { Axis, Hexagon, Site }
 
 // A tile's side is 30 units long. 26 is within 0.1% of the width that a slanted side should have,
 // and whole numbers make neighboring tiles meet exactly.
@@ -20,7 +21,7 @@ table glaze(axis: Axis) -> Str {
 }
 
 // The picture is passed on in pieces of about this size, so that it's never all in memory.
-const piece_size = 64 * 1024
+const piece_size = 16 * 1024
 
 // Passes the picture to `add`, a piece at a time.
 pub fn draw<E>(floor: Floor, title: Str, add: fn([u8]) fails E) {
@@ -29,8 +30,9 @@ pub fn draw<E>(floor: Floor, title: Str, add: fn([u8]) fails E) {
   add(opening(floor.hexagon(), title))
   for axis in Axis.all {
     piece.add("<g fill=\"{glaze(axis)}\">\n")
+    outline = outline_of(axis)
     floor.each_tile(axis, tile => {
-      piece.add_tile(rulers, tile)
+      piece.add_tile(rulers, tile.from, outline)
       if piece.size >= piece_size {
         add(piece.bytes[..piece.size])
         piece.size = 0
@@ -86,8 +88,20 @@ fn Rulers.new(hexagon: Hexagon) -> Rulers {
   }
 }
 
-// Enough for the tags between two groups, and then a tile with its padding.
-const spare_bytes = 256
+// How far along the two rulers each corner of a tile is from its first.
+type Outline = [(i8, i8); 4]
+
+// The k axis points straight up the page.
+fn outline_of(axis: Axis) -> Outline {
+  corners = Tile { from: Site { x: 0, y: 0 }, axis }.corners()
+  arrays.map(corners, corner => (i8(corner.x - corner.y), i8(corner.x + corner.y)))
+}
+
+// Enough for a tile with its padding.
+const line_bytes = 160
+
+// Enough for the tags between two groups, and then a tile.
+const spare_bytes = 2 * line_bytes
 
 // The part of the picture that hasn't been passed on yet.
 type Piece { bytes: List<u8>, size: Size = 0 }
@@ -100,14 +114,15 @@ fn Piece.add(edit self, text: Str) {
 const tile_start = `<polygon points="`
 const tile_end = "\"/>\n"
 
-inline fn Piece.add_tile(edit self, rulers: Rulers, tile: Tile) {
-  edit line = @bytes[@size..]
+inline fn Piece.add_tile(edit self, rulers: Rulers, from: Site, outline: Outline) {
+  across = i32(from.x - from.y + rulers.hexagon.b)
+  down = i32(from.x + from.y + 2 * rulers.hexagon.c)
+  edit line = @bytes[@size..][..line_bytes]
   line[..tile_start.size].copy_from(tile_start)
   var size: Size = tile_start.size
-  for corner in tile.corners() {
-    // The k axis points straight up the page.
-    put(edit line, edit size, rulers.across[corner.x - corner.y + rulers.hexagon.b])
-    put(edit line, edit size, rulers.down[corner.x + corner.y + 2 * rulers.hexagon.c])
+  for n in 0..4 {
+    put(edit line, edit size, rulers.across[Int(across) + outline[n].0])
+    put(edit line, edit size, rulers.down[Int(down) + outline[n].1])
   }
 
   size -= 1  // The last corner has no space after it.

@@ -1,4 +1,3 @@
-import ./hexagon { Site }
 import ./plain { Stack }
 
 type Small = Int where 1 <= it <= 9
@@ -65,8 +64,8 @@ test "so it is when it takes several pieces, and has long numbers" {
 
 test "the largest room's coordinates fit" {
   rulers = Rulers.new(Hexagon { a: 65_535, b: 65_535, c: 65_535 })
-  var piece = Piece { bytes: List.filled(spare_bytes / 2, u8(0)) }
-  piece.add_tile(rulers, Tile { from: Site { x: -65_535, y: -1 }, axis: :i })
+  var piece = Piece { bytes: List.filled(line_bytes, u8(0)) }
+  piece.add_tile(rulers, Site { x: -65_535, y: -1 }, outline_of(:i))
   expect piece.bytes[..piece.size].utf8()
     == "<polygon points=\"-1703884,-983040 -1703858,-983055 -1703858,-983025 -1703884,-983010\"/>\n"
 }
