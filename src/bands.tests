@@ -48,3 +48,20 @@ test "stacks that meet early still end up where they would have" (seed: u64, ban
   sweeper = Sweeper.new(Hexagon { a: 1, b: 2, c: 12 }, seed)
   expect run_from(sweeper, Plan { bands, sweeps_per_round: 2 }, 300) == without_bands(sweeper, 300)
 }
+
+// Most of these rooms are far too large to sweep.
+test "in any room, the bands reach both walls and keep their margins" (room: Hexagon, cores: u8) {
+  layout = Layout.new(room)
+  bands = Bands.new(layout, Plan.new(layout, Int(cores) + 1))
+  (movable, last) = (layout.movable_span(), bands.plan.bands - 1)
+  for band in [0, last / 2, last] {
+    first_word = bands.part_start(band) - bands.shift
+    for stretch in bands.stretches(band, 1) {
+      (left, right) = (stretch.left.number, stretch.right.number)
+      expect 3 * layout.margin() <= left <= right - 3 * lanes
+      expect right <= 3 * (2 * bands.width - layout.margin())
+      if band == 0 { expect left <= 3 * (movable.start - first_word) }
+      if band == last { expect right >= 3 * (movable.end - first_word) }
+    }
+  }
+}

@@ -13,15 +13,15 @@ pub data Flanks { before: u64, after: u64 }
 // steps is, and flipping swaps those. It then has a cube if its coin is 1, and none if it's 0.
 // The coin has to choose the outcome, and not whether to flip, or two stacks could pass each other.
 pub inline fn flip(own: Steps, flanks: Flanks, coins: u64) -> Steps {
-  tested claim every bit in 0..64 {
+  claim every bit in 0..64 {
     has(result.arriving, bit)
       == if swaps(own, flanks, coins, bit) { has(own.leaving, bit) } else { has(own.arriving, bit) }
-  }
+  } by bits
 
-  tested claim every bit in 0..64 {
+  claim every bit in 0..64 {
     has(result.leaving, bit)
       == if swaps(own, flanks, coins, bit) { has(own.arriving, bit) } else { has(own.leaving, bit) }
-  }
+  } by bits
 
   swapped = (own.arriving ^ coins) & flanks.after & flanks.before
   arriving = (swapped & own.leaving) | (~swapped & own.arriving)
