@@ -1,5 +1,4 @@
 // Draws a floor as an SVG picture.
-import arrays
 import markup
 import ./floor { Floor, Tile }
 import ./hexagon { Axis, Hexagon, Site }
@@ -93,8 +92,12 @@ type Outline = [(i8, i8); 4]
 
 // The k axis points straight up the page.
 fn outline_of(axis: Axis) -> Outline {
-  corners = Tile { from: Site { x: 0, y: 0 }, axis }.corners()
-  arrays.map(corners, corner => (i8(corner.x - corner.y), i8(corner.x + corner.y)))
+  var outline: Outline = [(0, 0); 4]
+  for n, corner in Tile { from: Site { x: 0, y: 0 }, axis }.corners() {
+    outline[n] = (i8(corner.x - corner.y), i8(corner.x + corner.y))
+  }
+
+  outline
 }
 
 // Enough for a tile with its padding.
