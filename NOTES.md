@@ -3,7 +3,8 @@
 ## Open questions
 - The spec doesn't say whether the hexagon is regular. The tool takes one side, or three.
 - Should a small floor use several threads even though that's slower? The spec asks for threads that
-  spend little time waiting, so a regular floor is only split from a side of about 90.
+  spend little time waiting, so a regular floor is only split from a side of about 100. At a
+  side of 60, giving each stack its own thread saved only 2 to 4%.
 
 ## Rules that must always hold
 1. Every floor is covered exactly: no gap, no overlap, and no tile outside the walls.
