@@ -2,7 +2,8 @@
 //
 // They are the output of SplitMix64, which can jump to any position. Each time and word has a
 // position of its own there, and a site's coin is its own bit of that output.
-import ./layout { Lanes, Layout, Sublattice, lanes }
+import ./hexagon { Site }
+import ./layout { Lanes, Layout, Sublattice, lanes, places_are_in_span, places_differ }
 
 // Times count backward. The sweep at time 1 is the last, and ends at time zero.
 pub type Time = Size
@@ -18,11 +19,15 @@ pub fn Coins.new(seed: u64, layout: Layout) -> Coins {
 
 // The same coins, for a piece of the planes that counts its words from that one.
 pub fn Coins.from(self, first_word: Int) -> Coins {
+  claim result == @counted_from(first_word)
+
   Coins { ..self, key: @position(0, 0, first_word).state }
 }
 
 // Returns the coins for the 64 sites of a word.
 pub fn Coins.of_word(self, time: Time, sublattice: Sublattice, word: Size) -> u64 {
+  claim result == @at(time, sublattice, word).coins()
+
   scramble(@position(time, sublattice, word).state)
 }
 
@@ -31,37 +36,68 @@ pub type Position { state: u64 }
 
 // The word may be in a band's margin, outside the planes. Its coins then aren't used.
 pub inline fn Coins.position(self, time: Time, sublattice: Sublattice, word: Int) -> Position {
+  claim result == @at(time, sublattice, word)
+
   number = u64(3 * time + sublattice) *% u64(@plane_size) +% u64.wrap(word)
   Position { state: @key +% number *% gamma }
 }
 
 // The coins for consecutive groups of words. The generator's two multiplications are slow to
 // finish, so three groups are under way at once, each at a different stage.
-pub type Stream { states: Lanes, mixed_once: Lanes, mixed_twice: Lanes }
+pub type Stream {
+  states: Lanes,
+  mixed_once: Lanes,
+  mixed_twice: Lanes,
+  pub readonly groups: ProofOnly<[Position; 3]>,  // where the next three start
+}
+  claim every lane in 0..lanes {
+    @mixed_twice[lane] == mix_again(mix(@groups[0].plus(lane).state))
+      and @mixed_once[lane] == mix(@groups[1].plus(lane).state)
+      and @states[lane] == @groups[2].plus(lane).state
+  }
 
 pub inline fn Stream.new(start: Position) -> Stream {
-  var stream = Stream { states: [0; lanes], mixed_once: [0; lanes], mixed_twice: [0; lanes] }
-  stream.jump_after_two(start)
-  _ = stream.next()
-  _ = stream.next()
-  stream
+  claim result.groups == [start, start.plus(lanes), start.plus(2 * lanes)]
+
+  var states = [u64(0); lanes], mixed_once = [u64(0); lanes], mixed_twice = [u64(0); lanes]
+  for lane in 0..lanes {
+    mixed_twice[lane] = mix_again(mix(start.state_after(lane)))
+    mixed_once[lane] = mix(start.state_after(lanes + lane))
+    states[lane] = start.state_after(2 * lanes + lane)
+  }
+
+  spec groups = [start, start.plus(lanes), start.plus(2 * lanes)]
+  Stream { states, mixed_once, mixed_twice, groups: proof_only(groups) }
 }
 
 // Goes on from another position, after the two groups that have already been started.
 pub inline fn Stream.jump_after_two(edit self, to: Position) {
-  for lane in 0..lanes { @states[lane] = to.state +% u64(lane) *% gamma }
+  claim @groups == [old @groups[0], old @groups[1], to]
+
+  for lane in 0..lanes { @states[lane] = to.state_after(lane) }
+  @groups = proof_only([@groups[0], @groups[1], to])
 }
 
 pub inline fn Stream.next(edit self) -> Lanes {
+  claim every lane in 0..lanes { result[lane] == (old @groups[0]).plus(lane).coins() }
+  claim @groups == [old @groups[1], old @groups[2], (old @groups[2]).plus(lanes)]
+
   var words = [u64(0); lanes]
   for lane in 0..lanes {
     words[lane] = finish(@mixed_twice[lane])
     @mixed_twice[lane] = mix_again(@mixed_once[lane])
     @mixed_once[lane] = mix(@states[lane])
-    @states[lane] = @states[lane] +% u64(lanes) *% gamma
+    @states[lane] = Position { state: @states[lane] }.state_after(lanes)
   }
 
+  @groups = proof_only([@groups[1], @groups[2], @groups[2].plus(lanes)])
   words
+}
+
+inline fn Position.state_after(self, steps: Size) -> u64 {
+  claim result == @plus(steps).state
+
+  @state +% u64(steps) *% gamma
 }
 
 fn scramble(state: u64) -> u64 { finish(mix_again(mix(state))) }
@@ -71,3 +107,100 @@ inline fn mix(state: u64) -> u64 { (state ^ (state >> 30)) *% 0xbf58_476d_1ce4_e
 inline fn mix_again(once: u64) -> u64 { (once ^ (once >> 27)) *% 0x94d0_49bb_1331_11eb }
 
 inline fn finish(twice: u64) -> u64 { twice ^ (twice >> 31) }
+
+// The rest of this file says which coin is whose, and proves that none is shared.
+
+// The position that's some steps further on, or further back.
+pub spec fn Position.plus(self, steps: Int) -> Position {
+  opaque
+  Position { state: u64((@state + steps * gamma).floor_mod(1 << 64)) }
+}
+
+// The generator's output at this position, which is 64 coins.
+pub spec fn Position.coins(self) -> u64 {
+  opaque
+  scramble(@state)
+}
+
+// Where a word's coins are. Nothing here knows of a start, a band or a thread.
+pub spec fn Coins.at(self, time: Int, sublattice: Int, word: Int) -> Position {
+  opaque
+  Position { state: @key }.plus((3 * time + sublattice) * @plane_size + word)
+}
+
+pub spec fn Coins.counted_from(self, first_word: Int) -> Coins {
+  Coins { ..self, key: Position { state: @key }.plus(first_word).state }
+}
+
+proof fn steps_add_up(position: Position, some_steps: Int, more: Int) {
+  about position.plus(some_steps).plus(more)
+  claim position.plus(some_steps).plus(more) == position.plus(some_steps + more)
+}
+
+pub proof fn words_are_consecutive(coins: Coins, time: Int, sublattice: Int, word: Int, more: Int) {
+  about coins.at(time, sublattice, word).plus(more)
+  claim coins.at(time, sublattice, word).plus(more) == coins.at(time, sublattice, word + more)
+}
+
+// A word has the same coins whichever word its band counts from.
+pub proof fn bands_share_coins(coins: Coins, first: Int, time: Int, sublattice: Int, word: Int) {
+  claim coins.counted_from(first).at(time, sublattice, word)
+    == coins.at(time, sublattice, first + word)
+}
+
+// The generator doesn't come back to a position in under 2^64 steps.
+proof fn positions_differ(position: Position, steps: Int, others: Int) {
+  require 0 <= steps < 1 << 64, 0 <= others < 1 << 64, steps != others
+
+  claim position.plus(steps) != position.plus(others)
+
+  steps_are_recovered(position, steps)
+  steps_are_recovered(position, others)
+}
+
+// Gamma is odd, so multiplying by it can be undone.
+const inverse_of_gamma: u64 = 0xf1de_83e1_9937_733d
+
+proof fn steps_are_recovered(position: Position, steps: Int) {
+  require 0 <= steps < 1 << 64
+
+  spec distance = Int(position.plus(steps).state) - position.state
+  claim (distance * inverse_of_gamma).floor_mod(1 << 64) == steps
+
+  unfold position.plus(steps)
+}
+
+// Whether the generator's cycle is long enough for all the sweeps up to that time.
+pub spec fn is_within_cycle(layout: Layout, time: Time) -> Bool {
+  3 * (time + 1) * layout.plane_size() <= 1 << 64
+}
+
+// Two sites, or one site at two times, never take the same bit from the same position.
+pub proof fn no_coin_is_shared(seed: u64, layout: Layout, one: (Time, Site), other: (Time, Site)) {
+  require layout.hexagon.has(one.1), layout.hexagon.has(other.1), one != other
+  require is_within_cycle(layout, one.0), is_within_cycle(layout, other.0)
+
+  spec coins = Coins.new(seed, layout)
+  spec here = layout.place(one.1)
+  spec there = layout.place(other.1)
+  claim here.bit != there.bit
+    or coins.at(one.0, here.sublattice, here.word)
+      != coins.at(other.0, there.sublattice, there.word)
+
+  if one.1 != other.1 { places_differ(layout, one.1, other.1) }
+  places_are_in_span(layout, one.1)
+  places_are_in_span(layout, other.1)
+  spec size = layout.plane_size()
+  spec (turn, other_turn) = (3 * one.0 + here.sublattice, 3 * other.0 + there.sublattice)
+  index_splits(turn, here.word, size)
+  index_splits(other_turn, there.word, size)
+  mul_monotonic(turn + 1, 3 * (one.0 + 1), size)
+  mul_monotonic(other_turn + 1, 3 * (other.0 + 1), size)
+  if here.bit == there.bit {
+    positions_differ(
+      Position { state: coins.key },
+      turn * size + here.word,
+      other_turn * size + there.word,
+    )
+  }
+}

@@ -113,3 +113,13 @@ pub proof fn sublattices_are_independent(layout: Layout, site: Site, axis: Axis)
 
   claim layout.place(site).sublattice != layout.place(site.ahead(axis)).sublattice
 }
+
+// Every site of the room has a word in its plane.
+pub proof fn places_are_in_span(layout: Layout, site: Site) {
+  require layout.hexagon.has(site)
+
+  claim layout.span().start <= layout.place(site).word < layout.span().end
+
+  mul_monotonic(-layout.hexagon.c, site.y, layout.row_step)
+  mul_monotonic(site.y, layout.hexagon.b, layout.row_step)
+}
