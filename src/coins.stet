@@ -128,6 +128,13 @@ pub spec fn Coins.at(self, time: Int, sublattice: Int, word: Int) -> Position {
   Position { state: @key }.plus((3 * time + sublattice) * @plane_size + word)
 }
 
+// The coins that a turn tosses for a word, which is named by 3 * word + sublattice. The turns of a
+// time's sweep are 3 * time, and the two below that.
+pub spec fn Coins.tossed(self, turn: Int, number: Int) -> u64 {
+  opaque
+  @at((turn + 2).floor_div(3), number.floor_mod(3), number.floor_div(3)).coins()
+}
+
 pub spec fn Coins.counted_from(self, first_word: Int) -> Coins {
   Coins { ..self, key: Position { state: @key }.plus(first_word).state }
 }

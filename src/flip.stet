@@ -42,7 +42,7 @@ pub spec data Levels { i: Int, j: Int, k: Int }
 pub spec data Patch { own: Int, ahead: Levels, behind: Levels }
 
 // A step ahead goes up by 1 along the side of a tile, or down by 2 across a tile.
-spec fn is_step(from: Int, to: Int) -> Bool { to == from + 1 or to == from - 2 }
+pub spec fn is_step(from: Int, to: Int) -> Bool { to == from + 1 or to == from - 2 }
 
 // Whether it could be part of a stack. The three steps around a triangle add up to nothing, so just
 // one of them is across a tile: each of the six triangles is covered once.
@@ -96,7 +96,7 @@ pub proof fn flip_leaves_a_wall(own: Steps, flanks: Flanks, coins: u64, bit: Int
 }
 
 // A site's levels in any two stacks differ by whole cubes, which is a multiple of 3.
-spec fn is_under(lower: Patch, upper: Patch) -> Bool {
+pub spec fn is_under(lower: Patch, upper: Patch) -> Bool {
   (upper.own - lower.own) % 3 == 0
     and lower.own <= upper.own
     and are_under(lower.ahead, upper.ahead)

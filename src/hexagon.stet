@@ -32,6 +32,8 @@ pub fn Site.behind(self, axis: Axis) -> Site { Site { x: @x - axis.dx, y: @y - a
 
 // Whether the site is in the room or on a wall.
 pub fn Hexagon.has(self, site: Site) -> Bool {
+  claim result == @contains(site.x, site.y)
+
   -@c <= site.x <= @a and -@c <= site.y <= @b and -@b <= site.x - site.y <= @a
 }
 
@@ -71,5 +73,25 @@ pub fn Hexagon.tile_count(self) -> Int { @a * @b + @b * @c + @c * @a }
 pub fn Hexagon.empty_level(self, site: Site) -> Int {
   require @has(site)
 
+  claim result == lowest_level(site.x, site.y)
+
   site.x + site.y + 3 * max(0, max(-site.x, -site.y))
+}
+
+// The same words for proofs, whose coordinates can be of any size.
+
+pub inline spec fn Hexagon.contains(self, x: Int, y: Int) -> Bool {
+  -@c <= x <= @a and -@c <= y <= @b and -@b <= x - y <= @a
+}
+
+// Whether the site is in the room, and not on a wall.
+pub inline spec fn Hexagon.surrounds(self, x: Int, y: Int) -> Bool {
+  -@c < x < @a and -@c < y < @b and -@b < x - y < @a
+}
+
+// A site's levels when the box is empty, and when it's full. They're the same on a wall.
+pub spec fn lowest_level(x: Int, y: Int) -> Int { x + y + 3 * max(0, max(-x, -y)) }
+
+pub spec fn Hexagon.highest_level(self, x: Int, y: Int) -> Int {
+  x + y + 3 * min(@c, min(@a - x, @b - y))
 }

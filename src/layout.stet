@@ -38,6 +38,7 @@ pub fn Layout.new(hexagon: Hexagon) -> Layout {
 
 pub fn Layout.place(self, site: Site) -> Place {
   claim result.sublattice == (site.x + site.y).floor_mod(3)
+  claim 3 * result.word + result.sublattice == @number(site.x, site.y)
 
   number = site.x + (3 * @row_step + 1) * site.y
   Place {
@@ -46,6 +47,9 @@ pub fn Layout.place(self, site: Site) -> Place {
     bit: site.y.floor_mod(64),
   }
 }
+
+// Counts along all three planes together: this is 3 * word + sublattice.
+pub spec fn Layout.number(self, x: Int, y: Int) -> Int { 3 * @origin() + x + y + 3 * @row_step * y }
 
 // A site's neighbors are within this many words of it.
 pub fn Layout.reach(self) -> Size { @row_step + 1 }
