@@ -127,3 +127,56 @@ pub proof fn places_are_in_span(layout: Layout, site: Site) {
   mul_monotonic(-layout.hexagon.c, site.y, layout.row_step)
   mul_monotonic(site.y, layout.hexagon.b, layout.row_step)
 }
+
+// The row of the room's site that has this bit, if there is one.
+pub spec fn Layout.row_at(self, number: Int, bit: Int) -> Int? {
+  opaque
+
+  claim if result is some(y) { @is_row_of(number, bit, y) }
+  claim every y in -@hexagon.c..@hexagon.b + 1 {
+    result is not none or not @is_row_of(number, bit, y)
+  }
+
+  rows = range_list(-@hexagon.c, @hexagon.b + 1)
+  prove every y in -@hexagon.c..@hexagon.b + 1 { rows[y + @hexagon.c] == y }
+  rows.first_where(y => @is_row_of(number, bit, y))
+}
+
+pub spec fn Layout.is_row_of(self, number: Int, bit: Int, y: Int) -> Bool {
+  y.floor_mod(64) == bit and @hexagon.contains(number - @number(0, y), y)
+}
+
+pub proof fn Layout.finds_row(self, x: Int, y: Int) {
+  require @hexagon.contains(x, y)
+
+  claim @row_at(@number(x, y), y.floor_mod(64)) == y
+
+  prove @is_row_of(@number(x, y), y.floor_mod(64), y)
+
+  if @row_at(@number(x, y), y.floor_mod(64)) is some(row) { @rows_are_apart(y, row) }
+}
+
+// Two rows that use the same bit start at least 64 strides apart.
+pub proof fn Layout.rows_are_apart(self, y: Int, other: Int) {
+  require y.floor_mod(64) == other.floor_mod(64)
+
+  spec distance = 64 * (3 * @row_step + 1)
+  claim y == other
+    or (y >= other + 64 and @number(0, y) >= @number(0, other) + distance)
+    or (other >= y + 64 and @number(0, other) >= @number(0, y) + distance)
+
+  if y >= other + 64 { mul_monotonic(other + 64, y, @row_step) }
+  if other >= y + 64 { mul_monotonic(y + 64, other, @row_step) }
+}
+
+// The movable span has every site that's inside the walls.
+pub proof fn Layout.is_movable(self, x: Int, y: Int) {
+  claim if @hexagon.surrounds(x, y) {
+    3 * @movable_span().start <= @number(x, y) < 3 * @movable_span().end
+  }
+
+  if @hexagon.surrounds(x, y) {
+    mul_monotonic(1 - @hexagon.c, y, @row_step)
+    mul_monotonic(y, @hexagon.b - 1, @row_step)
+  }
+}
