@@ -165,7 +165,7 @@ fn Bands.stretch(self, band: Size, time: Time, left: Edge, right: Edge) -> Stret
   movable = @layout.movable_span()
   shift = @shift - @part_start(band)
   left_wall = min(movable.start + shift, @width - @layout.margin())
-  right_wall = max(movable.end + shift, @width + @layout.margin())
+  right_wall = max(movable.end + shift, max(@width + @layout.margin(), left_wall + 3 * lanes))
   Stretch {
     time,
     sweeps: min(@plan.sweeps_per_round, time),

@@ -56,8 +56,12 @@ pub type Stream {
       and @states[lane] == @groups[2].plus(lane).state
   }
 
+pub spec fn Stream.starts_at(self, start: Position) -> Bool {
+  @groups[0] == start and @groups[1] == start.plus(lanes) and @groups[2] == @groups[1].plus(lanes)
+}
+
 pub inline fn Stream.new(start: Position) -> Stream {
-  claim result.groups == [start, start.plus(lanes), start.plus(2 * lanes)]
+  claim result.starts_at(start)
 
   var states = [u64(0); lanes], mixed_once = [u64(0); lanes], mixed_twice = [u64(0); lanes]
   for lane in 0..lanes {
@@ -79,7 +83,7 @@ pub inline fn Stream.jump_after_two(edit self, to: Position) {
 }
 
 pub inline fn Stream.next(edit self) -> Lanes {
-  claim every lane in 0..lanes { result[lane] == (old @groups[0]).plus(lane).coins() }
+  claim (old @groups[0]).starts(result)
   claim @groups == [old @groups[1], old @groups[2], (old @groups[2]).plus(lanes)]
 
   var words = [u64(0); lanes]
@@ -122,6 +126,12 @@ pub spec fn Position.coins(self) -> u64 {
   scramble(@state)
 }
 
+// Whether these are the outputs from this position on.
+pub spec fn Position.starts(self, group: Lanes) -> Bool {
+  opaque
+  every lane in 0..lanes { group[lane] == @plus(lane).coins() }
+}
+
 // Where a word's coins are. Nothing here knows of a start, a band or a thread.
 pub spec fn Coins.at(self, time: Int, sublattice: Int, word: Int) -> Position {
   opaque
@@ -145,8 +155,24 @@ proof fn steps_add_up(position: Position, some_steps: Int, more: Int) {
 }
 
 pub proof fn words_are_consecutive(coins: Coins, time: Int, sublattice: Int, word: Int, more: Int) {
-  about coins.at(time, sublattice, word).plus(more)
   claim coins.at(time, sublattice, word).plus(more) == coins.at(time, sublattice, word + more)
+}
+
+pub proof fn lane_has_its_coins(
+  coins: Coins,
+  time: Int,
+  sublattice: Int,
+  word: Int,
+  group: Lanes,
+  lane: Int,
+) {
+  require coins.at(time, sublattice, word).starts(group), 0 <= sublattice < 3, 0 <= lane < lanes
+
+  claim group[lane] == coins.tossed(3 * time - sublattice, 3 * (word + lane) + sublattice)
+
+  words_are_consecutive(coins, time, sublattice, word, lane)
+  unfold coins.at(time, sublattice, word).starts(group)
+  unfold coins.tossed(3 * time - sublattice, 3 * (word + lane) + sublattice)
 }
 
 // A word has the same coins whichever word its band counts from.

@@ -1,15 +1,17 @@
 // Runs two stacks of cubes forward under the same coins.
-import ./coins { Coins }
+import ./coins { Coins, Stream, lane_has_its_coins, words_are_consecutive }
 import ./flip { Flanks, Steps, flip }
+import ./grout { flip_word }
 import ./hexagon { Hexagon }
-import ./layout { Bits, Layout, RowStep, lanes }
-import ./stretch { Group, Stretch, Window }
+import ./layout { Bits, Lanes, Layout, RowStep, lanes }
+import ./stretch { Group, Stretch, Turn, Window, all_lanes, masks }
+import ./words { flipped, flipped_word, flips_join, one_more_turn, swept, woven, woven_at }
 
 // Each stack says which of its steps along the i axis are grout.
 pub data Pair { lower: Bits, upper: Bits }
 
 // All that a sweep reads, apart from the stacks.
-pub type Sweeper { pub readonly layout: Layout, coins: Coins }
+pub type Sweeper { pub readonly layout: Layout, pub readonly coins: Coins }
 
 pub fn Sweeper.new(hexagon: Hexagon, seed: u64) -> Sweeper {
   layout = Layout.new(hexagon)
@@ -43,23 +45,162 @@ pub simd fn Sweeper.run(
   require lower_1.size == lower_0.size, lower_2.size == lower_0.size
   require upper_0.size == lower_0.size, upper_1.size == lower_0.size, upper_2.size == lower_0.size
 
-  row = @layout.row_step
-  window = Window {
+  spec area = @window(first_word, old lower_0.size)
+  proved require area.fits(stretch)
+  claim never panics
+  claim woven(lower_0, lower_1, lower_2)
+    == swept(woven(old lower_0, old lower_1, old lower_2), area, stretch, 3 * stretch.sweeps)
+  claim have_met
+    or woven(upper_0, upper_1, upper_2)
+      == swept(woven(old upper_0, old upper_1, old upper_2), area, stretch, 3 * stretch.sweeps)
+
+  window = @window(first_word, lower_0.size)
+  specialize(have_met, stretch.has_moving_edge(), (is_pair, edges_move) => {
+    sweep(
+      window,
+      stretch,
+      is_pair,
+      edges_move,
+      edit lower_0,
+      edit lower_1,
+      edit lower_2,
+      edit upper_0,
+      edit upper_1,
+      edit upper_2,
+    )
+  })
+}
+
+// Passes on the two choices as constants, so that each combination gets its own copy of the code.
+inline fn specialize(have_met: Bool, edges_move: Bool, f: fn(Bool, Bool)) {
+  match (have_met, edges_move) {
+    (true, true) => f(false, true)
+    (true, false) => f(false, false)
+    (false, true) => f(true, true)
+    (false, false) => f(true, false)
+  }
+}
+
+pub inline fn Sweeper.window(self, first_word: Int, size: Size) -> Window {
+  Window {
     coins: @coins.from(first_word),
-    size: lower_0.size,
+    size,
     margin: @layout.margin(),
-    row_step: row,
+    row_step: @layout.row_step,
+  }
+}
+
+spec fn fill(window: Window, plane_0: [u64], plane_1: [u64], plane_2: [u64]) -> Bool {
+  plane_0.size == window.size and plane_1.size == window.size and plane_2.size == window.size
+}
+
+inline fn sweep(
+  window: Window,
+  stretch: Stretch,
+  is_pair: Bool,
+  edges_move: Bool,
+  edit lower_0: [u64],
+  edit lower_1: [u64],
+  edit lower_2: [u64],
+  edit upper_0: [u64],
+  edit upper_1: [u64],
+  edit upper_2: [u64],
+) {
+  spec lower = woven(old lower_0, old lower_1, old lower_2)
+  spec upper = woven(old upper_0, old upper_1, old upper_2)
+  proved require fill(window, lower_0, lower_1, lower_2), fill(window, upper_0, upper_1, upper_2)
+  proved require window.fits(stretch), edges_move == stretch.has_moving_edge()
+  claim never panics
+  claim woven(lower_0, lower_1, lower_2) == swept(lower, window, stretch, 3 * stretch.sweeps)
+  claim if is_pair {
+    woven(upper_0, upper_1, upper_2) == swept(upper, window, stretch, 3 * stretch.sweeps)
   }
 
-  if have_met {
-    return window.each_group(stretch, group => {
-      flip_group(edit lower_0, edit lower_1, edit lower_2, group, row)
-    })
+  var words = window.words(stretch, 0, 0, edges_move)
+  var coins = Stream.new(words.coins)
+  stretch.each_turn((taken, sublattice, sweeps_before_next) => {
+    invariant window.are_words_of(stretch, taken, words), coins.starts_at(words.coins)
+    invariant woven(lower_0, lower_1, lower_2) == swept(lower, window, stretch, taken)
+    invariant if is_pair {
+      woven(upper_0, upper_1, upper_2) == swept(upper, window, stretch, taken)
+    }
+
+    next = window.words(stretch, sweeps_before_next, (sublattice + 1) % 3, edges_move)
+    turn = Turn { sublattice, words, next_coins: next.coins, edges_move }
+    proof window.can_take_each_turn(stretch, taken, turn)
+    take_turn(
+      window,
+      stretch,
+      turn,
+      edit coins,
+      is_pair,
+      edit lower_0,
+      edit lower_1,
+      edit lower_2,
+      edit upper_0,
+      edit upper_1,
+      edit upper_2,
+    )
+    proof one_more_turn(lower, window, stretch, taken, words)
+    proof one_more_turn(upper, window, stretch, taken, words)
+    words = next
+  })
+}
+
+inline fn take_turn(
+  window: Window,
+  stretch: Stretch,
+  turn: Turn,
+  edit coins: Stream,
+  is_pair: Bool,
+  edit lower_0: [u64],
+  edit lower_1: [u64],
+  edit lower_2: [u64],
+  edit upper_0: [u64],
+  edit upper_1: [u64],
+  edit upper_2: [u64],
+) {
+  spec lower = woven(old lower_0, old lower_1, old lower_2)
+  spec upper = woven(old upper_0, old upper_1, old upper_2)
+  spec number = 3 * turn.words.time - turn.sublattice
+  spec start = turn.words.start
+  spec end = turn.words.end
+  proved require fill(window, lower_0, lower_1, lower_2), fill(window, upper_0, upper_1, upper_2)
+  proved require window.can_take(turn), coins.starts_at(turn.words.coins)
+  claim never panics
+  claim woven(lower_0, lower_1, lower_2) == flipped(lower, window, number, start, end)
+  claim if is_pair {
+    woven(upper_0, upper_1, upper_2) == flipped(upper, window, number, start, end)
   }
 
-  window.each_group(stretch, group => {
-    flip_group(edit lower_0, edit lower_1, edit lower_2, group, row)
-    flip_group(edit upper_0, edit upper_1, edit upper_2, group, row)
+  claim coins.starts_at(turn.next_coins)
+
+  proof unfold window.can_take(turn)
+  prove masks(all_lanes, 0, lanes)
+  spec first = turn.words.first_group
+  spec last = turn.words.last_group()
+  window.each_group(stretch, turn, (at, group) => {
+    invariant first <= at <= last, (at - first).floor_mod(lanes) == 0
+    invariant if at < last {
+      coins.starts_at(window.coins.at(turn.words.time, turn.sublattice, at))
+    }
+
+    invariant woven(lower_0, lower_1, lower_2)
+      == flipped(lower, window, number, start, min(at, end))
+    invariant if is_pair {
+      woven(upper_0, upper_1, upper_2) == flipped(upper, window, number, start, min(at, end))
+    }
+
+    if group.is_second_last { coins.jump_after_two(turn.next_coins) }
+    tosses = coins.next()
+    proof words_are_consecutive(window.coins, turn.words.time, turn.sublattice, at, lanes)
+    flip_group(edit lower_0, edit lower_1, edit lower_2, window, turn, at, group, tosses)
+    if is_pair {
+      flip_group(edit upper_0, edit upper_1, edit upper_2, window, turn, at, group, tosses)
+    }
+
+    proof flips_join(lower, window, number, start, end, at)
+    proof flips_join(upper, window, number, start, end, at)
   })
 }
 
@@ -70,20 +211,64 @@ inline fn flip_group(
   edit plane_0: [u64],
   edit plane_1: [u64],
   edit plane_2: [u64],
+  window: Window,
+  turn: Turn,
+  at: Size,
   group: Group,
-  row: RowStep,
+  tosses: Lanes,
 ) {
+  spec before = woven(old plane_0, old plane_1, old plane_2)
+  spec number = 3 * turn.words.time - turn.sublattice
+  spec start = max(at, turn.words.start)
+  spec end = min(at + lanes, turn.words.end)
+  proved require fill(window, plane_0, plane_1, plane_2)
+  proved require window.row_step < at < window.size - lanes - window.row_step
+  proved require window.coins.at(turn.words.time, turn.sublattice, at).starts(tosses)
+  proved require masks(group.wanted, start - at, end - at)
+  claim never panics
+  claim woven(plane_0, plane_1, plane_2) == flipped(before, window, number, start, end)
+
   if group.upcoming is some(word) {
     plane_0.prefetch(word)
     plane_1.prefetch(word)
     plane_2.prefetch(word)
   }
 
-  at = group.at
-  match group.sublattice {
-    0 => flip_lanes(edit plane_2[at - 1..], edit plane_0[at..], plane_1[at - row - 1..], group, row)
-    1 => flip_lanes(edit plane_0[at..], edit plane_1[at..], plane_2[at - row - 1..], group, row)
-    else => flip_lanes(edit plane_1[at..], edit plane_2[at..], plane_0[at - row..], group, row)
+  proof unfold masks(group.wanted, start - at, end - at)
+  (row, wanted) = (window.row_step, group.wanted)
+  match turn.sublattice {
+    0 => flip_lanes(
+      edit plane_2[at - 1..],
+      edit plane_0[at..],
+      plane_1[at - row - 1..],
+      wanted,
+      tosses,
+      row,
+    )
+    1 => flip_lanes(
+      edit plane_0[at..],
+      edit plane_1[at..],
+      plane_2[at - row - 1..],
+      wanted,
+      tosses,
+      row,
+    )
+    else =>
+      flip_lanes(edit plane_1[at..], edit plane_2[at..], plane_0[at - row..], wanted, tosses, row)
+  }
+
+  prove every n in 0..3 * window.size {
+    woven(plane_0, plane_1, plane_2)[n] == flipped_word(before, window, number, start, end, n)
+  } by {
+    spec word = (n + 1 - turn.sublattice).floor_div(3)
+    if start <= word < end {
+      lane_has_its_coins(window.coins, turn.words.time, turn.sublattice, at, tosses, word - at)
+      woven_at(old plane_0, old plane_1, old plane_2, word)
+      woven_at(old plane_0, old plane_1, old plane_2, word - row)
+      woven_at(old plane_0, old plane_1, old plane_2, word + row)
+    }
+
+    cases turn.sublattice, n % 3
   }
 }
 
@@ -93,21 +278,72 @@ inline fn flip_lanes(
   edit arriving: [u64],
   edit leaving: [u64],
   passing: [u64],
-  group: Group,
+  wanted: Lanes,
+  tosses: Lanes,
   row: RowStep,
 ) {
+  proved require arriving.size >= lanes, leaving.size >= lanes, passing.size > lanes + 2 * row
+  proved require every lane in 0..lanes { wanted[lane] == 0 or wanted[lane] == u64.max_value() }
+
+  claim never panics
+  claim every lane in 0..arriving.size {
+    arriving[lane]
+      == if lane < lanes {
+        flipped_lane(old arriving, old leaving, passing, wanted, tosses, row, lane).arriving
+      } else {
+        (old arriving)[lane]
+      }
+  }
+
+  claim every lane in 0..leaving.size {
+    leaving[lane]
+      == if lane < lanes {
+        flipped_lane(old arriving, old leaving, passing, wanted, tosses, row, lane).leaving
+      } else {
+        (old leaving)[lane]
+      }
+  }
+
   var new_arriving = [u64(0); lanes], new_leaving = [u64(0); lanes]
   for lane in 0..lanes {
+    invariant every done in 0..lane {
+      Steps { arriving: new_arriving[done], leaving: new_leaving[done] }
+        == flipped_lane(arriving, leaving, passing, wanted, tosses, row, done)
+    }
+
     flanks = Flanks {
-      before: passing[lane].rotate_left(1) & group.wanted[lane],
+      before: passing[lane].rotate_left(1) & wanted[lane],
       after: passing[lane + 2 * row + 1].rotate_right(1),
     }
 
     own = Steps { arriving: arriving[lane], leaving: leaving[lane] }
-    steps = flip(own, flanks, group.tosses[lane])
+    steps = flip(own, flanks, tosses[lane])
+    prove steps == flipped_lane(arriving, leaving, passing, wanted, tosses, row, lane)
     (new_arriving[lane], new_leaving[lane]) = (steps.arriving, steps.leaving)
   }
 
   for lane in 0..lanes { arriving[lane] = new_arriving[lane] }
   for lane in 0..lanes { leaving[lane] = new_leaving[lane] }
+}
+
+spec fn flipped_lane(
+  arriving: [u64],
+  leaving: [u64],
+  passing: [u64],
+  wanted: Lanes,
+  tosses: Lanes,
+  row: Int,
+  lane: Int,
+) -> Steps {
+  require 0 <= lane < lanes,
+    0 <= row,
+    lane < arriving.size,
+    lane < leaving.size,
+    lane + 2 * row + 1 < passing.size
+
+  if wanted[lane] == 0 {
+    return Steps { arriving: arriving[lane], leaving: leaving[lane] }
+  }
+
+  flip_word(arriving[lane], leaving[lane], passing[lane], passing[lane + 2 * row + 1], tosses[lane])
 }

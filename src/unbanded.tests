@@ -6,7 +6,8 @@ import ./sweep { Pair, Sweeper }
 import ./workspace { Workspace }
 
 pub fn sweep_whole(sweeper: Sweeper, edit pair: Pair, time: Int) {
-  (margin, size) = (sweeper.layout.margin(), sweeper.layout.plane_size())
+  margin = sweeper.layout.margin()
+  size = max(sweeper.layout.plane_size().round_up(lanes), 3 * lanes)
   (left, right) = (Edge { number: 3 * margin }, Edge { number: 3 * (margin + size) })
   whole = Stretch { time, sweeps: 1, left, right }
   var stacks = Workspace.new(sweeper.layout, pair, margin, size + 2 * (margin + lanes))
