@@ -21,8 +21,9 @@
 import parallel
 import ./coins { Time }
 import ./layout { Layout, lanes }
+import ./pair { Pair }
 import ./stretch { Edge, Stretch }
-import ./sweep { Pair, Sweeper }
+import ./sweep { Sweeper }
 import ./workspace { Workspace }
 
 // How the work is divided. It affects only the speed.

@@ -10,10 +10,10 @@ import ./hexagon { Hexagon, lowest_level }
 import ./layout { Layout }
 
 // A stack to start from. Any other than the first two lists its levels, by x and y.
-pub spec type Stack = empty | full | other(SpecMap<(Int, Int), Int>)
+pub spec type Shape = empty | full | other(SpecMap<(Int, Int), Int>)
 
 // A stack that's shuffled from `start` on.
-pub spec data Shuffle { layout: Layout, coins: Coins, stack: Stack, start: Int }
+pub spec data Shuffle { layout: Layout, coins: Coins, stack: Shape, start: Int }
 
 // The level of a site at that turn.
 pub spec fn Shuffle.level(self, turn: Int, x: Int, y: Int) -> Int {

@@ -2,7 +2,7 @@
 // cubes. Words are named by their numbers, 3 * word + sublattice. None of this is compiled.
 import ./cubes { Shuffle, one_toss, patch_is_tiled, site_fits, stays_a_stack }
 import ./flip { Flanks, Steps, after_toss, flip, flip_leaves_a_wall, flip_moves_a_cube }
-import ./layout { Layout }
+import ./layout { Bits, Layout }
 
 // Whether the step along i from this site is in the room, and follows the side of a tile.
 pub spec fn has_grout(shuffle: Shuffle, turn: Int, x: Int, y: Int) -> Bool {
@@ -284,4 +284,28 @@ pub proof fn word_stays(shuffle: Shuffle, turn: Int, number: Int) {
   }
 
   same_bits(word(shuffle, turn - 1, number), word(shuffle, turn, number))
+}
+
+// Whether these bits are the stack at that turn.
+pub spec fn packs(bits: Bits, shuffle: Shuffle, turn: Int) -> Bool {
+  opaque
+  shuffle.layout.fits(bits) and every number in 0..3 * shuffle.layout.plane_size() {
+    bits.word(number) == word(shuffle, turn, number)
+  }
+}
+
+// No site has a word outside the planes.
+pub proof fn nothing_is_outside(shuffle: Shuffle, turn: Int, number: Int) {
+  require number < 0 or number >= 3 * shuffle.layout.plane_size()
+
+  claim word(shuffle, turn, number) == 0
+
+  prove every bit in 0..64 { not is_set(shuffle, turn, number, bit) } by {
+    unfold is_set(shuffle, turn, number, bit)
+    if shuffle.layout.row_at(number, bit) is some(y) {
+      shuffle.layout.is_in_planes(number - shuffle.layout.number(0, y), y)
+    }
+  }
+
+  same_bits(word(shuffle, turn, number), 0)
 }

@@ -84,19 +84,72 @@ fn Layout.origin(self) -> Int { @reach() + ((3 * @row_step + 2) * @hexagon.c).ce
 pub data Bits { planes: [List<u64>; 3] }
 
 pub fn Layout.pack(self, is_set: fn(Site) -> Bool) -> Bits {
+  claim @has_packed(result, is_set, @hexagon.b + 1, 0)
+
   plane = List.filled(@plane_size(), u64(0))
   var bits = Bits { planes: [plane, plane, plane] }
-  @hexagon.each_site(site => {
-    place = @place(site)
-    if is_set(site) {
-      bits.planes[place.sublattice][place.word] |= u64(1) << place.bit
+  for y in -@hexagon.c..@hexagon.b + 1 {
+    invariant @has_packed(bits, is_set, y, -@hexagon.c)
+
+    for x in @hexagon.first_x(y)..@hexagon.last_x(y) + 1 {
+      invariant @has_packed(bits, is_set, y, x)
+
+      if is_set(Site { x, y }) { bits.add(@place(Site { x, y })) }
+      proof @finds_row(x, y)
     }
-  })
+  }
 
   bits
 }
 
+// Whether just the chosen sites' bits are set, among those that come before (end_x, end_y).
+pub spec fn Layout.has_packed(
+  self,
+  bits: Bits,
+  is_set: fn(Site) -> Bool,
+  end_y: Int,
+  end_x: Int,
+) -> Bool {
+  @fits(bits) and every number in 0..3 * @plane_size() {
+    every bit in 0..64 {
+      has_bit(bits.word(number), bit)
+        == (@row_at(number, bit) is some(y)
+          and (y < end_y or (y == end_y and number - @number(0, y) < end_x))
+          and is_set(Site { x: number - @number(0, y), y }))
+    }
+  }
+}
+
+pub spec fn Layout.fits(self, bits: Bits) -> Bool {
+  bits.planes[0].size == @plane_size()
+    and bits.planes[1].size == @plane_size()
+    and bits.planes[2].size == @plane_size()
+}
+
+pub spec fn Bits.word(self, number: Int) -> u64 {
+  @planes[number.floor_mod(3)].get(number.floor_div(3)) else 0
+}
+
+fn Bits.add(edit self, place: Place) {
+  claim every sublattice in 0..3 {
+    @planes[sublattice].size == (old self).planes[sublattice].size
+  }
+
+  claim every number in 0..3 * @planes[0].size {
+    every bit in 0..64 {
+      has_bit(@word(number), bit)
+        == (has_bit((old self).word(number), bit)
+          or (number == 3 * place.word + place.sublattice and bit == place.bit))
+    }
+  }
+
+  proof set_bit_if(@word(3 * place.word + place.sublattice), place.bit, true)
+  @planes[place.sublattice][place.word] |= u64(1) << place.bit
+}
+
 pub fn Bits.has(self, place: Place) -> Bool {
+  claim result == has_bit(@word(3 * place.word + place.sublattice), place.bit)
+
   (@planes[place.sublattice][place.word] >> place.bit) & 1 == 1
 }
 
@@ -179,4 +232,13 @@ pub proof fn Layout.is_movable(self, x: Int, y: Int) {
     mul_monotonic(1 - @hexagon.c, y, @row_step)
     mul_monotonic(y, @hexagon.b - 1, @row_step)
   }
+}
+
+pub proof fn Layout.is_in_planes(self, x: Int, y: Int) {
+  require @hexagon.contains(x, y)
+
+  claim 0 <= @number(x, y) < 3 * @plane_size()
+
+  mul_monotonic(-@hexagon.c, y, @row_step)
+  mul_monotonic(y, @hexagon.b, @row_step)
 }

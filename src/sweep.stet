@@ -1,14 +1,12 @@
 // Runs two stacks of cubes forward under the same coins.
 import ./coins { Coins, Stream, lane_has_its_coins, words_are_consecutive }
+import ./cubes { Shape, Shuffle }
 import ./flip { Flanks, Steps, flip }
 import ./grout { flip_word }
 import ./hexagon { Hexagon }
-import ./layout { Bits, Lanes, Layout, RowStep, lanes }
+import ./layout { Lanes, Layout, RowStep, lanes }
 import ./stretch { Group, Stretch, Turn, Window, all_lanes, masks }
 import ./words { flipped, flipped_word, flips_join, one_more_turn, swept, woven, woven_at }
-
-// Each stack says which of its steps along the i axis are grout.
-pub data Pair { lower: Bits, upper: Bits }
 
 // All that a sweep reads, apart from the stacks.
 pub type Sweeper { pub readonly layout: Layout, pub readonly coins: Coins }
@@ -18,13 +16,9 @@ pub fn Sweeper.new(hexagon: Hexagon, seed: u64) -> Sweeper {
   Sweeper { layout, coins: Coins.new(seed, layout) }
 }
 
-// Every row has `a` steps of grout. They come last in the empty stack, and first in the full one.
-pub fn Pair.empty_and_full(layout: Layout) -> Pair {
-  room = layout.hexagon
-  Pair {
-    lower: layout.pack(site => 0 < room.last_x(site.y) - site.x <= room.a),
-    upper: layout.pack(site => site.x - room.first_x(site.y) < room.a),
-  }
+// What a stack goes through under this sweeper's coins, from that start on.
+pub spec fn Sweeper.shuffle(self, stack: Shape, start: Int) -> Shuffle {
+  Shuffle { layout: @layout, coins: @coins, stack, start }
 }
 
 // Sweeps a window of each stack's three planes, which starts at the layout's `first_word`. Doing

@@ -1,3 +1,4 @@
+import ./pair { Pair }
 import ./plain { Stack }
 import ./unbanded
 
@@ -14,12 +15,6 @@ fn check_sweeps(take lower: Stack, take upper: Stack, seed: u64, count: Size) {
     expect pair == Pair { lower: lower.bits(), upper: upper.bits() }
     expect lower.is_nowhere_above(upper)
   }
-}
-
-test "the stacks start empty and full" (a: Small, b: Small, c: Small) {
-  box = Hexagon { a, b, c }
-  expect Pair.empty_and_full(Layout.new(box))
-    == Pair { lower: Stack.level_with(box, 0).bits(), upper: Stack.level_with(box, c).bits() }
 }
 
 test "sweeps match the plain version, and the lower stack stays lower" (

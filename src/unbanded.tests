@@ -1,8 +1,9 @@
 // Runs the fast code with no bands. Its sweeps are compared with the plain version, and bands with
 // it.
 import ./layout { lanes }
+import ./pair { Pair }
 import ./stretch { Edge, Stretch }
-import ./sweep { Pair, Sweeper }
+import ./sweep { Sweeper }
 import ./workspace { Workspace }
 
 pub fn sweep_whole(sweeper: Sweeper, edit pair: Pair, time: Int) {
