@@ -18,11 +18,16 @@
 // Each site still takes its turns between those of its neighbors, so the answers are the same as
 // for whole sweeps. Nothing is copied between threads, and a band stays in its core's nearest
 // cache.
+part fronts, rounds
+
 import parallel
-import ./coins { Time }
-import ./layout { Layout, lanes }
+import ./coins { Time, bands_share_coins }
+import ./cubes { Shuffle }
+import ./grout { flip_takes_a_turn, is_moved, nothing_is_outside, packs, word, word_stays }
+import ./layout { Bits, Layout, lanes }
 import ./pair { Pair }
-import ./stretch { Edge, Stretch }
+import ./stretch { Edge, Stretch, Window, word_beyond }
+import ./words { flipped, flipped_word, is_flipped, new_steps, swept, word_at, woven, woven_slice }
 import ./sweep { Sweeper }
 import ./workspace { Workspace }
 
@@ -78,59 +83,226 @@ const comparisons = 100
 
 // Returns the stacks at time zero, if they were empty and full `start` sweeps before it.
 pub fn run_from(sweeper: Sweeper, plan: Plan, start: Time) -> Pair {
+  spec empty = sweeper.shuffle(:empty, start)
+  spec full = sweeper.shuffle(:full, start)
+
+  // However the work is divided, and whenever the upper stack is dropped, each stack ends as it
+  // would if all of its sites took each turn together.
+  claim packs(result.lower, empty, 0), packs(result.upper, full, 0)
+
   layout = sweeper.layout
   bands = Bands.new(layout, plan)
   size = bands.part_start(plan.bands + 1)
-  var stacks = Workspace.new(layout, Pair.empty_and_full(layout), bands.shift, size)
+  pair = Pair.empty_and_full(layout)
+  proof unfold packs(pair.lower, empty, 3 * start)
+  proof unfold packs(pair.upper, full, 3 * start)
+  var stacks = Workspace.new(layout, pair, bands.shift, size)
   rounds = start.ceil_div(plan.sweeps_per_round) + 1
   rounds_per_comparison = rounds.ceil_div(comparisons)
-  for round in reverse 0..rounds {
-    run_round(sweeper, bands, edit stacks, round, start)
-    if round % rounds_per_comparison == 0 { stacks.compare() }
+  proof bands.holds_at_first(stacks.words(0), pair.lower, empty, rounds)
+  proof bands.holds_at_first(stacks.words(1), pair.upper, full, rounds)
+  for number in reverse 0..rounds {
+    invariant stacks.layout == layout, stacks.shift == bands.shift
+    invariant bands.holds_after(stacks.words(0), empty, number)
+    invariant bands.holds_after(stacks.upper_words(), full, number)
+
+    round = Round { sweeper, bands, number, start }
+    spec was = stacks
+    round.run(edit stacks)
+    proof round.moves_on(was.words(0), stacks.words(0), empty)
+    proof round.moves_on(was.upper_words(), stacks.upper_words(), full)
+    if number % rounds_per_comparison == 0 {
+      spec apart = stacks
+      stacks.compare()
+      proof if stacks.have_met and not apart.have_met {
+        bands.one_stands_for_both(apart.words(0), apart.words(1), empty, full, number)
+      }
+    }
   }
 
-  stacks.pair()
+  ends = stacks.pair()
+  proof bands.packs_at_last(stacks, stacks.words(0), ends.lower, empty)
+  proof bands.packs_at_last(stacks, stacks.upper_words(), ends.upper, full)
+  ends
 }
 
 // Rounds count backward, as times do.
-fn run_round(sweeper: Sweeper, bands: Bands, edit stacks: Workspace, round: Size, start: Time) {
-  first_band = round % 2
-  size = 2 * bands.width
-  have_met = stacks.have_met
-  stacks.edit_planes(
-    bands.part_start(first_band),
-    (lower_0, lower_1, lower_2, upper_0, upper_1, upper_2) => {
-      parallel.each_index((bands.plan.bands - first_band).ceil_div(2), n => {
-        band = first_band + 2 * n
-        for stretch in bands.stretches(band, round) {
-          sweeper.run(
-            stretch.since(start) else continue,
-            bands.part_start(band) - bands.shift,
-            have_met,
-            edit lower_0.chunk(n, size),
-            edit lower_1.chunk(n, size),
-            edit lower_2.chunk(n, size),
-            edit upper_0.chunk(n, size),
-            edit upper_1.chunk(n, size),
-            edit upper_2.chunk(n, size),
-          )
-        }
-      })
-    },
-  )
+type Round { sweeper: Sweeper, bands: Bands, number: Size, start: Time }
+  claim @bands.layout == @sweeper.layout
+
+// The round's bands are every second one, from this one on.
+fn Round.first_band(self) -> Size { @number % 2 }
+
+fn Round.band_count(self) -> Size { (@bands.plan.bands - @first_band()).ceil_div(2) }
+
+fn Round.run(self, edit stacks: Workspace) {
+  spec base = @bands.base()
+  claim stacks.layout == old stacks.layout, stacks.shift == old stacks.shift
+  claim stacks.have_met == old stacks.have_met
+  claim @advances((old stacks).words(0), stacks.words(0), base)
+  claim stacks.have_met or @advances((old stacks).words(1), stacks.words(1), base)
+
+  (have_met, start) = (stacks.have_met, @bands.part_start(@first_band()))
+  spec was = stacks
+  stacks.edit_planes(start, (lower_0, lower_1, lower_2, upper_0, upper_1, upper_2) => {
+    @run_bands(
+      have_met,
+      edit lower_0,
+      edit lower_1,
+      edit lower_2,
+      edit upper_0,
+      edit upper_1,
+      edit upper_2,
+    )
+  })
+
+  proof {
+    was.words_from_start(0, start)
+    stacks.words_from_start(0, start)
+    prove every n in 0..3 * start { stacks.words(0)[n] == was.words(0)[n] }
+    @covers_the_room(was.words(0), stacks.words(0))
+    if not have_met {
+      was.words_from_start(1, start)
+      stacks.words_from_start(1, start)
+      prove every n in 0..3 * start { stacks.words(1)[n] == was.words(1)[n] }
+      @covers_the_room(was.words(1), stacks.words(1))
+    }
+  }
+}
+
+// The planes start where the first band's do.
+fn Round.run_bands(
+  self,
+  have_met: Bool,
+  edit lower_0: [u64],
+  edit lower_1: [u64],
+  edit lower_2: [u64],
+  edit upper_0: [u64],
+  edit upper_1: [u64],
+  edit upper_2: [u64],
+) {
+  require lower_1.size == lower_0.size, lower_2.size == lower_0.size
+  require upper_0.size == lower_0.size, upper_1.size == lower_0.size, upper_2.size == lower_0.size
+
+  spec lower = woven(old lower_0, old lower_1, old lower_2)
+  spec upper = woven(old upper_0, old upper_1, old upper_2)
+  claim @has_run(lower, woven(lower_0, lower_1, lower_2), @band_count())
+  claim have_met or @has_run(upper, woven(upper_0, upper_1, upper_2), @band_count())
+
+  size = 2 * @bands.width
+  proof @none_has_run(lower)
+  proof @none_has_run(upper)
+  parallel.each_index(@band_count(), n => {
+    invariant @has_run(lower, woven(lower_0, lower_1, lower_2), n)
+    invariant have_met or @has_run(upper, woven(upper_0, upper_1, upper_2), n)
+
+    spec (low, high) = ((lower_0, lower_1, lower_2), (upper_0, upper_1, upper_2))
+    @run_band(
+      @first_band() + 2 * n,
+      have_met,
+      edit lower_0.chunk(n, size),
+      edit lower_1.chunk(n, size),
+      edit lower_2.chunk(n, size),
+      edit upper_0.chunk(n, size),
+      edit upper_1.chunk(n, size),
+      edit upper_2.chunk(n, size),
+    )
+    proof @one_more_has_run(lower, low, (lower_0, lower_1, lower_2), n)
+    proof if not have_met {
+      @one_more_has_run(upper, high, (upper_0, upper_1, upper_2), n)
+    }
+  })
+}
+
+// The planes are the band's two parts.
+fn Round.run_band(
+  self,
+  band: Size,
+  have_met: Bool,
+  edit lower_0: [u64],
+  edit lower_1: [u64],
+  edit lower_2: [u64],
+  edit upper_0: [u64],
+  edit upper_1: [u64],
+  edit upper_2: [u64],
+) {
+  require band < @bands.plan.bands, band % 2 == @first_band(), lower_0.size == 2 * @bands.width
+  require lower_1.size == lower_0.size, lower_2.size == lower_0.size
+  require upper_0.size == lower_0.size, upper_1.size == lower_0.size, upper_2.size == lower_0.size
+
+  spec lower = woven(old lower_0, old lower_1, old lower_2)
+  spec upper = woven(old upper_0, old upper_1, old upper_2)
+  spec base = 3 * @bands.first_word(band)
+  claim @advances(lower, woven(lower_0, lower_1, lower_2), base)
+  claim have_met or @advances(upper, woven(upper_0, upper_1, upper_2), base)
+
+  first_word = @bands.first_word(band)
+  proof @starts(lower, base)
+  proof @starts(upper, base)
+  for half, whole in @bands.stretches(band, @number) {
+    invariant @reaches(lower, woven(lower_0, lower_1, lower_2), base, @turn_after(half))
+    invariant have_met or @reaches(upper, woven(upper_0, upper_1, upper_2), base, @turn_after(half))
+
+    spec (low, high) = (woven(lower_0, lower_1, lower_2), woven(upper_0, upper_1, upper_2))
+    if whole.since(@start) is some(stretch) {
+      proof @bands.rest_is_on_path(band, @number, whole, stretch)
+      proof @bands.keeps_margins(@sweeper, band, @number, stretch)
+      @sweeper.run(
+        stretch,
+        first_word,
+        have_met,
+        edit lower_0,
+        edit lower_1,
+        edit lower_2,
+        edit upper_0,
+        edit upper_1,
+        edit upper_2,
+      )
+    }
+
+    proof @one_more_stretch(
+      lower,
+      low,
+      woven(lower_0, lower_1, lower_2),
+      band,
+      half,
+      whole,
+      whole.since(@start),
+    )
+    proof if not have_met {
+      @one_more_stretch(
+        upper,
+        high,
+        woven(upper_0, upper_1, upper_2),
+        band,
+        half,
+        whole,
+        whole.since(@start),
+      )
+    }
+  }
 }
 
 // Where the bands are. The planes are shifted along and cut into parts of `width` words. Band n
 // has parts n and n + 1 to itself in its rounds, and each of its edges moves within one of those.
 type Bands { layout: Layout, plan: Plan, width: Size, shift: Size }
+  claim @width % lanes == 0, @width >= 4 * @layout.margin() + 2 * lanes
+  claim @plan.bands == 1 or @width >= width_for(@layout, @plan.sweeps_per_round)
+  // The parts hold all that can move, with a margin at each end.
+  claim (@layout.movable_span().start + @shift) % lanes == 0
+  claim @layout.movable_span().start + @shift >= 2 * @layout.margin()
+  claim @layout.movable_span().end + @shift <= (@plan.bands + 1) * @width - @layout.margin()
 
 // The room's middle goes where the middle edge is on average, so that the first and last bands have
 // as much to do as each other. Even a narrow part has room for the three groups that a turn takes.
 fn Bands.new(layout: Layout, plan: Plan) -> Bands {
+  claim result.layout == layout, result.plan == plan
+
   movable = layout.movable_span()
   used = if plan.bands == 1 { movable.size() } else { width_for(layout, plan.sweeps_per_round) }
   share = max(movable.size().ceil_div(plan.bands), 4 * layout.margin() + 2 * lanes)
   width = max(share, used).round_up(lanes)
+  proof mul_monotonic(movable.size().ceil_div(plan.bands), width, plan.bands)
   start = (plan.bands * width + used - movable.size()) / 2
   Bands {
     layout,
@@ -143,6 +315,9 @@ fn Bands.new(layout: Layout, plan: Plan) -> Bands {
 // A cache line starts just after each part's margin, so that a group of lanes fills one.
 fn Bands.part_start(self, part: Size) -> Size { @layout.margin() % lanes + part * @width }
 
+// The layout's word at which a band's parts start.
+fn Bands.first_word(self, band: Size) -> Int { @part_start(band) - @shift }
+
 // How many numbers an edge moves by, between the first and last turns of that many sweeps.
 fn travel(layout: Layout, sweeps: Size) -> Int { (3 * sweeps - 1) * layout.neighbor_distance() }
 
@@ -153,6 +328,9 @@ fn width_for(layout: Layout, sweeps: Size) -> Size {
 
 // What a band does in a round: it widens, and then narrows.
 fn Bands.stretches(self, band: Size, round: Size) -> [Stretch; 2] {
+  claim every half, stretch in result { @is_half(band, round, half, stretch) }
+
+  proof unfold @part_number(band)
   sweeps = @plan.sweeps_per_round
   speed = i16(@layout.neighbor_distance())
   near = 3 * @layout.margin()
@@ -162,11 +340,11 @@ fn Bands.stretches(self, band: Size, round: Size) -> [Stretch; 2] {
 }
 
 // Takes each edge's path within its own part. An edge with no band beyond it stays at the wall.
+// A lone band gets at least the three groups that a turn takes.
 fn Bands.stretch(self, band: Size, time: Time, left: Edge, right: Edge) -> Stretch {
-  movable = @layout.movable_span()
-  shift = @shift - @part_start(band)
-  left_wall = min(movable.start + shift, @width - @layout.margin())
-  right_wall = max(movable.end + shift, max(@width + @layout.margin(), left_wall + 3 * lanes))
+  (movable, margin) = (@layout.movable_span(), @layout.margin())
+  left_wall = min(movable.start - @first_word(band), @width - margin)
+  right_wall = max(movable.end - @first_word(band), max(@width + margin, left_wall + 3 * lanes))
   Stretch {
     time,
     sweeps: min(@plan.sweeps_per_round, time),

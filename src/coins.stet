@@ -176,9 +176,16 @@ pub proof fn lane_has_its_coins(
 }
 
 // A word has the same coins whichever word its band counts from.
-pub proof fn bands_share_coins(coins: Coins, first: Int, time: Int, sublattice: Int, word: Int) {
-  claim coins.counted_from(first).at(time, sublattice, word)
-    == coins.at(time, sublattice, first + word)
+pub proof fn bands_share_coins(coins: Coins, first_word: Int, turn: Int, number: Int) {
+  claim coins.counted_from(first_word).tossed(turn, number)
+    == coins.tossed(turn, 3 * first_word + number)
+
+  spec (time, sublattice, word) =
+    ((turn + 2).floor_div(3), number.floor_mod(3), number.floor_div(3))
+  prove coins.counted_from(first_word).at(time, sublattice, word)
+    == coins.at(time, sublattice, first_word + word)
+  unfold coins.counted_from(first_word).tossed(turn, number)
+  unfold coins.tossed(turn, 3 * first_word + number)
 }
 
 // The generator doesn't come back to a position in under 2^64 steps.

@@ -27,6 +27,8 @@ pub data Stretch { time: Time, sweeps: Count, left: Edge, right: Edge }
 
 // Leaves out any sweeps before the start, or returns none if that's all of them.
 pub fn Stretch.since(self, start: Time) -> Stretch? {
+  claim @is_cut_to(start, result)
+
   early = max(@time - start, 0)
   if early >= @sweeps { return none }
   Stretch {
@@ -183,6 +185,26 @@ inline fn mask_at(start: Int) -> Lanes {
 }
 
 // The rest of this file says what the turns and groups have to be.
+
+// Whether the rest is all of the stretch that isn't before the start.
+pub spec fn Stretch.is_cut_to(self, start: Int, rest: Stretch?) -> Bool {
+  if rest is some(stretch) {
+    stretch.is_end_of(self) and stretch.time == min(@time, start)
+  } else {
+    @sweeps == 0 or @time - @sweeps >= start
+  }
+}
+
+pub spec fn Stretch.is_end_of(self, whole: Stretch) -> Bool {
+  early = whole.time - @time
+  early >= 0
+    and @sweeps == whole.sweeps - early
+    and @sweeps >= 1
+    and @left.speed == whole.left.speed
+    and @left.number == whole.left.at(3 * early)
+    and @right.speed == whole.right.speed
+    and @right.number == whole.right.at(3 * early)
+}
 
 spec fn mask(is_wanted: Bool) -> u64 {
   if is_wanted { u64.max_value() } else { 0 }

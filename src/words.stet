@@ -40,6 +40,15 @@ pub proof fn woven_at(plane_0: [u64], plane_1: [u64], plane_2: [u64], word: Int)
   claim word_at(words, 3 * word + 3) == word_at(plane_0, word + 1)
 }
 
+pub proof fn woven_slice(plane_0: [u64], plane_1: [u64], plane_2: [u64], start: Int, end: Int) {
+  require plane_1.size == plane_0.size,
+    plane_2.size == plane_0.size,
+    0 <= start <= end <= plane_0.size
+
+  claim woven(plane_0[start..end], plane_1[start..end], plane_2[start..end])
+    == woven(plane_0, plane_1, plane_2)[3 * start..3 * end]
+}
+
 // The words after the first few turns of a stretch.
 pub spec fn swept(words: [u64], window: Window, stretch: Stretch, turns: Int) -> [u64] {
   opaque

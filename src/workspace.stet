@@ -27,6 +27,18 @@ pub spec fn Workspace.words(self, stack: Int) -> [u64] {
   woven(planes[0][lead(stack, 0)..], planes[1][lead(stack, 1)..], planes[2][lead(stack, 2)..])
 }
 
+// What `edit_planes` passes on is the rest of those words.
+pub proof fn Workspace.words_from_start(self, stack: Int, start: Int) {
+  require 0 <= stack < 2, 0 <= start, 3 * start <= @words(stack).size
+
+  spec planes = @planes[stack]
+  claim @words(stack)[3 * start..] == woven(
+    planes[0][lead(stack, 0) + start..],
+    planes[1][lead(stack, 1) + start..],
+    planes[2][lead(stack, 2) + start..],
+  )
+}
+
 // The words that stand for the upper stack.
 pub spec fn Workspace.upper_words(self) -> [u64] {
   @words(if @have_met { 0 } else { 1 })
