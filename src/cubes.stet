@@ -6,7 +6,7 @@
 // it.
 import ./coins { Coins, Time }
 import ./flip { Levels, Patch, after_toss, is_step, is_tiled, is_under, order_is_kept }
-import ./hexagon { Hexagon, lowest_level }
+import ./hexagon { Hexagon, Site, lowest_level }
 import ./layout { Layout }
 
 // A stack to start from. Any other than the first two lists its levels, by x and y.
@@ -288,4 +288,21 @@ pub proof fn lower_stays_lower(layout: Layout, coins: Coins, start: Time, turn: 
   claim lower.is_below(Shuffle { ..lower, stack: :full }, turn)
 
   is_sandwiched(lower, start, turn)
+}
+
+// A site has one turn in each sweep. Its coin there is the one for that time and site, whatever the
+// stack or the start. So it's the coin that `no_coin_is_shared` speaks of.
+pub proof fn coin_is_the_sites_own(shuffle: Shuffle, time: Time, site: Site) {
+  require shuffle.layout.hexagon.surrounds(site.x, site.y)
+
+  spec place = shuffle.layout.place(site)
+  spec turn = 3 * time - place.sublattice
+  claim every other in 3 * time - 2..3 * time + 1 {
+    shuffle.tosses(other, site.x, site.y) == (other == turn)
+  }
+
+  claim shuffle.is_heads(turn, site.x, site.y)
+    == has_bit(shuffle.coins.at(time, place.sublattice, place.word).coins(), place.bit)
+
+  unfold shuffle.coins.tossed(turn, shuffle.layout.number(site.x, site.y))
 }

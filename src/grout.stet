@@ -309,3 +309,95 @@ pub proof fn nothing_is_outside(shuffle: Shuffle, turn: Int, number: Int) {
 
   same_bits(word(shuffle, turn, number), 0)
 }
+
+pub proof fn packing_is_unique(bits: Bits, others: Bits, shuffle: Shuffle, turn: Int) {
+  require packs(bits, shuffle, turn), packs(others, shuffle, turn)
+
+  claim bits == others
+
+  unfold packs(bits, shuffle, turn)
+  unfold packs(others, shuffle, turn)
+  prove every sublattice in 0..3 { bits.planes[sublattice] == others.planes[sublattice] } by {
+    prove every at in 0..shuffle.layout.plane_size() {
+      bits.planes[sublattice][at] == others.planes[sublattice][at]
+    } by {
+      prove bits.word(3 * at + sublattice) == others.word(3 * at + sublattice)
+    }
+  }
+}
+
+// The bits leave nothing out. A row's level is fixed at the wall, and its steps give the rest.
+proof fn bits_give_levels(bits: Bits, one: Shuffle, other: Shuffle, turn: Int, x: Int, y: Int) {
+  spec layout = one.layout
+
+  require other.layout == layout, packs(bits, one, turn), packs(bits, other, turn)
+  require one.is_stack(turn), other.is_stack(turn), layout.hexagon.contains(x, y)
+  decreases x + layout.hexagon.c
+
+  claim one.level(turn, x, y) == other.level(turn, x, y)
+
+  if layout.hexagon.contains(x - 1, y) {
+    bits_give_levels(bits, one, other, turn, x - 1, y)
+    packed_bit_is_grout(bits, one, turn, x - 1, y)
+    packed_bit_is_grout(bits, other, turn, x - 1, y)
+    site_fits(one, turn, x - 1, y)
+    site_fits(other, turn, x - 1, y)
+  } else {
+    site_fits(one, turn, x, y)
+    site_fits(other, turn, x, y)
+  }
+}
+
+pub proof fn packed_bit_is_grout(bits: Bits, shuffle: Shuffle, turn: Int, x: Int, y: Int) {
+  require packs(bits, shuffle, turn), shuffle.layout.hexagon.contains(x, y)
+
+  claim has_bit(bits.word(shuffle.layout.number(x, y)), y.floor_mod(64))
+    == has_grout(shuffle, turn, x, y)
+
+  unfold packs(bits, shuffle, turn)
+  shuffle.layout.is_in_planes(x, y)
+  bit_is_grout(shuffle, turn, x, y)
+}
+
+// A stack that's between two with the same bits has those bits too.
+pub proof fn is_trapped(bits: Bits, lower: Shuffle, middle: Shuffle, upper: Shuffle, turn: Int) {
+  spec layout = lower.layout
+
+  require middle.layout == layout,
+    upper.layout == layout,
+    lower.starts_as_stack(),
+    upper.starts_as_stack()
+  require packs(bits, lower, turn), packs(bits, upper, turn)
+  require lower.is_below(middle, turn), middle.is_below(upper, turn)
+
+  claim packs(bits, middle, turn)
+
+  stays_a_stack(lower, turn)
+  stays_a_stack(upper, turn)
+  spec room = layout.hexagon
+  prove every x in -room.c..room.a + 1 {
+    every y in -room.c..room.b + 1 {
+      if room.contains(x, y) { middle.level(turn, x, y) == lower.level(turn, x, y) }
+    }
+  } by {
+    bits_give_levels(bits, lower, upper, turn, x, y)
+    unfold lower.is_below(middle, turn)
+    unfold middle.is_below(upper, turn)
+  }
+
+  prove every number in 0..3 * layout.plane_size() {
+    word(middle, turn, number) == word(lower, turn, number)
+  } by {
+    prove every bit in 0..64 {
+      is_set(middle, turn, number, bit) == is_set(lower, turn, number, bit)
+    } by {
+      unfold is_set(middle, turn, number, bit)
+      unfold is_set(lower, turn, number, bit)
+    }
+
+    same_bits(word(middle, turn, number), word(lower, turn, number))
+  }
+
+  unfold packs(bits, lower, turn)
+  unfold packs(bits, middle, turn)
+}

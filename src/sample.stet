@@ -6,15 +6,23 @@
 // would favor some floors.
 import ./bands { Plan }
 import ./coins { Time }
+import ./cubes { Shuffle, is_sandwiched }
 import ./floor { Floor }
+import ./grout { is_trapped, packing_is_unique, packs }
 import ./hexagon { Hexagon }
+import ./layout { Bits, Layout }
 import ./sweep { Sweeper }
 
 pub fn random_floor(hexagon: Hexagon, seed: u64, threads: Int) -> Floor {
   require threads > 0
 
   sweeper = Sweeper.new(hexagon, seed)
-  couple(sweeper, Plan.new(sweeper.layout, threads), likely_start(hexagon))
+  bits = couple(sweeper, Plan.new(sweeper.layout, threads), likely_start(hexagon))
+  floor_of(sweeper.layout, bits)
+}
+
+fn floor_of(layout: Layout, bits: Bits) -> Floor {
+  Floor.of(layout.hexagon, site => bits.has(layout.place(site)))
 }
 
 // In measurements, the chance that the stacks still differ fell by a factor of e in every
@@ -28,18 +36,124 @@ fn likely_start(hexagon: Hexagon) -> Time {
 }
 
 // The floor doesn't depend on first_start, which only decides how much work is wasted.
-fn couple(sweeper: Sweeper, plan: Plan, first_start: Time) -> Floor {
+fn couple(sweeper: Sweeper, plan: Plan, first_start: Time) -> Bits {
   require first_start > 0
 
-  layout = sweeper.layout
+  // It's what any stack at all becomes by time zero, if it starts long enough ago.
+  claim is_the_end(result, sweeper)
+
   var start = first_start
   loop {
     pair = bands.run_from(sweeper, plan, start)
     if pair.lower == pair.upper {
-      return Floor.of(layout.hexagon, site => pair.lower.has(layout.place(site)))
+      proof all_are_trapped(pair.lower, sweeper, start)
+      return pair.lower
     }
 
     // Stacks that differ after a likely start nearly agree, so doubling it would be wasteful.
     start += start.ceil_div(3)
   }
+}
+
+spec fn is_the_end(bits: Bits, sweeper: Sweeper) -> Bool {
+  opaque
+  any start: Time { all_end_as(bits, sweeper, start) }
+}
+
+// Whether every stack ends as these bits, if it's shuffled from that start or an earlier one.
+spec fn all_end_as(bits: Bits, sweeper: Sweeper, start: Int) -> Bool {
+  opaque
+  every shuffle: Shuffle {
+    if shuffle == sweeper.shuffle(shuffle.stack, shuffle.start)
+        and shuffle.start >= start
+        and shuffle.starts_as_stack() {
+      packs(bits, shuffle, 0)
+    }
+  }
+}
+
+// One seed gives one floor, whatever the number of threads.
+pub proof fn threads_make_no_difference(hexagon: Hexagon, seed: u64, threads: Int, others: Int) {
+  require threads > 0, others > 0
+
+  claim if random_floor(hexagon, seed, threads) returns floor
+      and random_floor(hexagon, seed, others) returns other {
+    floor == other
+  }
+
+  only_one_end(Sweeper.new(hexagon, seed))
+}
+
+// Nor does any other division of the work, or how many restarts it takes.
+pub proof fn plans_and_starts_make_no_difference(
+  sweeper: Sweeper,
+  one: (Plan, Time),
+  other: (Plan, Time),
+) {
+  require one.1 > 0, other.1 > 0
+
+  claim if couple(sweeper, one.0, one.1) returns bits
+      and couple(sweeper, other.0, other.1) returns others {
+    bits == others
+  }
+
+  only_one_end(sweeper)
+}
+
+proof fn only_one_end(sweeper: Sweeper) {
+  claim every bits: Bits {
+    every others: Bits {
+      if is_the_end(bits, sweeper) and is_the_end(others, sweeper) { bits == others }
+    }
+  } by {
+    prove every start: Time {
+      every other_start: Time {
+        if all_end_as(bits, sweeper, start) and all_end_as(others, sweeper, other_start) {
+          bits == others
+        }
+      }
+    } by {
+      ends_are_the_same(bits, others, sweeper, start, other_start)
+    }
+  }
+}
+
+proof fn ends_are_the_same(
+  bits: Bits,
+  others: Bits,
+  sweeper: Sweeper,
+  start: Int,
+  other_start: Int,
+) {
+  require all_end_as(bits, sweeper, start), all_end_as(others, sweeper, other_start)
+
+  claim bits == others
+
+  spec earlier = sweeper.shuffle(:empty, max(start, other_start))
+  prove packs(bits, earlier, 0) by { unfold all_end_as(bits, sweeper, start) }
+  prove packs(others, earlier, 0) by { unfold all_end_as(others, sweeper, other_start) }
+  packing_is_unique(bits, others, earlier, 0)
+}
+
+// If the empty and the full stack end the same, so does every one between them.
+proof fn all_are_trapped(bits: Bits, sweeper: Sweeper, start: Time) {
+  spec empty = sweeper.shuffle(:empty, start)
+  spec full = sweeper.shuffle(:full, start)
+
+  require packs(bits, empty, 0), packs(bits, full, 0)
+
+  claim all_end_as(bits, sweeper, start)
+
+  prove every shuffle: Shuffle {
+    if shuffle == sweeper.shuffle(shuffle.stack, shuffle.start)
+        and shuffle.start >= start
+        and shuffle.starts_as_stack() {
+      packs(bits, shuffle, 0)
+    }
+  } by {
+    is_sandwiched(shuffle, start, 0)
+    is_trapped(bits, empty, shuffle, full, 0)
+  }
+
+  unfold all_end_as(bits, sweeper, start)
 }

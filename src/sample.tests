@@ -13,7 +13,20 @@ test "the floor is the plain version's" (a: Small, b: Small, c: Small, seed: u64
 test "how far back it starts makes no difference" (a: Small, b: Small, seed: u64, start: u8) {
   sweeper = Sweeper.new(Hexagon { a, b, c: 3 }, seed)
   plan = Plan.new(sweeper.layout, 1)
-  expect plain.tiles(couple(sweeper, plan, Int(start) + 1)) == plain.tiles(couple(sweeper, plan, 1))
+  expect couple(sweeper, plan, Int(start) + 1) == couple(sweeper, plan, 1)
+}
+
+type Few = Int where 1 <= it <= 5
+
+test "nor does it when the restarts fall anywhere in several bands' rounds" (
+  seed: u64,
+  bands: Few,
+  sweeps_per_round: Few,
+  start: u8,
+) {
+  sweeper = Sweeper.new(Hexagon { a: 3, b: 5, c: 4 }, seed)
+  expect couple(sweeper, Plan { bands, sweeps_per_round }, Int(start) + 1)
+    == couple(sweeper, Plan.new(sweeper.layout, 1), 1)
 }
 
 test "any stack from long ago ends up as the same floor" (seed: u64, shape: u64) {
