@@ -1,6 +1,6 @@
 // A tiled floor. There is no way to make one that has a gap or an overlap.
 import masks
-import ./hexagon { Axis, Hexagon, Site }
+import ./hexagon { Axis, Hexagon, Site, lowest_level }
 
 // A lozenge is two triangles of the grid. The edge that they share, which is its short diagonal,
 // goes one step ahead from `from` along the axis. It looks like the face of a cube that is
@@ -18,10 +18,28 @@ pub type Floor { odd: Grid } where covers_exactly(odd.hexagon, (run, axis) => od
 // Returns the floor that a stack of cubes looks like, given which sites have grout ahead of them
 // along i. The level changes by 1 along grout and by 2 across a tile, and is fixed at the walls.
 pub fn Floor.of(hexagon: Hexagon, has_grout: fn(Site) -> Bool) -> Floor {
+  claim result.hexagon() == hexagon
+  claim every y in -hexagon.c..hexagon.b + 1 {
+    every x in -hexagon.c..hexagon.a + 1 { result.follows(has_grout, x, y) }
+  }
+
   var odd = Grid.new(hexagon)
-  for y in -hexagon.c..=hexagon.b {
+  for y in -hexagon.c..hexagon.b + 1 {
+    invariant odd.hexagon == hexagon, odd.is_clear_from(odd.index(hexagon.first_x(y), y))
+    invariant every row in -hexagon.c..y {
+      every x in -hexagon.c..hexagon.a + 1 { odd.follows(has_grout, x, row) }
+    }
+
     var is_odd = hexagon.empty_level(Site { x: hexagon.first_x(y), y }) % 2 == 1
-    for x in hexagon.first_x(y)..=hexagon.last_x(y) {
+    for x in hexagon.first_x(y)..hexagon.last_x(y) + 1 {
+      invariant odd.hexagon == hexagon, odd.is_clear_from(odd.index(x, y))
+      invariant is_odd == odd.due(has_grout, x, y)
+      invariant every row in -hexagon.c..y + 1 {
+        every column in -hexagon.c..hexagon.a + 1 {
+          (row == y and column >= x) or odd.follows(has_grout, column, row)
+        }
+      }
+
       odd.add(Site { x, y }, is_odd)
       is_odd = is_odd != has_grout(Site { x, y })
     }
@@ -45,31 +63,68 @@ pub inline fn Floor.each_tile<E>(self, axis: Axis, visit: fn(Tile) fails E) {
 
 // A bit for each site, which says whether its level is odd. The rows come one after another.
 type Grid { hexagon: Hexagon, row_size: Size, words: List<u64> }
+  claim @row_size == @hexagon.a + min(@hexagon.b, @hexagon.c) + 1
 
 // A spare word at each end lets any run be read, if it has a site of the room.
 fn Grid.new(hexagon: Hexagon) -> Grid {
+  claim result.hexagon == hexagon, result.is_clear_from(0)
+
   row_size = hexagon.a + min(hexagon.b, hexagon.c) + 1
   bits = row_size * (hexagon.b + hexagon.c + 1)
   Grid { hexagon, row_size, words: List.filled(bits.ceil_div(64) + 2, u64(0)) }
 }
 
 inline fn Grid.position(self, site: Site) -> Size {
+  claim result == @index(site.x, site.y)
+
   64 + (site.y + @hexagon.c) * @row_size + site.x - @hexagon.first_x(site.y)
 }
 
 inline fn Grid.add(edit self, site: Site, is_odd: Bool) {
+  proved require @hexagon.contains(site.x, site.y), @is_clear_from(@index(site.x, site.y))
+  claim @hexagon == old @hexagon, @is_clear_from(@index(site.x, site.y) + 1)
+  claim @is_odd(site.x, site.y) == is_odd
+  claim every y in -@hexagon.c..site.y + 1 {
+    every x in -@hexagon.c..@hexagon.a + 1 {
+      if @hexagon.contains(x, y) and (y < site.y or x < site.x) {
+        @is_odd(x, y) == (old self).is_odd(x, y)
+      }
+    }
+  } by {
+    if y < site.y { mul_monotonic(y + 1, site.y, @row_size) }
+  }
+
   at = @position(site)
-  @words[at / 64] |= u64(Int(is_odd)) << (at % 64)
+  proof set_bit_if(@word(at / 64), at % 64, is_odd)
+  @words[at / 64] |= if is_odd { u64(1) << (at % 64) } else { 0 }
+  prove every other in 0..64 * @words.size {
+    @has(other) == ((old self).has(other) or (is_odd and other == at))
+  }
 }
 
 inline fn Grid.read(self, run: Site) -> u64 {
+  claim every n in 0..64 { has_bit(result, n) == @is_odd(run.x + n, run.y) }
+
   at = @position(run)
-  (@words[at / 64] >> (at % 64)) | ((@words[at / 64 + 1] <<% 1) <<% (63 - at % 64))
+  bits_from(@words[at / 64], @words[at / 64 + 1], at % 64)
+}
+
+inline fn bits_from(low: u64, high: u64, start: Int) -> u64 {
+  require 0 <= start < 64
+
+  claim every n in 0..64 {
+    has_bit(result, n)
+      == if start + n < 64 { has_bit(low, start + n) } else { has_bit(high, start + n - 64) }
+  } by bits
+
+  (low >> start) | ((high <<% 1) <<% (63 - start))
 }
 
 // Which sites of a run have a tile that goes ahead along the axis. That's wherever both ends of the
 // step are odd, or both are even.
 fn Grid.tiles(self, run: Site, axis: Axis) -> u64 {
+  claim every n in 0..64 { has_bit(result, n) == @has_tile(run.x + n, run.y, axis) }
+
   steps = @hexagon.has_run(run) & @hexagon.has_run(run.ahead(axis))
   if steps == 0 { 0 } else { steps & ~(@read(run) ^ @read(run.ahead(axis))) }
 }
@@ -101,3 +156,48 @@ fn has_all(hexagon: Hexagon, runs: [Site]) -> u64 {
 }
 
 fn just_one(a: u64, b: u64, c: u64) -> u64 { (a ^ b ^ c) & ~(a & b & c) }
+
+// The rest of this file says what the bits mean, one site at a time.
+
+// Whether a tile's short diagonal goes one step ahead from this site.
+pub spec fn Floor.has_tile(self, x: Int, y: Int, axis: Axis) -> Bool { @odd.has_tile(x, y, axis) }
+
+pub spec fn Floor.is_odd(self, x: Int, y: Int) -> Bool { @odd.is_odd(x, y) }
+
+pub spec fn Floor.follows(self, has_grout: fn(Site) -> Bool, x: Int, y: Int) -> Bool {
+  @odd.follows(has_grout, x, y)
+}
+
+spec fn Grid.has_tile(self, x: Int, y: Int, axis: Axis) -> Bool {
+  (next_x, next_y) = (x + axis.dx, y + axis.dy)
+  @hexagon.contains(x, y)
+    and @hexagon.contains(next_x, next_y)
+    and @is_odd(x, y) == @is_odd(next_x, next_y)
+}
+
+// Whether the site's bit is the one that the wall, or the step that arrives at it, calls for.
+spec fn Grid.follows(self, has_grout: fn(Site) -> Bool, x: Int, y: Int) -> Bool {
+  not @hexagon.contains(x, y) or @is_odd(x, y) == @due(has_grout, x, y)
+}
+
+spec fn Grid.due(self, has_grout: fn(Site) -> Bool, x: Int, y: Int) -> Bool {
+  if not @hexagon.contains(x - 1, y) { return lowest_level(x, y) % 2 == 1 }
+  @is_odd(x - 1, y) != has_grout(Site { x: x - 1, y })
+}
+
+spec fn Grid.is_odd(self, x: Int, y: Int) -> Bool {
+  opaque
+  @has(@index(x, y))
+}
+
+spec fn Grid.index(self, x: Int, y: Int) -> Int {
+  64 + (y + @hexagon.c) * @row_size + x - max(-@hexagon.c, y - @hexagon.b)
+}
+
+spec fn Grid.is_clear_from(self, start: Int) -> Bool {
+  every at in start..64 * @words.size { not @has(at) }
+}
+
+spec fn Grid.has(self, at: Int) -> Bool { has_bit(@word(at.floor_div(64)), at.floor_mod(64)) }
+
+spec fn Grid.word(self, at: Int) -> u64 { @words.get(at) else 0 }

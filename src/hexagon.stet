@@ -59,9 +59,19 @@ pub inline fn Hexagon.each_run<E>(self, visit: fn(Site) fails E) {
 
 // Which sites of a run the hexagon has.
 pub fn Hexagon.has_run(self, run: Site) -> u64 {
+  claim every n in 0..64 { has_bit(result, n) == @contains(run.x + n, run.y) }
+
   start = max(@first_x(run.y) - run.x, 0)
   end = min(@last_x(run.y) + 1 - run.x, 64)
   if start >= end or run.y < -@c or run.y > @b { return 0 }
+  bits_between(start, end)
+}
+
+inline fn bits_between(start: Int, end: Int) -> u64 {
+  require 0 <= start < end <= 64
+
+  claim every n in 0..64 { has_bit(result, n) == (start <= n < end) } by bits
+
   (u64.max_value() <<% start) & (u64.max_value() >> (64 - end))
 }
 
