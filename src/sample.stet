@@ -7,8 +7,9 @@
 import ./bands { Plan }
 import ./coins { Time }
 import ./cubes { Shuffle, is_sandwiched }
+import ./faces { faces_cover_exactly, follows_grout, grout_gives_faces, is_exact_cover, shows }
 import ./floor { Floor }
-import ./grout { is_trapped, packing_is_unique, packs }
+import ./grout { is_trapped, packed_bit_is_grout, packing_is_unique, packs }
 import ./hexagon { Hexagon }
 import ./layout { Bits, Layout }
 import ./sweep { Sweeper }
@@ -16,13 +17,47 @@ import ./sweep { Sweeper }
 pub fn random_floor(hexagon: Hexagon, seed: u64, threads: Int) -> Floor {
   require threads > 0
 
+  // The tiles cover the room with no gap or overlap.
+  claim result.hexagon() == hexagon, is_exact_cover(result)
+
+  // They show what any stack at all becomes under this seed's coins, if it starts long enough ago.
+  claim any start: Time { all_end_showing(result, Sweeper.new(hexagon, seed), start) }
+
   sweeper = Sweeper.new(hexagon, seed)
   bits = couple(sweeper, Plan.new(sweeper.layout, threads), likely_start(hexagon))
-  floor_of(sweeper.layout, bits)
+  floor = floor_of(sweeper.layout, bits)
+  prove every start: Time {
+    if all_end_as(bits, sweeper, start) {
+      all_end_showing(floor, sweeper, start) and is_exact_cover(floor)
+    }
+  } by {
+    floor_shows_the_end(floor, bits, sweeper, start)
+  }
+
+  proof unfold is_the_end(bits, sweeper)
+  floor
 }
 
 fn floor_of(layout: Layout, bits: Bits) -> Floor {
-  Floor.of(layout.hexagon, site => bits.has(layout.place(site)))
+  claim result.hexagon() == layout.hexagon, draws(result, layout, bits)
+
+  floor = Floor.of(layout.hexagon, site => bits.has(layout.place(site)))
+  spec room = layout.hexagon
+  prove every shuffle: Shuffle {
+    if shuffle.layout == layout and shuffle.starts_as_stack() and packs(bits, shuffle, 0) {
+      shows(floor, shuffle)
+    }
+  } by {
+    prove every y in -room.c..room.b + 1 {
+      every x in -room.c..room.a + 1 { follows_grout(floor, shuffle, x, y) }
+    } by {
+      if room.contains(x - 1, y) { packed_bit_is_grout(bits, shuffle, 0, x - 1, y) }
+    }
+
+    grout_gives_faces(floor, shuffle)
+  }
+
+  floor
 }
 
 // In measurements, the chance that the stacks still differ fell by a factor of e in every
@@ -60,14 +95,33 @@ spec fn is_the_end(bits: Bits, sweeper: Sweeper) -> Bool {
   any start: Time { all_end_as(bits, sweeper, start) }
 }
 
-// Whether every stack ends as these bits, if it's shuffled from that start or an earlier one.
 spec fn all_end_as(bits: Bits, sweeper: Sweeper, start: Int) -> Bool {
   opaque
   every shuffle: Shuffle {
-    if shuffle == sweeper.shuffle(shuffle.stack, shuffle.start)
-        and shuffle.start >= start
-        and shuffle.starts_as_stack() {
-      packs(bits, shuffle, 0)
+    if is_early(shuffle, sweeper, start) { packs(bits, shuffle, 0) }
+  }
+}
+
+spec fn all_end_showing(floor: Floor, sweeper: Sweeper, start: Int) -> Bool {
+  opaque
+  every shuffle: Shuffle {
+    if is_early(shuffle, sweeper, start) { shows(floor, shuffle) }
+  }
+}
+
+// Whether it's any stack, shuffled with the sweeper's coins from that start or an earlier one.
+spec fn is_early(shuffle: Shuffle, sweeper: Sweeper, start: Int) -> Bool {
+  shuffle == sweeper.shuffle(shuffle.stack, shuffle.start)
+    and shuffle.start >= start
+    and shuffle.starts_as_stack()
+}
+
+// Whether the floor shows any stack that has these bits.
+spec fn draws(floor: Floor, layout: Layout, bits: Bits) -> Bool {
+  opaque
+  every shuffle: Shuffle {
+    if shuffle.layout == layout and shuffle.starts_as_stack() and packs(bits, shuffle, 0) {
+      shows(floor, shuffle)
     }
   }
 }
@@ -145,15 +199,23 @@ proof fn all_are_trapped(bits: Bits, sweeper: Sweeper, start: Time) {
   claim all_end_as(bits, sweeper, start)
 
   prove every shuffle: Shuffle {
-    if shuffle == sweeper.shuffle(shuffle.stack, shuffle.start)
-        and shuffle.start >= start
-        and shuffle.starts_as_stack() {
-      packs(bits, shuffle, 0)
-    }
+    if is_early(shuffle, sweeper, start) { packs(bits, shuffle, 0) }
   } by {
     is_sandwiched(shuffle, start, 0)
     is_trapped(bits, empty, shuffle, full, 0)
   }
 
   unfold all_end_as(bits, sweeper, start)
+}
+
+proof fn floor_shows_the_end(floor: Floor, bits: Bits, sweeper: Sweeper, start: Int) {
+  require all_end_as(bits, sweeper, start), draws(floor, sweeper.layout, bits)
+
+  claim all_end_showing(floor, sweeper, start), is_exact_cover(floor)
+
+  unfold all_end_as(bits, sweeper, start)
+  unfold draws(floor, sweeper.layout, bits)
+  unfold all_end_showing(floor, sweeper, start)
+  prove packs(bits, sweeper.shuffle(:empty, start), 0)
+  faces_cover_exactly(floor, sweeper.shuffle(:empty, start))
 }
