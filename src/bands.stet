@@ -18,16 +18,18 @@
 // Each site still takes its turns between those of its neighbors, so the answers are the same as
 // for whole sweeps. Nothing is copied between threads, and a band stays in its core's nearest
 // cache.
-part fronts, rounds
+part proofs/fronts, proofs/rounds
 
 import parallel
 import ./coins { Time, bands_share_coins }
-import ./cubes { Shuffle }
-import ./grout { flip_takes_a_turn, is_moved, nothing_is_outside, packs, word, word_stays }
 import ./layout { Bits, Layout, lanes }
 import ./pair { Pair }
+import ./proofs/cubes { Shuffle }
+import ./proofs/grout { flip_takes_a_turn, is_moved, nothing_is_outside, packs, word, word_stays }
+import ./proofs/words {
+  flipped, flipped_word, is_flipped, new_steps, swept, word_at, woven, woven_slice,
+}
 import ./stretch { Edge, Stretch, Window, word_beyond }
-import ./words { flipped, flipped_word, is_flipped, new_steps, swept, word_at, woven, woven_slice }
 import ./sweep { Sweeper }
 import ./workspace { Workspace }
 

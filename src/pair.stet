@@ -1,8 +1,8 @@
 // The two stacks that are run side by side, which start empty and full.
-import ./cubes { Shuffle }
-import ./grout { has_grout, is_set, packs, same_bits, word }
 import ./hexagon { Hexagon, Site }
 import ./layout { Bits, Layout }
+import ./proofs/cubes { Shuffle }
+import ./proofs/grout { has_grout, is_set, packs, same_bits, word }
 
 // Each stack says which of its steps along the i axis are grout.
 pub data Pair { lower: Bits, upper: Bits }

@@ -1,12 +1,12 @@
 // Runs two stacks of cubes forward under the same coins.
 import ./coins { Coins, Stream, lane_has_its_coins, words_are_consecutive }
-import ./cubes { Shape, Shuffle }
 import ./flip { Flanks, Steps, flip }
-import ./grout { flip_word }
 import ./hexagon { Hexagon }
 import ./layout { Lanes, Layout, RowStep, lanes }
+import ./proofs/cubes { Shape, Shuffle }
+import ./proofs/grout { flip_word }
+import ./proofs/words { flipped, flipped_word, flips_join, one_more_turn, swept, woven, woven_at }
 import ./stretch { Group, Stretch, Turn, Window, all_lanes, masks }
-import ./words { flipped, flipped_word, flips_join, one_more_turn, swept, woven, woven_at }
 
 // All that a sweep reads, apart from the stacks.
 pub type Sweeper { pub readonly layout: Layout, pub readonly coins: Coins }

@@ -1,7 +1,7 @@
 // Holds both stacks while they're swept, with spare words around their planes.
 import ./layout { Bits, Layout }
 import ./pair { Pair }
-import ./words { woven }
+import ./proofs/words { woven }
 
 // The lower stack's planes, and then the upper one's. Every word is `shift` further along than the
 // layout has it. Once the stacks have met, the lower one stands for both.

@@ -1,9 +1,8 @@
-// A floor's tiles are the faces of its stack, so they cover the room exactly. None of this is
-// compiled.
+// A floor's tiles are the faces of its stack, so they cover the room exactly.
+import ../floor { Floor }
+import ../hexagon { Axis, lowest_level }
 import ./cubes { Shuffle, site_fits, stays_a_stack }
-import ./floor { Floor }
 import ./grout { has_grout }
-import ./hexagon { Axis, lowest_level }
 
 // Whether the floor has a tile across just those steps that go down by 2, at time zero.
 pub spec fn shows(floor: Floor, shuffle: Shuffle) -> Bool {

@@ -1,8 +1,8 @@
 // How a stack of cubes is packed into words, and the proof that flipping those words moves its
-// cubes. Words are named by their numbers, 3 * word + sublattice. None of this is compiled.
+// cubes. Words are named by their numbers, 3 * word + sublattice.
+import ../flip { Flanks, Steps, after_toss, flip, flip_leaves_a_wall, flip_moves_a_cube }
+import ../layout { Bits, Layout }
 import ./cubes { Shuffle, one_toss, patch_is_tiled, site_fits, stays_a_stack }
-import ./flip { Flanks, Steps, after_toss, flip, flip_leaves_a_wall, flip_moves_a_cube }
-import ./layout { Bits, Layout }
 
 // Whether the step along i from this site is in the room, and follows the side of a tile.
 pub spec fn has_grout(shuffle: Shuffle, turn: Int, x: Int, y: Int) -> Bool {

@@ -1,8 +1,8 @@
-// What a stretch does to the words of a window, one word at a time. None of this is compiled.
-import ./flip { Steps }
+// What a stretch does to the words of a window, one word at a time.
+import ../flip { Steps }
+import ../layout { lanes }
+import ../stretch { Stretch, Window, Words, word_beyond }
 import ./grout { flip_word }
-import ./layout { lanes }
-import ./stretch { Stretch, Window, Words, word_beyond }
 
 // A stack's three planes as one list, in the order of the words' numbers.
 pub spec fn woven(plane_0: [u64], plane_1: [u64], plane_2: [u64]) -> [u64] {

@@ -1,13 +1,13 @@
 // What the sweeps mean: whole stacks of cubes, each with a level at every site. There are no bits,
-// bands or threads here, and none of it is compiled. The fast code is proved to agree with it.
+// bands or threads here. The fast code is proved to agree with it.
 //
 // A turn is the tossing of one sublattice. Like times, turns count backward: turn 3 * time is the
 // first of that time's sweep, and turn 1 is the last of all. A stack "at turn n" is about to take
 // it.
-import ./coins { Coins, Time }
-import ./flip { Levels, Patch, after_toss, is_step, is_tiled, is_under, order_is_kept }
-import ./hexagon { Hexagon, Site, lowest_level }
-import ./layout { Layout }
+import ../coins { Coins, Time }
+import ../flip { Levels, Patch, after_toss, is_step, is_tiled, is_under, order_is_kept }
+import ../hexagon { Hexagon, Site, lowest_level }
+import ../layout { Layout }
 
 // A stack to start from. Any other than the first two lists its levels, by x and y.
 pub spec type Shape = empty | full | other(SpecMap<(Int, Int), Int>)

@@ -1,4 +1,4 @@
-// Which turn each site has got to, while the bands are at work. None of this is compiled.
+// Which turn each site has got to, while the bands are at work.
 //
 // The middle of a round is when its bands are widest. A site's depth is how many turns it takes
 // before the middle, and again after it. The whole proof rests on two facts about depths: those of

@@ -1,5 +1,4 @@
-// Builds on the proof for one turn of one band, up to stretches, rounds and whole runs. None of
-// this is compiled.
+// Builds on the proof for one turn of one band, up to stretches, rounds and whole runs.
 part of bands
 
 // Whether the stretch follows the band's edges, on one side of the round's middle.
