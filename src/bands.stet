@@ -26,9 +26,7 @@ import ./layout { Bits, Layout, lanes }
 import ./pair { Pair }
 import ./proofs/cubes { Shuffle }
 import ./proofs/grout { flip_takes_a_turn, is_moved, nothing_is_outside, packs, word, word_stays }
-import ./proofs/words {
-  flipped, flipped_word, is_flipped, new_steps, swept, word_at, woven, woven_slice,
-}
+import ./proofs/words { flipped, flipped_word, is_flipped, new_steps, swept, woven }
 import ./stretch { Edge, Stretch, Window, word_beyond }
 import ./sweep { Sweeper }
 import ./workspace { Workspace }
@@ -158,6 +156,7 @@ fn Round.run(self, edit stacks: Workspace) {
     )
   })
 
+  // The words outside the bands have nothing to do in this round.
   proof {
     was.words_from_start(0, start)
     stacks.words_from_start(0, start)
@@ -192,9 +191,15 @@ fn Round.run_bands(
   claim have_met or @has_run(upper, woven(upper_0, upper_1, upper_2), @band_count())
 
   size = 2 * @bands.width
-  proof @none_has_run(lower)
-  proof @none_has_run(upper)
+
+  // Each band moves its own words on, and leaves the others alone.
+  proof {
+    @none_has_run(lower)
+    @none_has_run(upper)
+  }
+
   parallel.each_index(@band_count(), n => {
+    // The bands before this one have run, and the rest of the words are as they were.
     invariant @has_run(lower, woven(lower_0, lower_1, lower_2), n)
     invariant have_met or @has_run(upper, woven(upper_0, upper_1, upper_2), n)
 
@@ -239,9 +244,8 @@ fn Round.run_band(
   claim have_met or @advances(upper, woven(upper_0, upper_1, upper_2), base)
 
   first_word = @bands.first_word(band)
-  proof @starts(lower, base)
-  proof @starts(upper, base)
   for half, whole in @bands.stretches(band, @number) {
+    // The band's words have got as far as the start of this stretch.
     invariant @reaches(lower, woven(lower_0, lower_1, lower_2), base, @turn_after(half))
     invariant have_met or @reaches(upper, woven(upper_0, upper_1, upper_2), base, @turn_after(half))
 
@@ -304,7 +308,6 @@ fn Bands.new(layout: Layout, plan: Plan) -> Bands {
   used = if plan.bands == 1 { movable.size() } else { width_for(layout, plan.sweeps_per_round) }
   share = max(movable.size().ceil_div(plan.bands), 4 * layout.margin() + 2 * lanes)
   width = max(share, used).round_up(lanes)
-  proof mul_monotonic(movable.size().ceil_div(plan.bands), width, plan.bands)
   start = (plan.bands * width + used - movable.size()) / 2
   Bands {
     layout,
@@ -332,7 +335,6 @@ fn width_for(layout: Layout, sweeps: Size) -> Size {
 fn Bands.stretches(self, band: Size, round: Size) -> [Stretch; 2] {
   claim every half, stretch in result { @is_half(band, round, half, stretch) }
 
-  proof unfold @part_number(band)
   sweeps = @plan.sweeps_per_round
   speed = i16(@layout.neighbor_distance())
   near = 3 * @layout.margin()

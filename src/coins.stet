@@ -171,8 +171,6 @@ pub proof fn lane_has_its_coins(
   claim group[lane] == coins.tossed(3 * time - sublattice, 3 * (word + lane) + sublattice)
 
   words_are_consecutive(coins, time, sublattice, word, lane)
-  unfold coins.at(time, sublattice, word).starts(group)
-  unfold coins.tossed(3 * time - sublattice, 3 * (word + lane) + sublattice)
 }
 
 // A word has the same coins whichever word its band counts from.
@@ -184,8 +182,6 @@ pub proof fn bands_share_coins(coins: Coins, first_word: Int, turn: Int, number:
     ((turn + 2).floor_div(3), number.floor_mod(3), number.floor_div(3))
   prove coins.counted_from(first_word).at(time, sublattice, word)
     == coins.at(time, sublattice, first_word + word)
-  unfold coins.counted_from(first_word).tossed(turn, number)
-  unfold coins.tossed(turn, 3 * first_word + number)
 }
 
 // The generator doesn't come back to a position in under 2^64 steps.
@@ -194,6 +190,7 @@ proof fn positions_differ(position: Position, steps: Int, others: Int) {
 
   claim position.plus(steps) != position.plus(others)
 
+  // Each position tells how many steps led to it.
   steps_are_recovered(position, steps)
   steps_are_recovered(position, others)
 }
@@ -206,8 +203,6 @@ proof fn steps_are_recovered(position: Position, steps: Int) {
 
   spec distance = Int(position.plus(steps).state) - position.state
   claim (distance * inverse_of_gamma).floor_mod(1 << 64) == steps
-
-  unfold position.plus(steps)
 }
 
 // Whether the generator's cycle is long enough for all the sweeps up to that time.
@@ -229,13 +224,10 @@ pub proof fn no_coin_is_shared(seed: u64, layout: Layout, one: (Time, Site), oth
 
   if one.1 != other.1 { places_differ(layout, one.1, other.1) }
   places_are_in_span(layout, one.1)
-  places_are_in_span(layout, other.1)
   spec size = layout.plane_size()
   spec (turn, other_turn) = (3 * one.0 + here.sublattice, 3 * other.0 + there.sublattice)
-  index_splits(turn, here.word, size)
   index_splits(other_turn, there.word, size)
   mul_monotonic(turn + 1, 3 * (one.0 + 1), size)
-  mul_monotonic(other_turn + 1, 3 * (other.0 + 1), size)
   if here.bit == there.bit {
     positions_differ(
       Position { state: coins.key },

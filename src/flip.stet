@@ -96,7 +96,7 @@ pub proof fn flip_leaves_a_wall(own: Steps, flanks: Flanks, coins: u64, bit: Int
 }
 
 // A site's levels in any two stacks differ by whole cubes, which is a multiple of 3.
-pub spec fn is_under(lower: Patch, upper: Patch) -> Bool {
+spec fn is_under(lower: Patch, upper: Patch) -> Bool {
   (upper.own - lower.own) % 3 == 0
     and lower.own <= upper.own
     and are_under(lower.ahead, upper.ahead)

@@ -90,16 +90,11 @@ inline fn Grid.add(edit self, site: Site, is_odd: Bool) {
         @is_odd(x, y) == (old self).is_odd(x, y)
       }
     }
-  } by {
-    if y < site.y { mul_monotonic(y + 1, site.y, @row_size) }
   }
 
   at = @position(site)
   proof set_bit_if(@word(at / 64), at % 64, is_odd)
   @words[at / 64] |= if is_odd { u64(1) << (at % 64) } else { 0 }
-  prove every other in 0..64 * @words.size {
-    @has(other) == ((old self).has(other) or (is_odd and other == at))
-  }
 }
 
 inline fn Grid.read(self, run: Site) -> u64 {

@@ -143,7 +143,6 @@ fn Bits.add(edit self, place: Place) {
     }
   }
 
-  proof set_bit_if(@word(3 * place.word + place.sublattice), place.bit, true)
   @planes[place.sublattice][place.word] |= u64(1) << place.bit
 }
 
@@ -176,9 +175,6 @@ pub proof fn places_are_in_span(layout: Layout, site: Site) {
   require layout.hexagon.has(site)
 
   claim layout.span().start <= layout.place(site).word < layout.span().end
-
-  mul_monotonic(-layout.hexagon.c, site.y, layout.row_step)
-  mul_monotonic(site.y, layout.hexagon.b, layout.row_step)
 }
 
 // The row of the room's site that has this bit, if there is one.
@@ -204,8 +200,6 @@ pub proof fn Layout.finds_row(self, x: Int, y: Int) {
 
   claim @row_at(@number(x, y), y.floor_mod(64)) == y
 
-  prove @is_row_of(@number(x, y), y.floor_mod(64), y)
-
   if @row_at(@number(x, y), y.floor_mod(64)) is some(row) { @rows_are_apart(y, row) }
 }
 
@@ -217,9 +211,6 @@ pub proof fn Layout.rows_are_apart(self, y: Int, other: Int) {
   claim y == other
     or (y >= other + 64 and @number(0, y) >= @number(0, other) + distance)
     or (other >= y + 64 and @number(0, other) >= @number(0, y) + distance)
-
-  if y >= other + 64 { mul_monotonic(other + 64, y, @row_step) }
-  if other >= y + 64 { mul_monotonic(y + 64, other, @row_step) }
 }
 
 // The movable span has every site that's inside the walls.
@@ -228,17 +219,11 @@ pub proof fn Layout.is_movable(self, x: Int, y: Int) {
     3 * @movable_span().start <= @number(x, y) < 3 * @movable_span().end
   }
 
-  if @hexagon.surrounds(x, y) {
-    mul_monotonic(1 - @hexagon.c, y, @row_step)
-    mul_monotonic(y, @hexagon.b - 1, @row_step)
-  }
+  if @hexagon.surrounds(x, y) { mul_monotonic(1 - @hexagon.c, y, @row_step) }
 }
 
 pub proof fn Layout.is_in_planes(self, x: Int, y: Int) {
   require @hexagon.contains(x, y)
 
   claim 0 <= @number(x, y) < 3 * @plane_size()
-
-  mul_monotonic(-@hexagon.c, y, @row_step)
-  mul_monotonic(y, @hexagon.b, @row_step)
 }

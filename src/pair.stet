@@ -2,7 +2,7 @@
 import ./hexagon { Hexagon, Site }
 import ./layout { Bits, Layout }
 import ./proofs/cubes { Shuffle }
-import ./proofs/grout { has_grout, is_set, packs, same_bits, word }
+import ./proofs/grout { has_grout, is_set, packs, word }
 
 // Each stack says which of its steps along the i axis are grout.
 pub data Pair { lower: Bits, upper: Bits }
@@ -52,16 +52,11 @@ proof fn starts_packed(bits: Bits, shuffle: Shuffle) {
     prove every bit in 0..64 {
       has_bit(bits.word(number), bit) == is_set(shuffle, turn, number, bit)
     } by {
-      unfold is_set(shuffle, turn, number, bit)
       if layout.row_at(number, bit) is some(y) {
         first_grout(shuffle, number - layout.number(0, y), y)
       }
     }
-
-    same_bits(bits.word(number), word(shuffle, turn, number))
   }
-
-  unfold packs(bits, shuffle, turn)
 }
 
 proof fn first_grout(shuffle: Shuffle, x: Int, y: Int) {
@@ -71,7 +66,4 @@ proof fn first_grout(shuffle: Shuffle, x: Int, y: Int) {
   spec is_grout = has_grout(shuffle, 3 * shuffle.start, x, y)
   claim if shuffle.stack is :empty { is_grout == has_grout_when_empty(room, Site { x, y }) }
   claim if shuffle.stack is :full { is_grout == has_grout_when_full(room, Site { x, y }) }
-
-  unfold shuffle.level(3 * shuffle.start, x, y)
-  unfold shuffle.level(3 * shuffle.start, x + 1, y)
 }

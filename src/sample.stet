@@ -38,7 +38,6 @@ pub fn random_floor(hexagon: Hexagon, seed: u64, threads: Int) -> Floor {
     floor_shows_the_end(floor, bits, sweeper, start)
   }
 
-  proof unfold is_the_end(bits, sweeper)
   floor
 }
 

@@ -250,9 +250,6 @@ pub proof fn Window.can_take_each_turn(self, stretch: Stretch, taken: Int, turn:
   claim @can_take(turn)
 
   @has_room_throughout(stretch, taken)
-  unfold @fits(stretch)
-  unfold @are_words_of(stretch, taken, turn.words)
-  unfold @can_take(turn)
 }
 
 // Edges move in straight lines, so they have room between their first turn and their last.
@@ -260,14 +257,4 @@ pub proof fn Window.has_room_throughout(self, stretch: Stretch, turns: Int) {
   require @fits(stretch), 0 <= turns < 3 * stretch.sweeps
 
   claim @has_room(stretch.left.at(turns), stretch.right.at(turns))
-
-  is_between_ends(turns, 3 * stretch.sweeps - 1, stretch.left.speed)
-  is_between_ends(turns, 3 * stretch.sweeps - 1, stretch.right.speed)
-  is_between_ends(turns, 3 * stretch.sweeps - 1, Int(stretch.right.speed) - stretch.left.speed)
-}
-
-proof fn is_between_ends(turns: Int, last: Int, speed: Int) {
-  require 0 <= turns <= last
-
-  claim 0 <= turns * speed <= last * speed or last * speed <= turns * speed <= 0
 }

@@ -113,6 +113,7 @@ inline fn sweep(
   var words = window.words(stretch, 0, 0, edges_move)
   var coins = Stream.new(words.coins)
   stretch.each_turn((taken, sublattice, sweeps_before_next) => {
+    // The stream is ready for this turn, and the planes have had all those before it.
     invariant window.are_words_of(stretch, taken, words), coins.starts_at(words.coins)
     invariant woven(lower_0, lower_1, lower_2) == swept(lower, window, stretch, taken)
     invariant if is_pair {
@@ -135,6 +136,8 @@ inline fn sweep(
       edit upper_1,
       edit upper_2,
     )
+
+    // That's the turn which the stretch calls for.
     proof one_more_turn(lower, window, stretch, taken, words)
     proof one_more_turn(upper, window, stretch, taken, words)
     words = next
@@ -228,7 +231,6 @@ inline fn flip_group(
     plane_2.prefetch(word)
   }
 
-  proof unfold masks(group.wanted, start - at, end - at)
   (row, wanted) = (window.row_step, group.wanted)
   match turn.sublattice {
     0 => flip_lanes(
@@ -300,6 +302,7 @@ inline fn flip_lanes(
 
   var new_arriving = [u64(0); lanes], new_leaving = [u64(0); lanes]
   for lane in 0..lanes {
+    // Nothing is stored until every lane has been worked out.
     invariant every done in 0..lane {
       Steps { arriving: new_arriving[done], leaving: new_leaving[done] }
         == flipped_lane(arriving, leaving, passing, wanted, tosses, row, done)

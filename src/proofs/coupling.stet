@@ -31,8 +31,6 @@ proof fn ends_are_the_same(
   claim bits == others
 
   spec earlier = sweeper.shuffle(:empty, max(start, other_start))
-  prove packs(bits, earlier, 0) by { unfold all_end_as(bits, sweeper, start) }
-  prove packs(others, earlier, 0) by { unfold all_end_as(others, sweeper, other_start) }
   packing_is_unique(bits, others, earlier, 0)
 }
 
@@ -51,8 +49,6 @@ proof fn all_are_trapped(bits: Bits, sweeper: Sweeper, start: Time) {
     is_sandwiched(shuffle, start, 0)
     is_trapped(bits, empty, shuffle, full, 0)
   }
-
-  unfold all_end_as(bits, sweeper, start)
 }
 
 proof fn floor_shows_the_end(floor: Floor, bits: Bits, sweeper: Sweeper, start: Int) {
@@ -60,9 +56,5 @@ proof fn floor_shows_the_end(floor: Floor, bits: Bits, sweeper: Sweeper, start: 
 
   claim all_end_showing(floor, sweeper, start), is_exact_cover(floor)
 
-  unfold all_end_as(bits, sweeper, start)
-  unfold draws(floor, sweeper.layout, bits)
-  unfold all_end_showing(floor, sweeper, start)
-  prove packs(bits, sweeper.shuffle(:empty, start), 0)
   faces_cover_exactly(floor, sweeper.shuffle(:empty, start))
 }

@@ -5,8 +5,8 @@
 // first of that time's sweep, and turn 1 is the last of all. A stack "at turn n" is about to take
 // it.
 import ../coins { Coins, Time }
-import ../flip { Levels, Patch, after_toss, is_step, is_tiled, is_under, order_is_kept }
-import ../hexagon { Hexagon, Site, lowest_level }
+import ../flip { Levels, Patch, after_toss, is_step, is_tiled, order_is_kept }
+import ../hexagon { Site, lowest_level }
 import ../layout { Layout }
 
 // A stack to start from. Any other than the first two lists its levels, by x and y.
@@ -108,50 +108,20 @@ pub proof fn stays_a_stack(shuffle: Shuffle, turn: Int) {
   prove every x in -room.c..room.a + 1 {
     every y in -room.c..room.b + 1 { shuffle.fits(turn, x, y) }
   } by {
-    if turn < 3 * shuffle.start {
-      still_fits(shuffle, turn, x, y)
-    } else {
-      fits_at_first(shuffle, turn, x, y)
-    }
+    if turn < 3 * shuffle.start { still_fits(shuffle, turn, x, y) }
   }
-
-  unfold shuffle.is_stack(turn)
 }
 
 pub proof fn site_fits(shuffle: Shuffle, turn: Int, x: Int, y: Int) {
   require shuffle.is_stack(turn)
 
   claim shuffle.fits(turn, x, y)
-
-  unfold shuffle.is_stack(turn)
-  unfold shuffle.fits(turn, x, y)
-}
-
-proof fn fits_at_first(shuffle: Shuffle, turn: Int, x: Int, y: Int) {
-  require shuffle.starts_as_stack(), turn >= 3 * shuffle.start
-
-  claim shuffle.fits(turn, x, y)
-
-  if shuffle.stack is :other(_) {
-    site_fits(shuffle, 3 * shuffle.start, x, y)
-    unfold shuffle.fits(3 * shuffle.start, x, y)
-  }
-
-  unfold shuffle.fits(turn, x, y)
 }
 
 pub proof fn patch_is_tiled(shuffle: Shuffle, turn: Int, x: Int, y: Int) {
   require shuffle.is_stack(turn), shuffle.layout.hexagon.surrounds(x, y)
 
   claim is_tiled(shuffle.patch(turn, x, y))
-
-  site_fits(shuffle, turn, x, y)
-  site_fits(shuffle, turn, x + 1, y)
-  site_fits(shuffle, turn, x, y + 1)
-  site_fits(shuffle, turn, x - 1, y - 1)
-  site_fits(shuffle, turn, x - 1, y)
-  site_fits(shuffle, turn, x, y - 1)
-  site_fits(shuffle, turn, x + 1, y + 1)
 }
 
 // A site that moves is still in the box, since its neighbors are.
@@ -160,14 +130,6 @@ proof fn stays_in_box(shuffle: Shuffle, turn: Int, x: Int, y: Int, heads: Bool) 
 
   spec own = after_toss(shuffle.patch(turn, x, y), heads).own
   claim lowest_level(x, y) <= own <= shuffle.layout.hexagon.highest_level(x, y)
-
-  site_fits(shuffle, turn, x, y)
-  site_fits(shuffle, turn, x + 1, y)
-  site_fits(shuffle, turn, x, y + 1)
-  site_fits(shuffle, turn, x - 1, y - 1)
-  site_fits(shuffle, turn, x - 1, y)
-  site_fits(shuffle, turn, x, y - 1)
-  site_fits(shuffle, turn, x + 1, y + 1)
 }
 
 // What a turn does to one site, and how it's left with its neighbors.
@@ -185,7 +147,6 @@ pub proof fn one_toss(shuffle: Shuffle, turn: Int, x: Int, y: Int) {
     own == was.own
   }
 
-  unfold shuffle.level(turn, x, y)
   if shuffle.tosses(turn + 1, x, y) {
     patch_is_tiled(shuffle, turn + 1, x, y)
     stays_in_box(shuffle, turn + 1, x, y, shuffle.is_heads(turn + 1, x, y))
@@ -198,12 +159,12 @@ proof fn still_fits(shuffle: Shuffle, turn: Int, x: Int, y: Int) {
   claim shuffle.fits(turn, x, y)
 
   site_fits(shuffle, turn + 1, x, y)
+
+  // At most one end of each step moves, and only if the step still fits afterward.
   one_toss(shuffle, turn, x, y)
   one_toss(shuffle, turn, x + 1, y)
   one_toss(shuffle, turn, x, y + 1)
   one_toss(shuffle, turn, x - 1, y - 1)
-  unfold shuffle.fits(turn + 1, x, y)
-  unfold shuffle.fits(turn, x, y)
 }
 
 // Under the same coins, a stack that's below another stays below it.
@@ -238,16 +199,16 @@ proof fn site_stays_below(lower: Shuffle, upper: Shuffle, turn: Int, x: Int, y: 
 
   claim lower.level(turn, x, y) <= upper.level(turn, x, y)
 
+  // The site and its neighbors were in order, and at most the site has moved.
   unfold lower.is_below(upper, turn + 1)
   unfold lower.level(turn, x, y)
   unfold upper.level(turn, x, y)
   if lower.tosses(turn + 1, x, y) {
     patch_is_tiled(lower, turn + 1, x, y)
     patch_is_tiled(upper, turn + 1, x, y)
-    site_fits(lower, turn + 1, x, y)
-    site_fits(upper, turn + 1, x, y)
+
+    // Both stacks toss the same coin here.
     spec (low, high) = (lower.patch(turn + 1, x, y), upper.patch(turn + 1, x, y))
-    prove is_under(low, high)
     order_is_kept(low, high, lower.is_heads(turn + 1, x, y))
   }
 }
@@ -260,6 +221,7 @@ pub proof fn is_sandwiched(shuffle: Shuffle, start: Int, turn: Int) {
   spec full = Shuffle { ..shuffle, stack: :full, start }
   claim empty.is_below(shuffle, turn) and shuffle.is_below(full, turn)
 
+  // It starts between them, and can cross neither.
   stays_a_stack(shuffle, 3 * start)
   spec room = shuffle.layout.hexagon
   prove every x in -room.c..room.a + 1 {
@@ -303,6 +265,4 @@ pub proof fn coin_is_the_sites_own(shuffle: Shuffle, time: Time, site: Site) {
 
   claim shuffle.is_heads(turn, site.x, site.y)
     == has_bit(shuffle.coins.at(time, place.sublattice, place.word).coins(), place.bit)
-
-  unfold shuffle.coins.tossed(turn, shuffle.layout.number(site.x, site.y))
 }

@@ -82,7 +82,6 @@ proof fn bit_is_parity(floor: Floor, shuffle: Shuffle, x: Int, y: Int) {
   }
 
   if not shuffle.layout.hexagon.contains(x, y) { return }
-  prove follows_grout(floor, shuffle, x, y)
   bit_is_parity(floor, shuffle, x - 1, y)
   site_fits(shuffle, 0, x - 1, y)
   site_fits(shuffle, 0, x, y)
@@ -104,12 +103,7 @@ pub proof fn grout_gives_faces(floor: Floor, shuffle: Shuffle) {
   } by {
     site_fits(shuffle, 0, x, y)
     bit_is_parity(floor, shuffle, x, y)
-    bit_is_parity(floor, shuffle, x + 1, y)
-    bit_is_parity(floor, shuffle, x, y + 1)
-    bit_is_parity(floor, shuffle, x - 1, y - 1)
   }
-
-  unfold shows(floor, shuffle)
 }
 
 proof fn step_is_shown(floor: Floor, shuffle: Shuffle, x: Int, y: Int) {
@@ -119,9 +113,6 @@ proof fn step_is_shown(floor: Floor, shuffle: Shuffle, x: Int, y: Int) {
     shows_step(floor, shuffle, x, y, :j),
     shows_step(floor, shuffle, x, y, :k)
   claim shuffle.fits(0, x, y)
-
-  unfold shows(floor, shuffle)
-  site_fits(shuffle, 0, x, y)
 }
 
 pub proof fn faces_cover_exactly(floor: Floor, shuffle: Shuffle) {
@@ -138,9 +129,6 @@ pub proof fn faces_cover_exactly(floor: Floor, shuffle: Shuffle) {
     step_is_shown(floor, shuffle, x, y)
     step_is_shown(floor, shuffle, x + 1, y)
     step_is_shown(floor, shuffle, x, y + 1)
-    step_is_shown(floor, shuffle, x + 1, y + 1)
     site_fits(shuffle, 0, x - 1, y - 1)
   }
-
-  unfold is_exact_cover(floor)
 }

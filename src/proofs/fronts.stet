@@ -40,15 +40,6 @@ proof fn Bands.rise_counts_moves(self, offset: Int, moves: Int) {
   require 0 <= moves < @turns()
 
   claim (@rise(offset) > moves) == (@offset(moves) <= offset)
-
-  spec distance = @layout.neighbor_distance()
-  spec quotient = (offset - @offset(0)).floor_div(distance)
-  unfold @rise(offset)
-  if moves <= quotient {
-    mul_monotonic(moves, quotient, distance)
-  } else {
-    mul_monotonic(quotient + 1, moves, distance)
-  }
 }
 
 proof fn Bands.rises_gently(self, offset: Int, further: Int) {
@@ -56,15 +47,9 @@ proof fn Bands.rises_gently(self, offset: Int, further: Int) {
 
   claim @rise(offset) <= @rise(further) <= @rise(offset) + 1
 
-  if @rise(further) < @turns() {
-    @rise_counts_moves(offset, @rise(further))
-    @rise_counts_moves(further, @rise(further))
-  }
+  if @rise(further) < @turns() { @rise_counts_moves(offset, @rise(further)) }
 
-  if @rise(offset) + 1 < @turns() {
-    @rise_counts_moves(offset, @rise(offset))
-    @rise_counts_moves(further, @rise(offset) + 1)
-  }
+  if @rise(offset) + 1 < @turns() { @rise_counts_moves(further, @rise(offset) + 1) }
 }
 
 // An edge stays a margin away from both ends of its part.
@@ -73,9 +58,6 @@ proof fn Bands.is_flat_at_ends(self, offset: Int) {
   claim if @plan.bands > 1 and offset >= 3 * (@width - @layout.margin()) {
     @rise(offset) == @turns()
   }
-
-  @rise_counts_moves(offset, 0)
-  @rise_counts_moves(offset, @turns() - 1)
 }
 
 // All that's before the first part counts as in it, and all that's after the last as in that one.
@@ -92,14 +74,6 @@ proof fn Bands.is_in_part(self, number: Int, part: Int) {
       and (part == @plan.bands or number < @part_number(part + 1)) {
     @part_of(number) == part
   }
-
-  spec quotient = (number - @part_number(0)).floor_div(3 * @width)
-  unfold @part_of(number)
-  unfold @part_number(0)
-  unfold @part_number(part)
-  unfold @part_number(part + 1)
-  if quotient < part { mul_monotonic(quotient + 1, part, @width) }
-  if quotient > part { mul_monotonic(part + 1, quotient, @width) }
 }
 
 // Each part has the left edge of the band with its own number, and the right edge of the one
@@ -144,8 +118,6 @@ proof fn Bands.depth_is_local(self, band: Int, round: Int, offset: Int) {
   @is_in_part(number, band + 1)
   if band + 2 <= @plan.bands { @is_in_part(number, band + 2) }
   @is_flat_at_ends(offset)
-  @is_flat_at_ends(offset - 3 * @width)
-  @is_flat_at_ends(0)
 }
 
 // Whether the round gives this site the turn, if that's for its sublattice.
@@ -218,8 +190,6 @@ proof fn Bands.word_waits(self, shuffle: Shuffle, round: Int, turn: Int, number:
 
   claim @expected(shuffle, round, turn - 1, number) == @expected(shuffle, round, turn, number)
 
-  unfold @version(round, turn, number)
-  unfold @version(round, turn - 1, number)
   if @version(round, turn - 1, number) != @version(round, turn, number) {
     word_stays(shuffle, turn, number)
   }
@@ -249,14 +219,12 @@ proof fn Bands.site_takes_its_turn(
   claim new_steps(words, window, turn, n).leaving == @expected(shuffle, round, turn - 1, base + n)
 
   spec number = base + n
-  prove base.floor_mod(3) == 0 by { unfold @part_number(band) }
+  prove base.floor_mod(3) == 0
   @own_words_are_ready(band, round, turn, n)
   @flank_is_ready(shuffle, band, round, turn, n, n - distance)
   @flank_is_ready(shuffle, band, round, turn, n, n + distance - 1)
   unfold @holds(words, base, shuffle, round, turn)
   prove words[n - 1] == word(shuffle, turn, number - 1) and words[n] == word(shuffle, turn, number)
-  prove words[n - distance] == word(shuffle, turn, number - distance)
-  prove words[n + distance - 1] == word(shuffle, turn, number + distance - 1)
   bands_share_coins(shuffle.coins, base / 3, turn, n)
   flip_takes_a_turn(shuffle, turn, number)
 }
@@ -273,10 +241,6 @@ proof fn Bands.own_words_are_ready(self, band: Int, round: Int, turn: Int, n: In
 
   @neighbors_are_ready(band, round, turn, n, n - 1)
   @neighbors_are_ready(band, round, turn, n, n + 1)
-  unfold @version(round, turn, number - 1)
-  unfold @version(round, turn, number)
-  unfold @version(round, turn - 1, number - 1)
-  unfold @version(round, turn - 1, number)
 }
 
 // A flank may be a turn ahead, but that turn doesn't write it.
@@ -301,7 +265,6 @@ proof fn Bands.flank_is_ready(
 
   @neighbors_are_ready(band, round, turn, n, flank)
   @neighbors_are_ready(band, round, turn, n, flank + 1)
-  unfold @version(round, turn, base + flank)
   word_stays(shuffle, turn, base + flank)
 }
 
@@ -397,7 +360,8 @@ proof fn Bands.takes_a_turn(
   spec end = word_beyond(right, (-turn).floor_mod(3))
   claim @holds(flipped(words, window, turn, start, end), base, shuffle, round, turn - 1)
 
-  prove base.floor_mod(3) == 0 by { unfold @part_number(band) }
+  // A window starts with sublattice 0, so its own numbers give the same sublattices.
+  prove base.floor_mod(3) == 0
   prove every n in 0..words.size {
     flipped_word(words, window, turn, start, end, n)
       == @expected(shuffle, round, turn - 1, base + n)
@@ -411,11 +375,8 @@ proof fn Bands.takes_a_turn(
     } else {
       @depths_are_close(band, round, n)
       @word_waits(shuffle, round, turn, base + n)
-      unfold @holds(words, base, shuffle, round, turn)
     }
   }
-
-  unfold @holds(flipped(words, window, turn, start, end), base, shuffle, round, turn - 1)
 }
 
 // A word stays as it is before the start, beyond the walls, and in a part that has no band.

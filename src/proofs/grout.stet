@@ -1,7 +1,7 @@
 // How a stack of cubes is packed into words, and the proof that flipping those words moves its
 // cubes. Words are named by their numbers, 3 * word + sublattice.
-import ../flip { Flanks, Steps, after_toss, flip, flip_leaves_a_wall, flip_moves_a_cube }
-import ../layout { Bits, Layout }
+import ../flip { Flanks, Steps, flip, flip_leaves_a_wall, flip_moves_a_cube }
+import ../layout { Bits }
 import ./cubes { Shuffle, one_toss, patch_is_tiled, site_fits, stays_a_stack }
 
 // Whether the step along i from this site is in the room, and follows the side of a tile.
@@ -44,8 +44,6 @@ pub proof fn bits_of_word(shuffle: Shuffle, turn: Int, number: Int, bit: Int) {
   about has_bit(word(shuffle, turn, number), bit)
 
   claim has_bit(word(shuffle, turn, number), bit) == is_set(shuffle, turn, number, bit)
-
-  unfold word(shuffle, turn, number)
 }
 
 pub proof fn same_bits(one: u64, other: u64) {
@@ -68,8 +66,6 @@ pub proof fn bit_is_grout(shuffle: Shuffle, turn: Int, x: Int, y: Int) {
     == has_grout(shuffle, turn, x, y)
 
   spec layout = shuffle.layout
-  unfold is_set(shuffle, turn, layout.number(x, y), y.floor_mod(64))
-  if room.contains(x, y) { layout.finds_row(x, y) }
   if layout.row_at(layout.number(x, y), y.floor_mod(64)) is some(row) {
     layout.rows_are_apart(y, row)
   }
@@ -119,8 +115,6 @@ proof fn reads_its_neighbors(shuffle: Shuffle, turn: Int, x: Int, y: Int) {
   claim has_bit(flanks(shuffle, turn, number).after, bit) == has_grout(shuffle, turn, x, y + 1)
 
   spec distance = shuffle.layout.neighbor_distance()
-  prove shuffle.layout.number(x - 1, y - 1) == number - distance
-  prove shuffle.layout.number(x, y + 1) == number + distance - 1
   rotated_bits(word(shuffle, turn, number - distance), bit)
   rotated_bits(word(shuffle, turn, number + distance - 1), bit)
   bit_is_grout(shuffle, turn, x - 1, y)
@@ -140,10 +134,6 @@ pub proof fn walls_never_move(shuffle: Shuffle, turn: Int, x: Int, y: Int, coins
   claim has_bit(flipped.arriving, y.floor_mod(64)) == has_bit(own.arriving, y.floor_mod(64))
   claim has_bit(flipped.leaving, y.floor_mod(64)) == has_bit(own.leaving, y.floor_mod(64))
 
-  stays_a_stack(shuffle, turn)
-  site_fits(shuffle, turn, x - 1, y)
-  site_fits(shuffle, turn, x, y)
-  site_fits(shuffle, turn, x + 1, y)
   reads_its_neighbors(shuffle, turn, x, y)
   flip_leaves_a_wall(own, flanks(shuffle, turn, number), coins, y.floor_mod(64))
 }
@@ -154,9 +144,6 @@ proof fn grout_stays(shuffle: Shuffle, turn: Int, x: Int, y: Int) {
     or not (shuffle.tosses(turn, x, y) or shuffle.tosses(turn, x + 1, y))
 
   claim has_grout(shuffle, turn - 1, x, y) == has_grout(shuffle, turn, x, y)
-
-  unfold shuffle.level(turn - 1, x, y)
-  unfold shuffle.level(turn - 1, x + 1, y)
 }
 
 spec fn flips_bit(shuffle: Shuffle, turn: Int, number: Int, bit: Int) -> Bool {
@@ -193,6 +180,7 @@ proof fn flips_a_site(shuffle: Shuffle, turn: Int, x: Int, y: Int) {
       shuffle.patch(turn, x, y),
     )
   } else {
+    // Neither the bits nor the cubes move on a wall.
     walls_never_move(shuffle, turn, x, y, coins)
     grout_stays(shuffle, turn, x - 1, y)
     grout_stays(shuffle, turn, x, y)
@@ -204,14 +192,6 @@ proof fn spare_bits_are_clear(shuffle: Shuffle, turn: Int, number: Int, bit: Int
   require 0 <= bit < 64, shuffle.layout.row_at(number, bit) is none
 
   claim not is_set(shuffle, turn, number - 1, bit) and not is_set(shuffle, turn, number, bit)
-
-  spec layout = shuffle.layout
-  unfold is_set(shuffle, turn, number - 1, bit)
-  unfold is_set(shuffle, turn, number, bit)
-  if layout.row_at(number - 1, bit) is some(y)
-      and has_grout(shuffle, turn, number - 1 - layout.number(0, y), y) {
-    layout.finds_row(number - layout.number(0, y), y)
-  }
 }
 
 proof fn flips_any_bit(shuffle: Shuffle, turn: Int, number: Int, bit: Int) {
@@ -273,13 +253,10 @@ pub proof fn word_stays(shuffle: Shuffle, turn: Int, number: Int) {
   prove every bit in 0..64 {
     is_set(shuffle, turn - 1, number, bit) == is_set(shuffle, turn, number, bit)
   } by {
-    unfold is_set(shuffle, turn - 1, number, bit)
-    unfold is_set(shuffle, turn, number, bit)
     if shuffle.layout.row_at(number, bit) is some(y) {
       spec x = number - shuffle.layout.number(0, y)
       shuffle.layout.is_movable(x, y)
       shuffle.layout.is_movable(x + 1, y)
-      grout_stays(shuffle, turn, x, y)
     }
   }
 
@@ -300,12 +277,7 @@ pub proof fn nothing_is_outside(shuffle: Shuffle, turn: Int, number: Int) {
 
   claim word(shuffle, turn, number) == 0
 
-  prove every bit in 0..64 { not is_set(shuffle, turn, number, bit) } by {
-    unfold is_set(shuffle, turn, number, bit)
-    if shuffle.layout.row_at(number, bit) is some(y) {
-      shuffle.layout.is_in_planes(number - shuffle.layout.number(0, y), y)
-    }
-  }
+  prove every bit in 0..64 { not is_set(shuffle, turn, number, bit) }
 
   same_bits(word(shuffle, turn, number), 0)
 }
@@ -315,8 +287,6 @@ pub proof fn packing_is_unique(bits: Bits, others: Bits, shuffle: Shuffle, turn:
 
   claim bits == others
 
-  unfold packs(bits, shuffle, turn)
-  unfold packs(others, shuffle, turn)
   prove every sublattice in 0..3 { bits.planes[sublattice] == others.planes[sublattice] } by {
     prove every at in 0..shuffle.layout.plane_size() {
       bits.planes[sublattice][at] == others.planes[sublattice][at]
@@ -342,9 +312,6 @@ proof fn bits_give_levels(bits: Bits, one: Shuffle, other: Shuffle, turn: Int, x
     packed_bit_is_grout(bits, other, turn, x - 1, y)
     site_fits(one, turn, x - 1, y)
     site_fits(other, turn, x - 1, y)
-  } else {
-    site_fits(one, turn, x, y)
-    site_fits(other, turn, x, y)
   }
 }
 
@@ -355,7 +322,6 @@ pub proof fn packed_bit_is_grout(bits: Bits, shuffle: Shuffle, turn: Int, x: Int
     == has_grout(shuffle, turn, x, y)
 
   unfold packs(bits, shuffle, turn)
-  shuffle.layout.is_in_planes(x, y)
   bit_is_grout(shuffle, turn, x, y)
 }
 
@@ -373,7 +339,6 @@ pub proof fn is_trapped(bits: Bits, lower: Shuffle, middle: Shuffle, upper: Shuf
   claim packs(bits, middle, turn)
 
   stays_a_stack(lower, turn)
-  stays_a_stack(upper, turn)
   spec room = layout.hexagon
   prove every x in -room.c..room.a + 1 {
     every y in -room.c..room.b + 1 {
@@ -381,8 +346,6 @@ pub proof fn is_trapped(bits: Bits, lower: Shuffle, middle: Shuffle, upper: Shuf
     }
   } by {
     bits_give_levels(bits, lower, upper, turn, x, y)
-    unfold lower.is_below(middle, turn)
-    unfold middle.is_below(upper, turn)
   }
 
   prove every number in 0..3 * layout.plane_size() {
@@ -390,14 +353,6 @@ pub proof fn is_trapped(bits: Bits, lower: Shuffle, middle: Shuffle, upper: Shuf
   } by {
     prove every bit in 0..64 {
       is_set(middle, turn, number, bit) == is_set(lower, turn, number, bit)
-    } by {
-      unfold is_set(middle, turn, number, bit)
-      unfold is_set(lower, turn, number, bit)
     }
-
-    same_bits(word(middle, turn, number), word(lower, turn, number))
   }
-
-  unfold packs(bits, lower, turn)
-  unfold packs(bits, middle, turn)
 }

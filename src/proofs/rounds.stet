@@ -56,9 +56,6 @@ proof fn Bands.offset_is_in_part(self, moves: Int) {
   require 0 <= moves < @turns(), @plan.bands > 1
 
   claim 3 * @layout.margin() <= @offset(moves) <= 3 * (@width - @layout.margin())
-
-  mul_monotonic(0, moves, @layout.neighbor_distance())
-  mul_monotonic(moves, @turns() - 1, @layout.neighbor_distance())
 }
 
 proof fn Bands.edges_are_on_path(self, band: Size, round: Int, stretch: Stretch, taken: Int) {
@@ -69,7 +66,6 @@ proof fn Bands.edges_are_on_path(self, band: Size, round: Int, stretch: Stretch,
   claim @are_edges(band, round, 3 * stretch.time - taken, left, right)
   claim left <= 3 * (@width - @layout.margin()), right >= 3 * (@width + @layout.margin())
 
-  unfold @part_number(band)
   spec moves = @moves(round, 3 * stretch.time - taken)
   prove 0 <= moves < @turns()
   prove band == 0 or left == @offset(moves)
@@ -90,8 +86,6 @@ proof fn Bands.keeps_margins(self, sweeper: Sweeper, band: Size, round: Int, str
 
   @edges_are_on_path(band, round, stretch, 0)
   @edges_are_on_path(band, round, stretch, 3 * stretch.sweeps - 1)
-  unfold @part_number(band)
-  unfold window.fits(stretch)
 }
 
 proof fn Bands.takes_turns(
@@ -113,13 +107,11 @@ proof fn Bands.takes_turns(
 
   claim @holds(swept(words, window, stretch, turns), base, shuffle, round, 3 * stretch.time - turns)
 
-  unfold swept(words, window, stretch, turns)
   if turns == 0 { return }
   spec taken = turns - 1
   @takes_turns(shuffle, words, window, band, round, stretch, taken)
   @edges_are_on_path(band, round, stretch, taken)
   spec (so_far, turn) = (swept(words, window, stretch, taken), 3 * stretch.time - taken)
-  prove (-turn).floor_mod(3) == taken % 3
   @takes_a_turn(
     shuffle,
     so_far,
@@ -152,12 +144,9 @@ proof fn Bands.skips_turns(
   claim @holds(words, base, shuffle, round, turn)
 
   prove every n in 0..words.size { words[n] == @expected(shuffle, round, turn, base + n) } by {
-    unfold @holds(words, base, shuffle, round, since)
     @depths_are_close(band, round, n)
     @word_is_idle(shuffle, round, since, turn, base + n)
   }
-
-  unfold @holds(words, base, shuffle, round, turn)
 }
 
 spec fn Round.turn_after(self, halves: Int) -> Int { @bands.turn_after(@number, halves) }
@@ -185,12 +174,6 @@ spec fn Round.advances(self, before: [u64], after: [u64], base: Int) -> Bool {
   @reaches(before, after, base, @turn_after(2))
 }
 
-proof fn Round.starts(self, words: [u64], base: Int) {
-  claim @reaches(words, words, base, @turn_after(0))
-
-  unfold @reaches(words, words, base, @turn_after(0))
-}
-
 proof fn Round.one_more_stretch(
   self,
   first: [u64],
@@ -216,14 +199,11 @@ proof fn Round.one_more_stretch(
 
   claim @reaches(first, after, base, @turn_after(half + 1))
 
-  prove base == @bands.part_number(band) by { unfold @bands.part_number(band) }
   prove every shuffle: Shuffle {
     if @began_with(first, base, shuffle) {
       @bands.holds(after, base, shuffle, @number, @turn_after(half + 1))
     }
   } by {
-    unfold @reaches(first, before, base, @turn_after(half))
-    prove @bands.holds(before, base, shuffle, @number, 3 * whole.time)
     if rest is some(stretch) {
       if whole.time > @start {
         @bands.skips_turns(shuffle, before, band, @number, 3 * whole.time, 3 * stretch.time)
@@ -235,8 +215,6 @@ proof fn Round.one_more_stretch(
       @bands.skips_turns(shuffle, before, band, @number, 3 * whole.time, @turn_after(half + 1))
     }
   }
-
-  unfold @reaches(first, after, base, @turn_after(half + 1))
 }
 
 // Whether that many of the round's bands have run, and the words after theirs haven't changed. The
@@ -250,12 +228,7 @@ spec fn Round.has_run(self, before: [u64], after: [u64], count: Int) -> Bool {
     and @advances(before[..end], after[..end], @bands.part_number(@first_band()))
 }
 
-proof fn Round.none_has_run(self, words: [u64]) {
-  claim @has_run(words, words, 0)
-
-  unfold @has_run(words, words, 0)
-  @stays_idle(words[..0], @bands.part_number(@first_band()))
-}
+proof fn Round.none_has_run(self, words: [u64]) { claim @has_run(words, words, 0) }
 
 // Whether the word is beyond the walls, or in a part that has no band in this round.
 spec fn Round.is_idle(self, number: Int) -> Bool {
@@ -270,43 +243,15 @@ proof fn Round.stays_idle(self, words: [u64], base: Int) {
   claim @advances(words, words, base)
 
   spec (first, last) = (@turn_after(0), @turn_after(2))
-  mul_nonnegative(@number, @bands.turns())
   prove every shuffle: Shuffle {
     if @began_with(words, base, shuffle) { @bands.holds(words, base, shuffle, @number, last) }
   } by {
     prove every n in 0..words.size {
       words[n] == @bands.expected(shuffle, @number, last, base + n)
     } by {
-      unfold @bands.holds(words, base, shuffle, @number, first)
-      prove @is_idle(base + n)
       @bands.word_is_idle(shuffle, @number, first, last, base + n)
     }
-
-    unfold @bands.holds(words, base, shuffle, @number, last)
   }
-
-  unfold @reaches(words, words, base, last)
-}
-
-proof fn Bands.holds_in_pieces(
-  self,
-  words: [u64],
-  base: Int,
-  shuffle: Shuffle,
-  round: Int,
-  turn: Int,
-  cut: Int,
-) {
-  require 0 <= cut <= words.size
-
-  claim @holds(words, base, shuffle, round, turn)
-    == (@holds(words[..cut], base, shuffle, round, turn)
-      and @holds(words[cut..], base + cut, shuffle, round, turn))
-
-  unfold @holds(words, base, shuffle, round, turn)
-  unfold @holds(words[..cut], base, shuffle, round, turn)
-  unfold @holds(words[cut..], base + cut, shuffle, round, turn)
-  prove every n in cut..words.size { words[n] == words[cut..][n - cut] }
 }
 
 // Pieces that are side by side are moved on independently, so their order doesn't matter.
@@ -316,18 +261,6 @@ proof fn Round.pieces_join(self, before: [u64], after: [u64], base: Int, cut: In
     @advances(before[cut..], after[cut..], base + cut)
 
   claim @advances(before, after, base)
-
-  spec last = @turn_after(2)
-  prove every shuffle: Shuffle {
-    if @began_with(before, base, shuffle) { @bands.holds(after, base, shuffle, @number, last) }
-  } by {
-    @bands.holds_in_pieces(before, base, shuffle, @number, @turn_after(0), cut)
-    @bands.holds_in_pieces(after, base, shuffle, @number, last, cut)
-    unfold @reaches(before[..cut], after[..cut], base, last)
-    unfold @reaches(before[cut..], after[cut..], base + cut, last)
-  }
-
-  unfold @reaches(before, after, base, last)
 }
 
 type Planes = ([u64], [u64], [u64])
@@ -359,10 +292,6 @@ proof fn Round.one_more_has_run(self, first: [u64], before: Planes, after: Plane
 
   claim @has_run(first, now, count + 1)
 
-  woven_slice(before.0, before.1, before.2, start, end)
-  woven_slice(after.0, after.1, after.2, start, end)
-  prove differ_within(was, now, 3 * start, 3 * end)
-  unfold @bands.part_number(@first_band())
   @next_piece_joins(first, was, now, count)
 }
 
@@ -376,12 +305,8 @@ proof fn Round.next_piece_joins(self, first: [u64], was: [u64], now: [u64], coun
 
   claim @has_run(first, now, count + 1)
 
-  unfold @has_run(first, was, count)
-  prove first[..end][..start] == first[..start] and now[..end][..start] == was[..start]
-  prove first[..end][start..] == was[start..end] and now[..end][start..] == now[start..end]
   prove now[end..] == first[end..]
   @pieces_join(first[..end], now[..end], base, start)
-  unfold @has_run(first, now, count + 1)
 }
 
 // The words before the first band's and after the last one's have nothing to do.
@@ -397,17 +322,12 @@ proof fn Round.rest_is_idle(self, number: Int) {
   unfold @bands.depth(@number, number + 1)
   unfold @bands.part_number(@first_band())
   if number < start {
-    unfold @bands.part_number(0)
     @bands.is_in_part(number, 0)
-    @bands.is_in_part(number + 1, 0)
-    @bands.is_in_part(number + 1, 1)
     @bands.is_flat_at_ends(0)
   } else {
     prove last == @bands.plan.bands or last == @bands.plan.bands + 1
-    prove number >= @bands.part_number(last) by { unfold @bands.part_number(last) }
     @bands.is_in_part(number, @bands.plan.bands)
     @bands.is_in_part(number + 1, @bands.plan.bands)
-    unfold @bands.part_number(@bands.plan.bands + 1)
   }
 }
 
@@ -423,17 +343,18 @@ proof fn Round.covers_the_room(self, before: [u64], after: [u64]) {
 
   spec base = @bands.part_number(@first_band())
   spec end = @band_count() * 6 * @bands.width
-  prove base == @bands.base() + start by { unfold base }
+  prove base == @bands.base() + start
   unfold @has_run(before[start..], after[start..], @band_count())
   spec (head, tail) = (before[..start], before[start..][end..])
   prove every n in 0..head.size { @is_idle(@bands.base() + n) } by {
     @rest_is_idle(@bands.base() + n)
   }
 
-  prove every n in 0..tail.size { @is_idle(base + end + n) } by { @rest_is_idle(base + end + n) }
+  prove every n in 0..tail.size { @is_idle(base + end + n) }
+
+  // Join the idle words at both ends to those that the bands have moved on.
   @stays_idle(head, @bands.base())
   @stays_idle(tail, base + end)
-  prove after[..start] == head
   @pieces_join(before[start..], after[start..], base, end)
   @pieces_join(before, after, @bands.base(), start)
 }
@@ -448,10 +369,6 @@ proof fn Bands.rounds_meet(self, round: Int, number: Int) {
   require round >= 0
 
   claim @front(round + 1, @end(round + 1), number) == @front(round, @turn_after(round, 0), number)
-
-  mul_nonnegative(round, @turns())
-  unfold @depth(round, number)
-  unfold @depth(round + 1, number)
 }
 
 proof fn Round.moves_on(self, before: [u64], after: [u64], shuffle: Shuffle) {
@@ -464,16 +381,11 @@ proof fn Round.moves_on(self, before: [u64], after: [u64], shuffle: Shuffle) {
   prove every n in 0..before.size {
     before[n] == @bands.expected(shuffle, @number, first, base + n)
   } by {
-    unfold @bands.holds(before, base, shuffle, @number + 1, left_at)
     @bands.rounds_meet(@number, base + n)
     @bands.rounds_meet(@number, base + n + 1)
-    unfold @bands.version(@number + 1, left_at, base + n)
-    unfold @bands.version(@number, first, base + n)
   }
 
   unfold @bands.holds(before, base, shuffle, @number, first)
-  prove @began_with(before, base, shuffle)
-  unfold @reaches(before, after, base, @turn_after(2))
 }
 
 proof fn word_before_start(shuffle: Shuffle, turn: Int, number: Int) {
@@ -500,15 +412,11 @@ proof fn Bands.holds_at_first(self, words: [u64], bits: Bits, shuffle: Shuffle, 
     words[n] == @expected(shuffle, rounds, @end(rounds), @base() + n)
   } by {
     spec number = @base() + n
-    unfold packs(bits, shuffle, 3 * shuffle.start)
-    unfold @version(rounds, @end(rounds), number)
     word_before_start(shuffle, @version(rounds, @end(rounds), number), number)
     if number < 0 or number >= 3 * shuffle.layout.plane_size() {
       nothing_is_outside(shuffle, 3 * shuffle.start, number)
     }
   }
-
-  unfold @holds(words, @base(), shuffle, rounds, @end(rounds))
 }
 
 // If the planes are equal between two rounds, the lower one's words hold both stacks. That's so
@@ -528,17 +436,12 @@ proof fn Bands.one_stands_for_both(
 
   claim @holds_after(lower, full, round)
 
-  unfold @holds(lower, @base(), empty, round, @end(round))
-  unfold @holds(upper, @base(), full, round, @end(round))
   prove every n in 0..lower.size { lower[n] == upper[n] } by {
     spec number = @base() + n
     if number < 0 or number >= 3 * @layout.plane_size() {
       nothing_is_outside(empty, @version(round, @end(round), number), number)
-      nothing_is_outside(full, @version(round, @end(round), number), number)
     }
   }
-
-  prove lower == upper
 }
 
 // After the last round, every site is at time zero.
@@ -547,14 +450,4 @@ proof fn Bands.packs_at_last(self, stacks: Workspace, words: [u64], bits: Bits, 
   require stacks.has(words, bits), @holds_after(words, shuffle, 0)
 
   claim packs(bits, shuffle, 0)
-
-  prove every number in 0..3 * shuffle.layout.plane_size() {
-    bits.word(number) == word(shuffle, 0, number)
-  } by {
-    unfold @holds(words, @base(), shuffle, 0, 0)
-    unfold @version(0, 0, number)
-    prove words[3 * @shift + number] == @expected(shuffle, 0, 0, number)
-  }
-
-  unfold packs(bits, shuffle, 0)
 }

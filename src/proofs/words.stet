@@ -40,15 +40,6 @@ pub proof fn woven_at(plane_0: [u64], plane_1: [u64], plane_2: [u64], word: Int)
   claim word_at(words, 3 * word + 3) == word_at(plane_0, word + 1)
 }
 
-pub proof fn woven_slice(plane_0: [u64], plane_1: [u64], plane_2: [u64], start: Int, end: Int) {
-  require plane_1.size == plane_0.size,
-    plane_2.size == plane_0.size,
-    0 <= start <= end <= plane_0.size
-
-  claim woven(plane_0[start..end], plane_1[start..end], plane_2[start..end])
-    == woven(plane_0, plane_1, plane_2)[3 * start..3 * end]
-}
-
 // The words after the first few turns of a stretch.
 pub spec fn swept(words: [u64], window: Window, stretch: Stretch, turns: Int) -> [u64] {
   opaque
@@ -78,9 +69,6 @@ pub proof fn one_more_turn(
   spec so_far = swept(words, window, stretch, taken)
   claim swept(words, window, stretch, taken + 1)
     == flipped(so_far, window, 3 * next.time - taken % 3, next.start, next.end)
-
-  unfold window.are_words_of(stretch, taken, next)
-  unfold swept(words, window, stretch, taken + 1)
 }
 
 // The words after a turn has flipped its sublattice's from `start` up to `end`.
@@ -132,19 +120,4 @@ pub proof fn flips_join(words: [u64], window: Window, turn: Int, start: Int, end
   spec next = min(at + lanes, end)
   claim flipped(so_far, window, turn, max(at, start), next)
     == flipped(words, window, turn, start, next)
-
-  prove every n in 0..words.size {
-    flipped_word(so_far, window, turn, max(at, start), next, n)
-      == flipped_word(words, window, turn, start, next, n)
-  } by {
-    reads_the_same(words, window, turn, start, min(at, end), n)
-    reads_the_same(words, window, turn, start, min(at, end), n + 1)
-  }
-}
-
-proof fn reads_the_same(words: [u64], window: Window, turn: Int, start: Int, end: Int, n: Int) {
-  claim if (turn + n).floor_mod(3) == 0 and n >= 3 * end {
-    new_steps(flipped(words, window, turn, start, end), window, turn, n)
-      == new_steps(words, window, turn, n)
-  }
 }
