@@ -176,6 +176,12 @@ inline fn take_turn(
   prove masks(all_lanes, 0, lanes)
   spec first = turn.words.first_group
   spec last = turn.words.last_group()
+
+  // The groups cover the turn's words, and stay clear of the margins.
+  prove first <= start < first + lanes, start + lanes <= end <= last + lanes
+  prove (last - first).floor_mod(lanes) == 0, last >= first + 2 * lanes
+  prove last == first + 2 * lanes or last < end
+  prove window.row_step < first, last + lanes + window.row_step < window.size
   window.each_group(stretch, turn, (at, group) => {
     invariant first <= at <= last, (at - first).floor_mod(lanes) == 0
     invariant if at < last {
@@ -191,6 +197,10 @@ inline fn take_turn(
     if group.is_second_last { coins.jump_after_two(turn.next_coins) }
     tosses = coins.next()
     proof words_are_consecutive(window.coins, turn.words.time, turn.sublattice, at, lanes)
+
+    // The group has its own coins, and wants just the turn's words.
+    prove window.coins.at(turn.words.time, turn.sublattice, at).starts(tosses)
+    prove masks(group.wanted, max(at, start) - at, min(at + lanes, end) - at)
     flip_group(edit lower_0, edit lower_1, edit lower_2, window, turn, at, group, tosses)
     if is_pair {
       flip_group(edit upper_0, edit upper_1, edit upper_2, window, turn, at, group, tosses)

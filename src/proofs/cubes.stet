@@ -207,6 +207,12 @@ proof fn site_stays_below(lower: Shuffle, upper: Shuffle, turn: Int, x: Int, y: 
     patch_is_tiled(lower, turn + 1, x, y)
     patch_is_tiled(upper, turn + 1, x, y)
 
+    // Their levels here differ by whole cubes.
+    prove (upper.level(turn + 1, x, y) - lower.level(turn + 1, x, y)) % 3 == 0 by {
+      site_fits(lower, turn + 1, x, y)
+      site_fits(upper, turn + 1, x, y)
+    }
+
     // Both stacks toss the same coin here.
     spec (low, high) = (lower.patch(turn + 1, x, y), upper.patch(turn + 1, x, y))
     order_is_kept(low, high, lower.is_heads(turn + 1, x, y))

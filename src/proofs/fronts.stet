@@ -368,6 +368,14 @@ proof fn Bands.takes_a_turn(
   } by {
     @edges_match_depths(shuffle, band, round, turn, left, right, n)
     @edges_match_depths(shuffle, band, round, turn, left, right, n + 1)
+
+    // The edges, which are numbers, pick out the same sites as the words do.
+    prove is_flipped(turn, start, end, n) == ((turn + n).floor_mod(3) == 0 and left <= n < right)
+    prove is_flipped(turn, start, end, n + 1)
+      == ((turn + n + 1).floor_mod(3) == 0 and left <= n + 1 < right)
+
+    // The margins keep their neighbors in the window.
+    prove @layout.neighbor_distance() <= left and right <= words.size - @layout.neighbor_distance()
     if is_flipped(turn, start, end, n) {
       @site_takes_its_turn(shuffle, words, window, band, round, turn, n)
     } else if is_flipped(turn, start, end, n + 1) {
@@ -375,6 +383,9 @@ proof fn Bands.takes_a_turn(
     } else {
       @depths_are_close(band, round, n)
       @word_waits(shuffle, round, turn, base + n)
+
+      // So it's still what it was.
+      prove words[n] == @expected(shuffle, round, turn, base + n)
     }
   }
 }
