@@ -12,6 +12,8 @@ import ./stretch { Group, Stretch, Turn, Window, all_lanes, masks }
 pub type Sweeper { pub readonly layout: Layout, pub readonly coins: Coins }
 
 pub fn Sweeper.new(hexagon: Hexagon, seed: u64) -> Sweeper {
+  claim result.layout.hexagon == hexagon, result.coins == Coins.new(seed, result.layout)
+
   layout = Layout.new(hexagon)
   Sweeper { layout, coins: Coins.new(seed, layout) }
 }
