@@ -38,42 +38,62 @@ it runs just one of them from there on.
 |-|-|
 | sample.stet | Coupling from the past |
 | bands.stet | Sharing each sweep among threads, which meet only every few sweeps |
-| stretch.stet | Which sites a band flips next, and with which coins |
+| stretch.stet | Which sites a band flips next |
 | sweep.stet, flip.stet | Flipping 512 sites of a sublattice at a time, and the move's proofs |
 | coins.stet | The coin for a seed, a time and a site |
-| layout.stet, workspace.stet | A stack as one bit for each site, and where both are kept in memory |
+| layout.stet, pair.stet, workspace.stet | A stack as one bit for each site, and where both are kept in memory |
 | hexagon.stet, floor.stet, picture.stet | The room, its tiles and the SVG |
+| proofs/ | Only proofs, which aren't compiled |
 
 ## What's proved
 
-These are about the move at one site, given the right neighbors:
+The proofs tie the program to a plain model, `Shuffle` in src/proofs/cubes.stet. That has a level at
+each site, and no bits, bands or threads. In each turn, every site of one sublattice that's inside
+the walls adds a cube on heads or removes one on tails, if the tiles would still fit.
 
-- The bit trick adds a cube on heads and removes one on tails, exactly when the tiles around the
-  site would still fit without a gap or an overlap.
-- It leaves a site alone if its bits look like a wall's: grout runs straight through it along its
-  row, or is missing beside it in the row before or after.
-- The same coin never lifts the lower stack above the upper one.
-- The move is fair: of two stacks that differ only at the site, heads gives the higher and tails the
-  lower, whichever it starts from.
+These hold for every room and seed, in any run that finishes:
 
-And about the packing: no two sites share a bit, and neighbors are never in the same sublattice.
+| Rule | Claim |
+|-|-|
+| The tiles cover the room with no gap or overlap, and none crosses a wall | `random_floor` |
+| The floor is what any stack at all becomes under the seed's coins, if it starts long enough ago | `random_floor` |
+| A seed gives one floor on any number of threads | `threads_make_no_difference` |
+| So it does for any division into bands, and however far back the first attempt starts | `plans_and_starts_make_no_difference` |
+| Both stacks end as the model's do, however they're divided into bands, and even if the upper one is dropped when they meet | `run_from` |
+| Each word that's flipped gets the right neighbors and coins, and comes out as the model's next turn | `Sweeper.run`, `Bands.takes_a_turn`, `flip_takes_a_turn` |
+| In the model, the lower stack is never above the upper one, at any site or turn | `lower_stays_lower` |
+| A wall never moves. The steps just outside the room, which it reads, are always 0 | `walls_never_move`, `bit_is_grout` |
+| A site has one turn in each sweep. Its coin there depends on the seed, the room, the time and the site, and not on the start or the band | `coin_is_the_sites_own`, `bands_share_coins` |
+| No two sites or times take the same bit of the generator's output, until its cycle is used up | `no_coin_is_shared` |
+| The move is fair: of two stacks that differ at one site, heads gives the higher and tails the lower, whichever it starts from | `the_move_is_fair` |
+| Every band keeps its margins, and the vector loop never panics | `Bands.keeps_margins`, `Sweeper.run` |
 
-## What's checked on every run
+Where the proofs stop:
+
+- They start at `random_floor`'s arguments, and end at which tiles its floor has. The command line,
+  going through those tiles and drawing them are only tested.
+- They don't say that a run finishes, which depends on the coins. Outside the vector loop, they don't
+  rule out a panic from an index or an overflow.
+- While bands are at work, sites are at different turns. The order of the stacks is about each site
+  at the same turn in both.
+- The generator's cycle has 2^64 words, and each sweep uses about as many as a stack has. Only the
+  very largest rooms could use it up, after centuries.
+- They take Stet's word that a parallel loop gives the same result as its passes in order.
+
+## What's also checked on every run
 
 The finished tiles cover the floor with no gap or overlap, and none crosses a wall. Otherwise the
-tool would stop without drawing anything.
+tool would stop without drawing anything. The proof of the cover doesn't rely on this check.
 
 ## What's only tested
 
-- That whole sweeps give each site the right neighbors and coin, and so keep the lower stack lower.
-  They're compared with a plain version that moves one cube at a time (src/plain.tests).
-- That the bits of every site on a wall do look like a wall's.
-- That running one stack after the two have met gives the same floor.
+- That floors are uniform. The proofs give what coupling from the past needs, but say nothing about
+  chances. Every tiling of three tiny rooms comes up about equally often, and in larger ones the
+  number of cubes has the mean and variance that theory gives. A 64-bit seed can't reach every tiling
+  of a large room.
+- That the generator is SplitMix64. The proofs only say which of its outputs is used where.
+- That the model means what it should. The program is compared with a second plain version, which
+  has a height for each column of cubes (src/plain.tests).
+- That real threads and vector instructions give the same floors, at real sizes.
 - That the check of the cover accepts just what a plain one does.
-- That restarts reuse the same coins: the floor is the same however far back the first attempt
-  starts, and the same as any stack becomes if it starts long enough ago.
-- That the number of threads makes no difference, for many divisions of the work and on real threads.
-- That floors are uniform. Every tiling of three tiny rooms comes up about equally often, and in
-  larger ones the number of cubes has the mean and variance that theory gives. The coins are from
-  SplitMix64, and a 64-bit seed can't reach every tiling of a large room.
-- That the SVG shows those tiles, and that a side of 60 takes under five seconds.
+- That the SVG shows the floor's tiles, and that a side of 60 takes under five seconds.
