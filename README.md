@@ -63,8 +63,9 @@ These hold for every room and seed, in any run that finishes:
 | Each word that's flipped gets the right neighbors and coins, and comes out as the model's next turn | `Sweeper.run`, `Bands.takes_a_turn`, `flip_takes_a_turn` |
 | In the model, the lower stack is never above the upper one, at any site or turn | `lower_stays_lower` |
 | A wall never moves. The steps just outside the room, which it reads, are always 0 | `walls_never_move`, `bit_is_grout` |
-| A site has one turn in each sweep. Its coin there depends on the seed, the room, the time and the site, and not on the start or the band | `coin_is_the_sites_own`, `bands_share_coins` |
+| A site has one turn in each sweep. Its coin there depends only on the seed, the room, the time and the site, and not on the start or the band | `coin_is_the_sites_own`, `bands_share_coins` |
 | No two sites or times take the same bit of the generator's output, until its cycle is used up | `no_coin_is_shared` |
+| No two seeds start at the same place in that cycle | `seeds_have_their_own_coins` |
 | The move is fair: of two stacks that differ at one site, heads gives the higher and tails the lower, whichever it starts from | `the_move_is_fair` |
 | Every band keeps its margins, and the vector loop never panics | `Bands.keeps_margins`, `Sweeper.run` |
 

@@ -9,6 +9,8 @@ import ./layout { Lanes, Layout, Sublattice, lanes, places_are_in_span, places_d
 pub type Time = Size
 
 const gamma: u64 = 0x9e37_79b9_7f4a_7c15
+const first_multiplier: u64 = 0xbf58_476d_1ce4_e5b9
+const second_multiplier: u64 = 0x94d0_49bb_1331_11eb
 
 pub type Coins { key: u64, plane_size: Size }
 
@@ -106,9 +108,9 @@ inline fn Position.state_after(self, steps: Size) -> u64 {
 
 fn scramble(state: u64) -> u64 { finish(mix_again(mix(state))) }
 
-inline fn mix(state: u64) -> u64 { (state ^ (state >> 30)) *% 0xbf58_476d_1ce4_e5b9 }
+inline fn mix(state: u64) -> u64 { (state ^ (state >> 30)) *% first_multiplier }
 
-inline fn mix_again(once: u64) -> u64 { (once ^ (once >> 27)) *% 0x94d0_49bb_1331_11eb }
+inline fn mix_again(once: u64) -> u64 { (once ^ (once >> 27)) *% second_multiplier }
 
 inline fn finish(twice: u64) -> u64 { twice ^ (twice >> 31) }
 
@@ -235,4 +237,59 @@ pub proof fn no_coin_is_shared(seed: u64, layout: Layout, one: (Time, Site), oth
       other_turn * size + there.word,
     )
   }
+}
+
+// All 64 bits of a seed count: no two seeds start at the same place in the generator's cycle.
+pub proof fn seeds_have_their_own_coins(layout: Layout, seed: u64, other: u64) {
+  require seed != other
+
+  claim Coins.new(seed, layout).key != Coins.new(other, layout).key
+
+  scrambling_loses_nothing(seed +% gamma, other +% gamma)
+}
+
+// Each stage folds a word's high bits onto its low ones, and the first two then multiply. Both of
+// those can be undone.
+proof fn scrambling_loses_nothing(state: u64, other: u64) {
+  require state != other
+
+  claim scramble(state) != scramble(other)
+
+  stages_lose_nothing(state, other)
+  stages_lose_nothing(mix(state), mix(other))
+  stages_lose_nothing(mix_again(mix(state)), mix_again(mix(other)))
+}
+
+proof fn stages_lose_nothing(word: u64, other: u64) {
+  require word != other
+
+  claim mix(word) != mix(other), mix_again(word) != mix_again(other), finish(word) != finish(other)
+
+  folds_are_undone(word)
+  folds_are_undone(other)
+  products_are_undone(word ^ (word >> 30))
+  products_are_undone(other ^ (other >> 30))
+  products_are_undone(word ^ (word >> 27))
+  products_are_undone(other ^ (other >> 27))
+}
+
+proof fn folds_are_undone(word: u64) {
+  claim unfolded(word ^ (word >> 30), 30) == word by bits
+  claim unfolded(word ^ (word >> 27), 27) == word by bits
+  claim unfolded(word ^ (word >> 31), 31) == word by bits
+}
+
+spec fn unfolded(word: u64, shift: Int) -> u64 {
+  require 0 <= shift < 32
+
+  word ^ (word >> shift) ^ (word >> (2 * shift))
+}
+
+// Like gamma, the multipliers are odd.
+const inverse_of_first: u64 = 0x96de_1b17_3f11_9089
+const inverse_of_second: u64 = 0x3196_42b2_d24d_8ec3
+
+proof fn products_are_undone(word: u64) {
+  claim (Int(word *% first_multiplier) * inverse_of_first).floor_mod(1 << 64) == word
+  claim (Int(word *% second_multiplier) * inverse_of_second).floor_mod(1 << 64) == word
 }

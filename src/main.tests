@@ -46,6 +46,21 @@ test "a seed is any 64-bit number" with scenarios {
   })
 }
 
+// This room has over a million million tilings, so two of these wouldn't match by chance.
+test "every bit of the seed changes the floor" with scenarios {
+  with_tool(() => {
+    seeds = [u64(0)] + List.filled_by(64, bit => u64(1) << bit)
+    floors = seeds.map(seed => {
+      run_command("6 --seed {seed}").stdout
+        .lines()
+        .filter(line => line.contains("<polygon"))
+        .join("")
+    })
+
+    expect Set.of(floors).size == seeds.size
+  })
+}
+
 test "without a seed, it picks a new one and says how to draw that floor again" with scenarios {
   with_tool(() => {
     first = run_command("4")
