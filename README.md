@@ -96,5 +96,6 @@ tool would stop without drawing anything. The proof of the cover doesn't rely on
 - That the model means what it should. The program is compared with a second plain version, which
   has a height for each column of cubes (src/plain.tests).
 - That real threads and vector instructions give the same floors, at real sizes.
+- That a large floor is shared among the cores, and that `--threads` limits how many.
 - That the check of the cover accepts just what a plain one does.
 - That the SVG shows the floor's tiles, and that a side of 60 takes under five seconds.

@@ -13,7 +13,7 @@ timeout 5 "$PROGRAM" 60 --seed 1 --out dozens.svg
 # A seed's floor is the same on every processor, and in later versions.
 test "$(grep '<polygon' dozens.svg | cksum)" = "1822431067 620905"
 
-# These rooms are large enough to be split. STET_CORES lifts the limit of one thread for each core.
+# These rooms are large enough to be split. STET_CORES splits them even if there are fewer cores.
 for sides in "120" "20 170 90" "10 10 500" "170"; do
   "$PROGRAM" $sides --seed 7 --threads 1 --out one.svg
   for threads in 2 3 4; do
