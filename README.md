@@ -25,8 +25,9 @@ line, and with 1 if the picture can't be written.
 
 Those are averages over seeds on a shared 2.1 GHz Xeon, with each picture saved to a file. They
 take under 3 MB of memory. A side of 600 took 16 s and 3 MB on four threads, for a 70 MB picture.
-Without AVX-512, the sweeps take about twice as long. About one seed in twenty has to start further
-back, and takes a little over twice as long.
+On another day, the same code took two to three times as long. Without AVX-512, the sweeps take two
+to three times as long too. About one seed in twenty has to start further back, and takes a little
+over twice as long.
 
 ## How it works
 
@@ -92,7 +93,8 @@ tool would stop without drawing anything. The proof of the cover doesn't rely on
   chances. Every tiling of three tiny rooms comes up about equally often, and in larger ones the
   number of cubes has the mean and variance that theory gives. A 64-bit seed can't reach every tiling
   of a large room.
-- That the generator is SplitMix64. The proofs only say which of its outputs is used where.
+- That the generator is SplitMix64. The proofs only say which of its outputs is used where. Two seeds
+  read the same cycle from different places, and nothing proves that those are far apart.
 - That the model means what it should. The program is compared with a second plain version, which
   has a height for each column of cubes (src/plain.tests).
 - That real threads and vector instructions give the same floors, at real sizes.
