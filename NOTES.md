@@ -1,24 +1,21 @@
 # Notes
 
 ## Open questions
-- The spec doesn't say whether the hexagon is regular. The tool takes one side, or three.
-- Should a small floor use several threads even though that's slower? The spec asks for threads that
-  spend little time waiting, so a regular floor is only split from a side of about 100. At a
-  side of 60, giving each stack its own thread saved only 2 to 4%.
-- Should a wrong `--out` path be refused before the sweeps? It's reported after them, so at a side of
-  600 a typo wastes 15 to 45 s, and at 1,000 minutes. The seed is known, so the floor isn't lost.
-  Opening the file first would report it at once, but Ctrl-C would then leave a hidden file behind.
-- Do long, narrow rooms matter? `5000 1 1` has as many tiles as a regular floor of side 58, but takes
-  about 30 s and not 5 ms, and `65535 1 1` would take most of a day. The tool accepts any room up to
-  the limit, and shows no progress. It could print an estimate, or refuse a room that would take days.
+None.
 
 ## Rules that must always hold
-1. Every floor is covered exactly: no gap, no overlap, and no tile outside the walls.
-2. Every tiling is as likely as any other, as far as the random numbers allow.
+1. Every floor is covered exactly: no gap, no overlap, and no tile outside the walls. With `--keep`,
+   every kept tile is where it was marked, no tile is on a fixture, and all the rest is covered.
+2. Every tiling that fits the marks, if there are any, is as likely as any other, as far as the random
+   numbers allow.
 3. The lower stack never rises above the upper one.
 4. Starting further back reuses exactly the same choices for the times already visited.
-5. One seed gives one floor, whatever the number of threads.
-6. A floor a few dozen tiles along each side takes seconds at most.
+5. The same room, marks and seed give one floor, as a plan or a picture, whatever the number of
+   threads. A plan of only dots gives the same floor as no plan.
+6. A floor a few dozen tiles along each side takes seconds at most. With `--keep`, so does a side
+   of 48, and so does refusing one.
+7. Marks that can be finished are never refused as "cannot be tiled".
+8. A refused plan writes nothing, so `--out` can safely name the file that `--keep` reads.
 
 ## Other rules
 - A side is from 1 to 65,535, which keeps the arithmetic in range. Time runs out long before that,
@@ -31,3 +28,10 @@
   during the sweeps leaves nothing behind, but a wrong path is reported late. Ctrl-C during the save
   keeps the old file, and leaves a hidden part beside it, which the next save of that file removes.
 - The picture's longer side is 900 pixels, and it can be zoomed freely.
+- In a plan that's read, tabs around a line count as spaces, a comment may be indented and hold any
+  bytes, and a byte-order mark at the start is ignored. Letters have to be capitals.
+- Of several faults of one kind, the first that's met in reading the plan is reported. Its line is
+  always one where a letter was written, and never that of a tile's dotted half.
+- The counts of triangles that point up and down are for the whole room. They aren't given if they're
+  equal, even if a fixture cuts off a part where they differ.
+- A refused plan reports no new seed.
