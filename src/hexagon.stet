@@ -49,6 +49,17 @@ pub fn Hexagon.first_x(self, y: Int) -> Int { max(-@c, y - @b) }
 
 pub fn Hexagon.last_x(self, y: Int) -> Int { min(@a, y + @a) }
 
+// A list of this size can have an item for each site, at the site's slot.
+pub fn Hexagon.slot_count(self) -> Size { @longest_row() * (@b + @c + 1) }
+
+pub fn Hexagon.slot(self, site: Site) -> Size {
+  require @has(site)
+
+  (site.y + @c) * @longest_row() + site.x - @first_x(site.y)
+}
+
+fn Hexagon.longest_row(self) -> Size { @a + min(@b, @c) + 1 }
+
 // A run is 64 sites of a row, and is named by its first. Bit n of a word is about the site that's n
 // steps further on. This visits runs that hold all of the room's sites, in the same order as above.
 pub inline fn Hexagon.each_run<E>(self, visit: fn(Site) fails E) {

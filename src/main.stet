@@ -1,19 +1,22 @@
-// lozenge SIDE [SIDE SIDE] [--seed N] [--threads N] [--out FILE]
+// lozenge SIDE [SIDE SIDE] [--seed N] [--threads N] [--plan] [--out FILE]
 //
-// Draws a random lozenge tiling of a hexagonal floor, as an SVG picture.
+// Draws a random lozenge tiling of a hexagonal floor, as an SVG picture or a plan to lay from.
 import cli
 import cores
 import io
+import ./chart { Chart }
 import ./hexagon { Hexagon, Side }
 import ./picture
+import ./plan
 import ./sample
 
-// Draws a random lozenge tiling of a hexagonal floor, as an SVG picture.
+// Draws a random lozenge tiling of a hexagonal floor, as an SVG picture or a plan to lay from.
 data Options {
   sides: Sides,       // tiles along each wall: one number, or three for an uneven room
   seed: u64?,         // the same seed draws the same floor (default: a new one)
   threads: Threads?,  // use at most this many threads (default: one for each core)
-  out: cli.File?,     // save the picture here instead of printing it
+  plan: Bool,         // write a plan, with a letter for each triangle, instead of the picture
+  out: cli.File?,     // save the picture or plan here instead of printing it
 }
 
 type Sides = List<Side> where it.size == 1 or it.size == 3, "takes one number or three"
@@ -40,7 +43,13 @@ fn main() -> u8 {
   seed = options.seed else new_seed()
   title = "Lozenge floor {hexagon.a} by {hexagon.b} by {hexagon.c}, seed {seed}"
   floor = sample.random_floor(hexagon, seed, cores.count())
-  io.save_or_print(options.out?.path(), add => picture.draw(floor, title, add)) catch e {
+  io.save_or_print(options.out?.path(), add => {
+    if options.plan {
+      plan.write(Chart.of(floor), title, add)
+    } else {
+      picture.draw(floor, title, add)
+    }
+  }) catch e {
     return io.report(1, "lozenge: {e}")
   }
 

@@ -80,3 +80,21 @@ test "--threads takes any positive number, and doesn't change the floor" with sc
     expect run_command("5 --threads 0").exit_code == 2
   })
 }
+
+test "--plan writes a plan instead of the picture, also with --out" with scenarios {
+  with_tool(() => {
+    expected = """
+      # Lozenge floor 3 by 2 by 1, seed 7
+      # Tiles: 6 light, 3 medium, 2 dark
+        MML
+       MMLLL
+      LDDLLL
+      LMMLL
+       DDL
+
+      """
+    expect run_command("3 2 1 --seed 7 --plan") == CommandResult { stdout: expected }
+    expect run_command("3 2 1 --seed 7 --plan --out plan.txt") == CommandResult {}
+    expect read_file("plan.txt") == expected
+  })
+}

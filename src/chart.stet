@@ -1,0 +1,59 @@
+// What's on each of a room's triangles.
+import ./floor { Floor, Tile }
+import ./hexagon { Axis, Hexagon, Site }
+import ./triangle { Pointing, Triangle, half }
+
+pub type Mark = bare | tile(Axis) | fixture
+
+pub type Chart { pub readonly room: Hexagon, marks: List<Mark> }
+
+pub fn Chart.new(room: Hexagon) -> Chart {
+  Chart { room, marks: List.filled(2 * room.slot_count(), Mark.bare) }
+}
+
+pub fn Chart.of(floor: Floor) -> Chart {
+  var chart = Chart.new(floor.hexagon())
+  for axis in Axis.all { floor.each_tile(axis, tile => chart.lay(tile)) }
+  chart
+}
+
+// Returns none beyond the walls.
+pub fn Chart.at(self, triangle: Triangle) -> Mark? {
+  if triangle.is_in(@room) { @marks[@slot(triangle)] } else { none }
+}
+
+pub fn Chart.set(edit self, triangle: Triangle, mark: Mark) {
+  require triangle.is_in(@room)
+
+  @marks[@slot(triangle)] = mark
+}
+
+pub fn Chart.lay(edit self, tile: Tile) {
+  for pointing in Pointing.all { @set(half(tile, pointing), :tile(tile.axis)) }
+}
+
+fn Chart.slot(self, triangle: Triangle) -> Int {
+  2 * @room.slot(triangle.from) + Int(triangle.pointing)
+}
+
+// Visits the room's triangles a row at a time, going along i.
+pub fn Chart.each<E>(self, visit: fn(Triangle, Mark) fails E) {
+  for y in -@room.c..@room.b {
+    for x in @room.first_x(y)..@room.last_x(y) + 1 {
+      for pointing in Pointing.all {
+        triangle = Triangle { from: Site { x, y }, pointing }
+        if @at(triangle) is some(mark) { visit(triangle, mark) }
+      }
+    }
+  }
+}
+
+// The number of triangles that have this mark and point that way. A tile has one of each.
+pub fn Chart.count(self, wanted: Mark, pointing: Pointing) -> Int {
+  var count = 0
+  @each((triangle, mark) => {
+    if mark == wanted and triangle.pointing == pointing { count += 1 }
+  })
+
+  count
+}

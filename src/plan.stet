@@ -1,0 +1,34 @@
+// A floor as text, with a line for each strip and a letter for each triangle.
+import ./chart { Chart, Mark }
+import ./hexagon { Axis }
+import ./triangle { Strip, strip_count }
+
+table letter(mark: Mark) -> u8 {
+  :bare     => '.'
+  :tile(:k) => 'L'
+  :tile(:j) => 'M'
+  :tile(:i) => 'D'
+  :fixture  => 'X'
+}
+
+// Passes the plan to `add`, a line at a time.
+pub fn write<E>(floor: Chart, title: Str, add: fn([u8]) fails E) {
+  add("# {title}\n")
+  add("# Tiles: {by_color(axis => tile_count(floor, axis))}\n")
+  for number in 0..strip_count(floor.room) {
+    strip = Strip.new(floor.room, number)
+    var line = List.filled(strip.indent, u8(' '))
+    for along in 0..strip.size {
+      line.push(letter(floor.at(strip.triangle(along)) else panic("a strip is inside the walls")))
+    }
+
+    line.push('\n')
+    add(line)
+  }
+}
+
+fn tile_count(chart: Chart, axis: Axis) -> Int { chart.count(:tile(axis), :up) }
+
+fn by_color(count: fn(Axis) -> Int) -> Text {
+  "{count(:k)} light, {count(:j)} medium, {count(:i)} dark"
+}
