@@ -1,7 +1,7 @@
 // A floor as text, with a line for each strip and a letter for each triangle.
 import ./chart { Chart, Mark }
-import ./hexagon { Axis }
-import ./triangle { Strip, strip_count }
+import ./hexagon { Axis, Hexagon }
+import ./triangle { Strip, Triangle, strip_count }
 
 table letter(mark: Mark) -> u8 {
   :bare     => '.'
@@ -31,4 +31,81 @@ fn tile_count(chart: Chart, axis: Axis) -> Int { chart.count(:tile(axis), :up) }
 
 fn by_color(count: fn(Axis) -> Int) -> Text {
   "{count(:k)} light, {count(:j)} medium, {count(:i)} dark"
+}
+
+// A plan that has been read. Its marks are just as they were written, so they may not fit.
+pub type Sheet { pub readonly marks: Chart, line_numbers: List<Int> }
+
+pub type Malformed =
+  | strips(found: Int, needed: Int)
+  | length(line: Int, found: Int, needed: Int)
+  | character(line: Int, place: Int)
+
+Malformed is Shown {
+  fn text(self) -> LogLine {
+    match self {
+      :strips(found, needed) => "this room needs {needed} strips, but the plan has {found}"
+      :length(line, found, needed) => "line {line} needs {needed} triangles, but has {found}"
+      :character(line, place) => "line {line}: triangle {place} isn't a dot, L, M, D or X"
+    }
+  }
+}
+
+const all_marks: [Mark; 5] = [:bare, :tile(:k), :tile(:j), :tile(:i), :fixture]
+
+fn mark_of(byte: u8) -> Mark? { all_marks.first_where(mark => letter(mark) == byte) }
+
+// Some editors start a file with this.
+const byte_order_mark: [u8; 3] = [0xef, 0xbb, 0xbf]
+
+type Line { number: Int, letters: [u8] }
+
+pub fn parse(room: Hexagon, file: [u8]) -> Sheet {
+  lines = strip_lines(file)
+  if lines.size != strip_count(room) { fail Malformed.strips(lines.size, strip_count(room)) }
+
+  // This comes first, so that a small file can't make us allocate a huge room.
+  for number, line in lines { check_line(line, Strip.new(room, number)) }
+
+  var marks = Chart.new(room)
+  for number, line in lines {
+    strip = Strip.new(room, number)
+    for along, byte in line.letters {
+      marks.set(strip.triangle(along), mark_of(byte) else panic("the letters were checked"))
+    }
+  }
+
+  Sheet { marks, line_numbers: lines.map(line => line.number) }
+}
+
+fn strip_lines(file: [u8]) -> List<Line> {
+  var lines = List<Line>(), number = 0
+  for line in (file.strip_prefix(byte_order_mark) else file).split('\n') {
+    number += 1
+    letters = line.trim()
+    if not letters.is_empty() and letters[0] != '#' { lines.push(Line { number, letters }) }
+  }
+
+  lines
+}
+
+fn check_line(line: Line, strip: Strip) {
+  if line.letters.find_where(byte => mark_of(byte) is none) is some(at) {
+    fail Malformed.character(line.number, at + 1)
+  }
+
+  if line.letters.size != strip.size {
+    fail Malformed.length(line.number, line.letters.size, strip.size)
+  }
+}
+
+// Visits the triangles that aren't dots, in the order that they were written, each with its line.
+pub fn Sheet.each_mark<E>(self, visit: fn(Int, Triangle, Mark) fails E) {
+  for number, line in @line_numbers {
+    strip = Strip.new(@marks.room, number)
+    for along in 0..strip.size {
+      triangle = strip.triangle(along)
+      if @marks.at(triangle) is some(mark) and mark is not :bare { visit(line, triangle, mark) }
+    }
+  }
 }
