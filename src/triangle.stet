@@ -42,9 +42,32 @@ pub fn half(tile: Tile, pointing: Pointing) -> Triangle {
   Triangle { from, pointing }
 }
 
+// The triangle on the other side of this one's side along the axis.
+pub fn Triangle.across(self, axis: Axis) -> Triangle {
+  half(@tile(axis), if @pointing is :up { :down } else { :up })
+}
+
 pub fn Triangle.is_in(self, room: Hexagon) -> Bool {
   [first, second, third] = @corners()
   room.has(first) and room.has(second) and room.has(third)
+}
+
+// The six triangles around a site are its sectors. They go clockwise, and each starts at an edge
+// that leaves the site: ahead along i, behind along k, ahead along j, and so on.
+pub type Sector = Int where 0 <= it < 6
+
+// A corner of one triangle.
+pub data Corner { site: Site, sector: Sector }
+
+pub fn Corner.triangle(self) -> Triangle {
+  from = match @sector {
+    0 | 1 => @site
+    2 => @site.behind(:i)
+    3 | 4 => @site.ahead(:k)
+    else => @site.behind(:j)
+  }
+
+  Triangle { from, pointing: if @sector % 2 == 0 { :down } else { :up } }
 }
 
 // A line of the plan. The triangles that point down have their top side where x - y is `top`.

@@ -32,3 +32,13 @@ test "a tile's halves have its corners" (x: i8, y: i8, axis: Axis) {
   expect Set.of(half(tile, :up).corners()).union(Set.of(half(tile, :down).corners()))
     == Set.of(tile.corners())
 }
+
+test "a site's sectors are the six triangles around it, each beside the last" (x: i8, y: i8) {
+  site = Site { x, y }
+  around = List.filled_by(6, sector => Corner { site, sector }.triangle())
+  expect Set.of(around).size == 6
+  for sector, axis in [Axis.i, :k, :j, :i, :k, :j] {
+    expect around[sector].corners().has(site)
+    expect around[sector].across(axis) == around[(sector + 5) % 6]
+  }
+}

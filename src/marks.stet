@@ -1,0 +1,73 @@
+// What has to stay as it is: the tiles that are already down, and the fixtures.
+import ./chart { Chart }
+import ./hexagon { Axis, Site }
+import ./plan { Sheet }
+import ./triangle { Corner, Pointing, Sector, Triangle, half }
+
+// The kept tiles are whole, and nothing overlaps. All of it is joined to a wall, so no part of the
+// bare floor has a hole in it.
+pub type Marks { pub readonly kept: Chart }
+
+pub table Fault | message: LogLine {
+  crosses_wall  | "a kept tile crosses a wall"
+  on_tile       | "a kept tile overlaps another"
+  on_fixture    | "a kept tile overlaps a fixture"
+  free_tile     | "a kept tile is not joined to a wall"
+  free_fixture  | "a fixture is not joined to a wall"
+}
+
+pub data Misplaced { line: Int, fault: Fault }
+
+Misplaced is Shown {
+  fn text(self) -> LogLine { "line {@line}: {@fault.message}" }
+}
+
+pub fn Marks.new(sheet: Sheet) -> Marks {
+  var kept = copy sheet.marks
+  sheet.each_mark((line, triangle, mark) => {
+    if mark is :tile(axis) {
+      if fault_of(kept, triangle, axis) is some(fault) { fail Misplaced { line, fault } }
+      kept.lay(triangle.tile(axis))
+    }
+  })
+
+  is_joined = joined_sites(kept)
+  sheet.each_mark((line, triangle, mark) => {
+    if not is_joined[kept.room.slot(triangle.from)] {
+      fail Misplaced { line, fault: if mark is :fixture { :free_fixture } else { :free_tile } }
+    }
+  })
+
+  Marks { kept }
+}
+
+// What's in the way of the other half of this triangle's tile, if anything is.
+fn fault_of(kept: Chart, triangle: Triangle, axis: Axis) -> Fault? {
+  other = kept.at(triangle.across(axis)) else return :crosses_wall
+  match other {
+    :bare => none
+    :tile(other_axis) => if other_axis == axis { none } else { :on_tile }
+    :fixture => :on_fixture
+  }
+}
+
+// Whether each site, by its slot, is on a wall or is linked to one by marked triangles.
+fn joined_sites(kept: Chart) -> List<Bool> {
+  room = kept.room
+  var is_joined = List.filled(room.slot_count(), false), waiting = List<Site>()
+  room.each_site(site => {
+    if Axis.all.any(axis => not room.has(site.ahead(axis))) { waiting.push(site) }
+  })
+
+  while waiting.pop() is some(site) {
+    if replace(edit is_joined[room.slot(site)], true) { continue }
+    for sector in 0..6 {
+      triangle = Corner { site, sector }.triangle()
+      if kept.at(triangle) is some(mark) and mark is not :bare {
+        waiting.extend(triangle.corners())
+      }
+    }
+  }
+
+  is_joined
+}
