@@ -69,7 +69,7 @@ pub fn Stack.level(self, site: Site) -> Int {
   site.x + site.y + 3 * k
 }
 
-fn Stack.has_grout(self, site: Site) -> Bool {
+pub fn Stack.has_grout(self, site: Site) -> Bool {
   @box.has(site.ahead(:i)) and @level(site.ahead(:i)) == @level(site) + 1
 }
 
