@@ -1,7 +1,7 @@
 // What's on each of a room's triangles.
 import ./floor { Floor, Tile }
 import ./hexagon { Axis, Hexagon, Site }
-import ./triangle { Pointing, Triangle, half }
+import ./triangle { Corner, Pointing, Triangle, half }
 
 pub type Mark = bare | tile(Axis) | fixture
 
@@ -20,6 +20,13 @@ pub fn Chart.of(floor: Floor) -> Chart {
 // Returns none beyond the walls.
 pub fn Chart.at(self, triangle: Triangle) -> Mark? {
   if triangle.is_in(@room) { @marks[@slot(triangle)] } else { none }
+}
+
+pub fn Chart.is_bare(self, triangle: Triangle) -> Bool { @at(triangle) == :bare }
+
+// Whether all six triangles at the site are bare. No other site can flip.
+pub fn Chart.is_bare_around(self, site: Site) -> Bool {
+  every sector in 0..6 { @is_bare(Corner { site, sector }.triangle()) }
 }
 
 pub fn Chart.set(edit self, triangle: Triangle, mark: Mark) {

@@ -10,7 +10,7 @@ pub fn finish(kept: Chart, has_grout: fn(Site) -> Bool) -> Chart {
 
   var floor = copy kept
   kept.each((triangle, _) => {
-    if floor.at(triangle) != :bare { return }
+    if not floor.is_bare(triangle) { return }
     dark = triangle.tile(:i)
     with_next = triangle.tile(if triangle.pointing is :up { :k } else { :j })
     floor.lay(if has_grout(dark.from) { with_next } else { dark })

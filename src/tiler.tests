@@ -96,12 +96,62 @@ pub fn Grid.standing_free(self) -> List<Cell> {
   free.filter(cell => @at(cell) != '.')
 }
 
+// Every way to finish the floor, given marks that don't clash.
+pub fn Grid.floors(self) -> List<Grid> {
+  var floors = List<Grid>(), grid = @with_whole_tiles()
+  grid.add_floors(grid.cells().filter(cell => grid.at(cell) == '.'), edit floors)
+  floors
+}
+
+fn Grid.add_floors(edit self, cells: [Cell], edit floors: List<Grid>) {
+  at = cells.find_where(cell => @at(cell) == '.') else {
+    floors.push(self)
+    return
+  }
+
+  for letter in "LMD".bytes {
+    halves = [cells[at], @other_half(cells[at], letter)]
+    if @at(halves[1]) != '.' { continue }
+    for cell in halves { @put(cell, letter) }
+    @add_floors(cells[at + 1..], edit floors)
+    for cell in halves { @put(cell, '.') }
+  }
+}
+
+// How many triangles are left that point up, and how many down.
+pub fn Grid.remaining(self) -> (Int, Int) {
+  whole = @with_whole_tiles()
+  dots = @cells().filter(cell => whole.at(cell) == '.')
+  (dots.count(cell => @points_up(cell)), dots.count(cell => not @points_up(cell)))
+}
+
 // A few marks at random.
 pub fn Grid.scribbled(room: Hexagon, seed: u64) -> Grid {
   var grid = Grid.dotted(room), rng = random.new(seed)
   cells = grid.cells()
   for _ in 0..rng.below(7) {
     grid.put(cells[rng.below(cells.size)], "LMDXXX"[rng.below(6)])
+  }
+
+  grid
+}
+
+// Marks that neither clash nor stand free. They mostly leave as many triangles pointing each way,
+// though each fixture by itself seldom does.
+pub fn Grid.furnished(room: Hexagon, seed: u64) -> Grid {
+  var grid = Grid.dotted(room), rng = random.new(seed)
+  cells = grid.cells()
+  for _ in 0..rng.below(12) {
+    var next = copy grid
+    (one, other) = (cells[rng.below(cells.size)], cells[rng.below(cells.size)])
+    if grid.at(one) != '.' or grid.at(other) != '.' { continue }
+    if grid.points_up(one) != grid.points_up(other) {
+      for cell in [one, other] { next.put(cell, 'X') }
+    } else {
+      next.put(one, if rng.below(16) == 0 { 'X' } else { "LMD"[rng.below(3)] })
+    }
+
+    if next.clashing().is_empty() and next.standing_free().is_empty() { grid = next }
   }
 
   grid

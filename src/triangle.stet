@@ -70,6 +70,27 @@ pub fn Corner.triangle(self) -> Triangle {
   Triangle { from, pointing: if @sector % 2 == 0 { :down } else { :up } }
 }
 
+// The corner at the same site that's this many sectors further on.
+pub fn Corner.turned(self, turns: Int) -> Corner {
+  Corner { ..self, sector: (@sector + turns).floor_mod(6) }
+}
+
+// The same triangle's next corner, at the far end of the edge where this sector starts.
+pub fn Corner.next(self) -> Corner {
+  claim result.triangle() == @triangle()
+
+  site = match @sector {
+    0 => @site.ahead(:i)
+    1 => @site.behind(:k)
+    2 => @site.ahead(:j)
+    3 => @site.behind(:i)
+    4 => @site.ahead(:k)
+    else => @site.behind(:j)
+  }
+
+  Corner { site, sector: (@sector + 2) % 6 }
+}
+
 // A line of the plan. The triangles that point down have their top side where x - y is `top`.
 pub type Strip { top: Int, first_center: Int, pub readonly indent: Size, pub readonly size: Size }
 
