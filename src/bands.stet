@@ -81,8 +81,8 @@ fn Plan.shared_by(layout: Layout, workers: Size) -> Plan? {
 // How many times in a run to look whether the stacks have met.
 const comparisons = 100
 
-// Returns the stacks at time zero, if they were empty and full `start` sweeps before it.
-pub fn run_from(sweeper: Sweeper, plan: Plan, start: Time) -> Pair {
+// Returns the stacks at time zero, if they were this pair `start` sweeps before it.
+pub fn run_from(sweeper: Sweeper, plan: Plan, pair: Pair, start: Time) -> Pair {
   spec empty = sweeper.shuffle(:empty, start)
   spec full = sweeper.shuffle(:full, start)
 
@@ -93,7 +93,6 @@ pub fn run_from(sweeper: Sweeper, plan: Plan, start: Time) -> Pair {
   layout = sweeper.layout
   bands = Bands.new(layout, plan)
   size = bands.part_start(plan.bands + 1)
-  pair = Pair.empty_and_full(layout)
   proof unfold packs(pair.lower, empty, 3 * start)
   proof unfold packs(pair.upper, full, 3 * start)
   var stacks = Workspace.new(layout, pair, bands.shift, size)
@@ -127,7 +126,7 @@ pub fn run_from(sweeper: Sweeper, plan: Plan, start: Time) -> Pair {
 }
 
 // Rounds count backward, as times do.
-type Round { sweeper: Sweeper, bands: Bands, number: Size, start: Time }
+type Round { sweeper: read Sweeper, bands: Bands, number: Size, start: Time }
   claim @bands.layout == @sweeper.layout
 
 // The round's bands are every second one, from this one on.

@@ -1,8 +1,14 @@
+import random
+import ./chart { Chart }
 import ./hexagon { Hexagon }
 import ./unbanded
 
 type Length = Int where 1 <= it <= 12
 type Count = Int where 1 <= it <= 9
+
+fn with_bands(sweeper: Sweeper, plan: Plan, start: Time) -> Pair {
+  run_from(sweeper, plan, Pair.empty_and_full(sweeper.layout), start)
+}
 
 fn without_bands(sweeper: Sweeper, start: Time) -> Pair {
   var pair = Pair.empty_and_full(sweeper.layout)
@@ -19,14 +25,15 @@ test "any division of the work gives the same stacks" (
   start: u8,
 ) {
   sweeper = Sweeper.new(Hexagon { a: sides.0, b: sides.1, c: sides.2 }, seed)
-  expect run_from(sweeper, Plan { bands, sweeps_per_round }, start) == without_bands(sweeper, start)
+  expect with_bands(sweeper, Plan { bands, sweeps_per_round }, start)
+    == without_bands(sweeper, start)
 }
 
 test "so it does when a row takes several words" {
   sweeper = Sweeper.new(Hexagon { a: 66, b: 64, c: 64 }, 3)
   expected = without_bands(sweeper, 301)
   for (bands, sweeps_per_round) in [(3, 10), (11, 1)] {
-    expect run_from(sweeper, Plan { bands, sweeps_per_round }, 301) == expected
+    expect with_bands(sweeper, Plan { bands, sweeps_per_round }, 301) == expected
   }
 }
 
@@ -40,13 +47,39 @@ test "the plans that the program picks give the same stacks too" {
   sweeper = Sweeper.new(Hexagon { a, b, c }, 5)
   expected = without_bands(sweeper, 100)
   for threads in [1, 3, 64] {
-    expect run_from(sweeper, Plan.new(sweeper.layout, threads), 100) == expected
+    expect with_bands(sweeper, Plan.new(sweeper.layout, threads), 100) == expected
   }
 }
 
 test "stacks that meet early still end up where they would have" (seed: u64, bands: Count) {
   sweeper = Sweeper.new(Hexagon { a: 1, b: 2, c: 12 }, seed)
-  expect run_from(sweeper, Plan { bands, sweeps_per_round: 2 }, 300) == without_bands(sweeper, 300)
+  expect with_bands(sweeper, Plan { bands, sweeps_per_round: 2 }, 300)
+    == without_bands(sweeper, 300)
+}
+
+// Sweeps don't ask whether the marks are joined to a wall.
+fn scattered_fixtures(room: Hexagon, seed: u64) -> Chart {
+  var kept = Chart.new(room), rng = random.new(seed)
+  Chart.new(room).each((triangle, _) => {
+    if rng.below(100) == 0 { kept.set(triangle, :fixture) }
+  })
+
+  kept
+}
+
+test "any division gives the same stacks when some sites are pinned" (
+  seed: u64,
+  bands: Count,
+  sweeps_per_round: Count,
+) {
+  sweeper = Sweeper.around(scattered_fixtures(Hexagon { a: 9, b: 12, c: 10 }, seed), seed)
+  expect with_bands(sweeper, Plan { bands, sweeps_per_round }, 50) == without_bands(sweeper, 50)
+}
+
+test "so it does when they're pinned in rows that take several words" {
+  sweeper = Sweeper.around(scattered_fixtures(Hexagon { a: 66, b: 64, c: 64 }, 1), 3)
+  expect with_bands(sweeper, Plan { bands: 3, sweeps_per_round: 10 }, 101)
+    == without_bands(sweeper, 101)
 }
 
 // Most of these rooms are far too large to sweep.

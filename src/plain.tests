@@ -31,8 +31,9 @@ fn Stack.height(self, i: Int, j: Int) -> Int {
   if i < 0 or j < 0 { @box.c } else if i >= @box.a or j >= @box.b { 0 } else { @heights[i][j] }
 }
 
-// Each cube that could be added or removed is there afterward if its coin is heads.
-pub fn Stack.sweep(edit self, seed: u64, time: Int) {
+// Each cube that could be added or removed is there afterward if its coin is heads, unless
+// its site is pinned.
+pub fn Stack.sweep(edit self, seed: u64, time: Int, pinned: Set<Site> = Set()) {
   layout = Layout.new(@box)
   coins = Coins.new(seed, layout)
   for turn in 0..3 {
@@ -40,7 +41,9 @@ pub fn Stack.sweep(edit self, seed: u64, time: Int) {
       for j in 0..@box.b {
         height = @heights[i][j]
         can_add = height < min(@height(i - 1, j), @height(i, j - 1))
+          and not pinned.has(Site { x: i - height, y: j - height })
         can_remove = height > max(@height(i + 1, j), @height(i, j + 1))
+          and not pinned.has(Site { x: i - height + 1, y: j - height + 1 })
         if can_add and (i + j + height) % 3 == turn {
           if is_heads(layout, coins, time, i, j, height) { @heights[i][j] += 1 }
         } else if can_remove and (i + j + height - 1) % 3 == turn {

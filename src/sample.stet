@@ -11,6 +11,7 @@ import ./coins { Time }
 import ./floor { Floor }
 import ./hexagon { Hexagon }
 import ./layout { Bits, Layout }
+import ./pair { Pair }
 import ./proofs/cubes { Shuffle, is_sandwiched }
 import ./proofs/faces {
   faces_cover_exactly, follows_grout, grout_gives_faces, is_exact_cover, shows,
@@ -28,7 +29,8 @@ pub fn random_floor(hexagon: Hexagon, seed: u64, threads: Int) -> Floor {
   claim any start: Time { all_end_showing(result, Sweeper.new(hexagon, seed), start) }
 
   sweeper = Sweeper.new(hexagon, seed)
-  bits = couple(sweeper, Plan.new(sweeper.layout, threads), likely_start(hexagon))
+  extremes = Pair.empty_and_full(sweeper.layout)
+  bits = couple(sweeper, Plan.new(sweeper.layout, threads), extremes, likely_start(hexagon))
   floor = floor_of(sweeper.layout, bits)
   prove every start: Time {
     if all_end_as(bits, sweeper, start) {
@@ -74,7 +76,7 @@ fn likely_start(hexagon: Hexagon) -> Time {
 }
 
 // The floor doesn't depend on first_start, which only decides how much work is wasted.
-fn couple(sweeper: Sweeper, plan: Plan, first_start: Time) -> Bits {
+fn couple(sweeper: Sweeper, plan: Plan, extremes: Pair, first_start: Time) -> Bits {
   require first_start > 0
 
   // It's what any stack at all becomes by time zero, if it starts long enough ago.
@@ -82,7 +84,7 @@ fn couple(sweeper: Sweeper, plan: Plan, first_start: Time) -> Bits {
 
   var start = first_start
   loop {
-    pair = bands.run_from(sweeper, plan, start)
+    pair = bands.run_from(sweeper, plan, extremes, start)
     if pair.lower == pair.upper {
       proof all_are_trapped(pair.lower, sweeper, start)
       return pair.lower
@@ -149,8 +151,9 @@ pub proof fn plans_and_starts_make_no_difference(
 ) {
   require one.1 > 0, other.1 > 0
 
-  claim if couple(sweeper, one.0, one.1) returns bits
-      and couple(sweeper, other.0, other.1) returns others {
+  claim if Pair.empty_and_full(sweeper.layout) returns extremes
+      and couple(sweeper, one.0, extremes, one.1) returns bits
+      and couple(sweeper, other.0, extremes, other.1) returns others {
     bits == others
   }
 

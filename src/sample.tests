@@ -3,6 +3,10 @@ import ./plain { Stack }
 
 type Small = Int where 1 <= it <= 4
 
+fn couple_whole(sweeper: Sweeper, plan: Plan, first_start: Time) -> Bits {
+  couple(sweeper, plan, Pair.empty_and_full(sweeper.layout), first_start)
+}
+
 test "the floor is the plain version's" (a: Small, b: Small, c: Small, seed: u64) {
   box = Hexagon { a, b, c }
   expect Set.of(plain.tiles(random_floor(box, seed, 1)))
@@ -13,7 +17,7 @@ test "the floor is the plain version's" (a: Small, b: Small, c: Small, seed: u64
 test "how far back it starts makes no difference" (a: Small, b: Small, seed: u64, start: u8) {
   sweeper = Sweeper.new(Hexagon { a, b, c: 3 }, seed)
   plan = Plan.new(sweeper.layout, 1)
-  expect couple(sweeper, plan, Int(start) + 1) == couple(sweeper, plan, 1)
+  expect couple_whole(sweeper, plan, Int(start) + 1) == couple_whole(sweeper, plan, 1)
 }
 
 type Few = Int where 1 <= it <= 5
@@ -25,8 +29,8 @@ test "nor does it when the restarts fall anywhere in several bands' rounds" (
   start: u8,
 ) {
   sweeper = Sweeper.new(Hexagon { a: 3, b: 5, c: 4 }, seed)
-  expect couple(sweeper, Plan { bands, sweeps_per_round }, Int(start) + 1)
-    == couple(sweeper, Plan.new(sweeper.layout, 1), 1)
+  expect couple_whole(sweeper, Plan { bands, sweeps_per_round }, Int(start) + 1)
+    == couple_whole(sweeper, Plan.new(sweeper.layout, 1), 1)
 }
 
 test "any stack from long ago ends up as the same floor" (seed: u64, shape: u64) {
@@ -63,7 +67,12 @@ test "the first start is usually far enough back, but not twice as far as it nee
 // Counts them among 20 seeds.
 fn seeds_that_agree(box: Hexagon, start: Time) -> Int {
   List.filled_by(20, seed => Sweeper.new(box, u64(seed))).count(sweeper => {
-    pair = bands.run_from(sweeper, Plan.new(sweeper.layout, 1), start)
+    pair = bands.run_from(
+      sweeper,
+      Plan.new(sweeper.layout, 1),
+      Pair.empty_and_full(sweeper.layout),
+      start,
+    )
     pair.lower == pair.upper
   })
 }

@@ -1,6 +1,7 @@
 // Goes through some sweeps of a band, and says which words to flip next, and with which coins.
 import ./coins { Coins, Position, Time }
 import ./layout { Lanes, RowStep, Sublattice, lanes }
+import ./pins { Pins }
 
 // Even the largest room's planes have far fewer words than this.
 pub type Count = Int where 0 <= it < 1 << 30
@@ -39,9 +40,16 @@ pub fn Stretch.since(self, start: Time) -> Stretch? {
   }
 }
 
-// A piece of the planes, which a stretch's edges and its coins count from. The first group of
-// `lanes` words starts just after its margin.
-pub data Window { coins: Coins, size: Size, margin: Count, row_step: RowStep }
+// A piece of the planes, from the layout's `first_word` on. A stretch's edges and its coins count
+// from there. The first group of `lanes` words starts just after its margin.
+pub data Window {
+  first_word: Int,
+  coins: Coins,
+  pins: read Pins,
+  size: Size,
+  margin: Count,
+  row_step: RowStep,
+}
 
 // Whether the stretch can be swept in this window. If neither edge moves, no lanes are masked, so
 // there have to be at least three whole groups between them.

@@ -1,21 +1,29 @@
 // Runs two stacks of cubes forward under the same coins.
+import ./chart { Chart }
 import ./coins { Coins, Stream, lane_has_its_coins, words_are_consecutive }
 import ./flip { Flanks, Steps, flip }
 import ./hexagon { Hexagon }
 import ./layout { Lanes, Layout, RowStep, lanes }
+import ./pins { Pins }
 import ./proofs/cubes { Shape, Shuffle }
 import ./proofs/grout { flip_word }
 import ./proofs/words { flipped, flipped_word, flips_join, one_more_turn, swept, woven, woven_at }
 import ./stretch { Group, Stretch, Turn, Window, all_lanes, masks }
 
 // All that a sweep reads, apart from the stacks.
-pub type Sweeper { pub readonly layout: Layout, pub readonly coins: Coins }
+pub type Sweeper { pub readonly layout: Layout, pub readonly coins: Coins, pub readonly pins: Pins }
 
 pub fn Sweeper.new(hexagon: Hexagon, seed: u64) -> Sweeper {
   claim result.layout.hexagon == hexagon, result.coins == Coins.new(seed, result.layout)
 
   layout = Layout.new(hexagon)
-  Sweeper { layout, coins: Coins.new(seed, layout) }
+  Sweeper { layout, coins: Coins.new(seed, layout), pins: Pins.unused() }
+}
+
+// It has the same coins, but only flips the sites that have bare floor all around them.
+pub fn Sweeper.around(kept: Chart, seed: u64) -> Sweeper {
+  whole = Sweeper.new(kept.room, seed)
+  Sweeper { ..whole, pins: Pins.around(kept, whole.layout) }
 }
 
 // What a stack goes through under this sweeper's coins, from that start on.
@@ -51,35 +59,47 @@ pub simd fn Sweeper.run(
       == swept(woven(old upper_0, old upper_1, old upper_2), area, stretch, 3 * stretch.sweeps)
 
   window = @window(first_word, lower_0.size)
-  specialize(have_met, stretch.has_moving_edge(), (is_pair, edges_move) => {
-    sweep(
-      window,
-      stretch,
-      is_pair,
-      edges_move,
-      edit lower_0,
-      edit lower_1,
-      edit lower_2,
-      edit upper_0,
-      edit upper_1,
-      edit upper_2,
-    )
-  })
+  specialize(
+    not have_met,
+    @pins.are_used,
+    stretch.has_moving_edge(),
+    (is_pair, has_pins, edges_move) => {
+      sweep(
+        window,
+        stretch,
+        is_pair,
+        has_pins,
+        edges_move,
+        edit lower_0,
+        edit lower_1,
+        edit lower_2,
+        edit upper_0,
+        edit upper_1,
+        edit upper_2,
+      )
+    },
+  )
 }
 
-// Passes on the two choices as constants, so that each combination gets its own copy of the code.
-inline fn specialize(have_met: Bool, edges_move: Bool, f: fn(Bool, Bool)) {
-  match (have_met, edges_move) {
-    (true, true) => f(false, true)
-    (true, false) => f(false, false)
-    (false, true) => f(true, true)
-    (false, false) => f(true, false)
+// Passes on the three choices as constants, so that each combination gets its own copy of the code.
+inline fn specialize(first: Bool, second: Bool, third: Bool, f: fn(Bool, Bool, Bool)) {
+  match (first, second, third) {
+    (false, false, false) => f(false, false, false)
+    (false, false, true) => f(false, false, true)
+    (false, true, false) => f(false, true, false)
+    (false, true, true) => f(false, true, true)
+    (true, false, false) => f(true, false, false)
+    (true, false, true) => f(true, false, true)
+    (true, true, false) => f(true, true, false)
+    (true, true, true) => f(true, true, true)
   }
 }
 
 pub inline fn Sweeper.window(self, first_word: Int, size: Size) -> Window {
   Window {
+    first_word,
     coins: @coins.from(first_word),
+    pins: @pins,
     size,
     margin: @layout.margin(),
     row_step: @layout.row_step,
@@ -94,6 +114,7 @@ inline fn sweep(
   window: Window,
   stretch: Stretch,
   is_pair: Bool,
+  has_pins: Bool,
   edges_move: Bool,
   edit lower_0: [u64],
   edit lower_1: [u64],
@@ -131,6 +152,7 @@ inline fn sweep(
       turn,
       edit coins,
       is_pair,
+      has_pins,
       edit lower_0,
       edit lower_1,
       edit lower_2,
@@ -152,6 +174,7 @@ inline fn take_turn(
   turn: Turn,
   edit coins: Stream,
   is_pair: Bool,
+  has_pins: Bool,
   edit lower_0: [u64],
   edit lower_1: [u64],
   edit lower_2: [u64],
@@ -203,9 +226,15 @@ inline fn take_turn(
     // The group has its own coins, and wants just the turn's words.
     prove window.coins.at(turn.words.time, turn.sublattice, at).starts(tosses)
     prove masks(group.wanted, max(at, start) - at, min(at + lanes, end) - at)
-    flip_group(edit lower_0, edit lower_1, edit lower_2, window, turn, at, group, tosses)
+    free = if has_pins {
+      window.pins.free_lanes(turn.sublattice, window.first_word, at)
+    } else {
+      all_lanes
+    }
+
+    flip_group(edit lower_0, edit lower_1, edit lower_2, window, turn, at, group, tosses, free)
     if is_pair {
-      flip_group(edit upper_0, edit upper_1, edit upper_2, window, turn, at, group, tosses)
+      flip_group(edit upper_0, edit upper_1, edit upper_2, window, turn, at, group, tosses, free)
     }
 
     proof flips_join(lower, window, number, start, end, at)
@@ -225,6 +254,7 @@ inline fn flip_group(
   at: Size,
   group: Group,
   tosses: Lanes,
+  free: Lanes,
 ) {
   spec before = woven(old plane_0, old plane_1, old plane_2)
   spec number = 3 * turn.words.time - turn.sublattice
@@ -251,6 +281,7 @@ inline fn flip_group(
       plane_1[at - row - 1..],
       wanted,
       tosses,
+      free,
       row,
     )
     1 => flip_lanes(
@@ -259,10 +290,18 @@ inline fn flip_group(
       plane_2[at - row - 1..],
       wanted,
       tosses,
+      free,
       row,
     )
-    else =>
-      flip_lanes(edit plane_1[at..], edit plane_2[at..], plane_0[at - row..], wanted, tosses, row)
+    else => flip_lanes(
+      edit plane_1[at..],
+      edit plane_2[at..],
+      plane_0[at - row..],
+      wanted,
+      tosses,
+      free,
+      row,
+    )
   }
 
   prove every n in 0..3 * window.size {
@@ -281,13 +320,14 @@ inline fn flip_group(
 }
 
 // A step in the row after is one bit higher in its word, and one in the row before is lower. A site
-// that isn't wanted is held still in the same way as a wall, by a flank of 0.
+// that isn't wanted or free is held still in the same way as a wall, by a flank of 0.
 inline fn flip_lanes(
   edit arriving: [u64],
   edit leaving: [u64],
   passing: [u64],
   wanted: Lanes,
   tosses: Lanes,
+  free: Lanes,
   row: RowStep,
 ) {
   proved require arriving.size >= lanes, leaving.size >= lanes, passing.size > lanes + 2 * row
@@ -297,7 +337,7 @@ inline fn flip_lanes(
   claim every lane in 0..arriving.size {
     arriving[lane]
       == if lane < lanes {
-        flipped_lane(old arriving, old leaving, passing, wanted, tosses, row, lane).arriving
+        flipped_lane(old arriving, old leaving, passing, wanted, tosses, free, row, lane).arriving
       } else {
         (old arriving)[lane]
       }
@@ -306,7 +346,7 @@ inline fn flip_lanes(
   claim every lane in 0..leaving.size {
     leaving[lane]
       == if lane < lanes {
-        flipped_lane(old arriving, old leaving, passing, wanted, tosses, row, lane).leaving
+        flipped_lane(old arriving, old leaving, passing, wanted, tosses, free, row, lane).leaving
       } else {
         (old leaving)[lane]
       }
@@ -317,17 +357,17 @@ inline fn flip_lanes(
     // Nothing is stored until every lane has been worked out.
     invariant every done in 0..lane {
       Steps { arriving: new_arriving[done], leaving: new_leaving[done] }
-        == flipped_lane(arriving, leaving, passing, wanted, tosses, row, done)
+        == flipped_lane(arriving, leaving, passing, wanted, tosses, free, row, done)
     }
 
     flanks = Flanks {
-      before: passing[lane].rotate_left(1) & wanted[lane],
+      before: passing[lane].rotate_left(1) & wanted[lane] & free[lane],
       after: passing[lane + 2 * row + 1].rotate_right(1),
     }
 
     own = Steps { arriving: arriving[lane], leaving: leaving[lane] }
     steps = flip(own, flanks, tosses[lane])
-    prove steps == flipped_lane(arriving, leaving, passing, wanted, tosses, row, lane)
+    prove steps == flipped_lane(arriving, leaving, passing, wanted, tosses, free, row, lane)
     (new_arriving[lane], new_leaving[lane]) = (steps.arriving, steps.leaving)
   }
 
@@ -341,6 +381,7 @@ spec fn flipped_lane(
   passing: [u64],
   wanted: Lanes,
   tosses: Lanes,
+  free: Lanes,
   row: Int,
   lane: Int,
 ) -> Steps {
@@ -354,5 +395,12 @@ spec fn flipped_lane(
     return Steps { arriving: arriving[lane], leaving: leaving[lane] }
   }
 
-  flip_word(arriving[lane], leaving[lane], passing[lane], passing[lane + 2 * row + 1], tosses[lane])
+  flip_word(
+    arriving[lane],
+    leaving[lane],
+    passing[lane],
+    passing[lane + 2 * row + 1],
+    tosses[lane],
+    free[lane],
+  )
 }

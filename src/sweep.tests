@@ -1,3 +1,5 @@
+import random
+import ./hexagon { Site }
 import ./pair { Pair }
 import ./plain { Stack }
 import ./unbanded
@@ -32,6 +34,26 @@ test "so they do in rooms whose rows take several words, or wrap around a word's
   box = Hexagon { a, b, c }
   check_sweeps(Stack.level_with(box, 0), Stack.bumpy(box, 1), 7, 2)
   check_sweeps(Stack.bumpy(box, 2), Stack.level_with(box, c), 8, 2)
+}
+
+test "so they do around kept tiles, whose corners never flip" {
+  (a, b, c) = each((3, 4, 5), (9, 8, 7), (64, 64, 64), (2, 150, 3))
+  var stack = Stack.bumpy(Hexagon { a, b, c }, 1), rng = random.new(2)
+  var kept = Chart.new(stack.box), pinned = Set<Site>()
+  for tile in stack.faces() {
+    if rng.below(10) == 0 {
+      kept.lay(tile)
+      pinned.extend(tile.corners())
+    }
+  }
+
+  sweeper = Sweeper.around(kept, 7)
+  var pair = Pair { lower: stack.bits(), upper: stack.bits() }
+  for time in reverse 1..6 {
+    unbanded.sweep_whole(sweeper, edit pair, time)
+    stack.sweep(7, time, pinned)
+    expect pair == Pair { lower: stack.bits(), upper: stack.bits() }
+  }
 }
 
 // Nothing marks the walls, so they'd move if a flank outside the room shared a bit with a step

@@ -71,12 +71,19 @@ pub proof fn bit_is_grout(shuffle: Shuffle, turn: Int, x: Int, y: Int) {
   }
 }
 
-// Flips the 64 sites of a word, given the words that it reads.
-pub spec fn flip_word(arriving: u64, leaving: u64, before: u64, after: u64, coins: u64) -> Steps {
+// Flips those of a word's 64 sites that are free, given the words that it reads.
+pub spec fn flip_word(
+  arriving: u64,
+  leaving: u64,
+  before: u64,
+  after: u64,
+  coins: u64,
+  free: u64,
+) -> Steps {
   opaque
   flip(
     Steps { arriving, leaving },
-    Flanks { before: before.rotate_left(1), after: after.rotate_right(1) },
+    Flanks { before: before.rotate_left(1) & free, after: after.rotate_right(1) },
     coins,
   )
 }
@@ -219,6 +226,7 @@ pub proof fn flip_takes_a_turn(shuffle: Shuffle, turn: Int, number: Int) {
     word(shuffle, turn, number - distance),
     word(shuffle, turn, number + distance - 1),
     shuffle.coins.tossed(turn, number),
+    u64.max_value(),
   )
   claim flipped.arriving == word(shuffle, turn - 1, number - 1)
   claim flipped.leaving == word(shuffle, turn - 1, number)

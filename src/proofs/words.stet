@@ -111,6 +111,7 @@ pub spec fn new_steps(words: [u64], window: Window, turn: Int, n: Int) -> Steps 
     word_at(words, n - distance),
     word_at(words, n + distance - 1),
     window.coins.tossed(turn, n),
+    window.pins.free(3 * window.first_word + n),
   )
 }
 
