@@ -23,17 +23,21 @@ Untileable is Shown {
   }
 }
 
-// Every floor that fits the marks is between these two. Fails if there is none.
-pub fn lowest_and_highest(marks: Marks) -> Pair {
+// Marks that can be finished. Every floor that fits them is between the two of the pair.
+pub type Extremes { pub readonly kept: Chart, pub readonly pair: Pair }
+
+pub fn Extremes.of(marks: Marks) -> Extremes {
   kept = marks.kept
   (some(lowest), some(highest)) = (Levels.extreme(kept, -1), Levels.extreme(kept, 1))
     else fail Untileable { up: kept.count(:bare, :up), down: kept.count(:bare, :down) }
 
   layout = Layout.new(kept.room)
-  Pair {
+  pair = Pair {
     lower: layout.pack(site => lowest.has_grout(site)),
     upper: layout.pack(site => highest.has_grout(site)),
   }
+
+  Extremes { kept, pair }
 }
 
 // A level for each wedge. They're multiplied by the sign, so the lowest floor is found in just the

@@ -21,21 +21,21 @@ fn cubes(floor: Grid) -> Int {
 // Compares the two floors with all that the plain version finds, and returns whether there are any.
 fn check_extremes(grid: Grid) -> Bool {
   (marks, floors) = (marks_of(grid.room, grid.text()), grid.floors())
-  pair = lowest_and_highest(marks) catch refusal {
+  extremes = Extremes.of(marks) catch refusal {
     expect floors.is_empty() and (refusal.up, refusal.down) == grid.remaining()
     return false
   }
 
   lowest = floors.min_by(floor => cubes(floor)) else panic("it should have been refused")
   highest = floors.max_by(floor => cubes(floor)) else panic("it should have been refused")
-  expect floor_of(marks, pair.lower) == plan.parse(grid.room, lowest.text()).marks
-  expect floor_of(marks, pair.upper) == plan.parse(grid.room, highest.text()).marks
+  expect floor_of(marks, extremes.pair.lower) == plan.parse(grid.room, lowest.text()).marks
+  expect floor_of(marks, extremes.pair.upper) == plan.parse(grid.room, highest.text()).marks
   true
 }
 
 test "with no marks, they are the empty and the full stack" (a: u8, b: Small, c: Small) {
   room = Hexagon { a: Int(a) + 1, b: 3 * b, c: 2 * c }
-  expect lowest_and_highest(marks_of(room, Grid.dotted(room).text()))
+  expect Extremes.of(marks_of(room, Grid.dotted(room).text())).pair
     == Pair.empty_and_full(Layout.new(room))
 }
 
@@ -63,8 +63,8 @@ test "the floor can pass on both sides of a fixture that only touches a wall wit
 
 test "a fixture can cut the room in two, but then each part has to be even" {
   room = Hexagon { a: 2, b: 2, c: 2 }
-  _ = lowest_and_highest(marks_of(room, ".XXX.\n..XXX..\n..XXX..\n.XXX."))
-  expect lowest_and_highest(marks_of(room, ".....\nXXXXXXX\nXXXXXXX\n.....")) fails Untileable {
+  _ = Extremes.of(marks_of(room, ".XXX.\n..XXX..\n..XXX..\n.XXX."))
+  expect Extremes.of(marks_of(room, ".....\nXXXXXXX\nXXXXXXX\n.....")) fails Untileable {
     up: 5,
     down: 5,
   }
@@ -72,5 +72,5 @@ test "a fixture can cut the room in two, but then each part has to be even" {
 
 test "a room that's all fixture is already finished" {
   marks = marks_of(Hexagon { a: 1, b: 1, c: 1 }, "XXX\nXXX")
-  expect floor_of(marks, lowest_and_highest(marks).lower) == marks.kept
+  expect floor_of(marks, Extremes.of(marks).pair.lower) == marks.kept
 }

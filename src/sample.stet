@@ -7,7 +7,10 @@
 part proofs/coupling
 
 import ./bands { Plan }
+import ./chart { Chart }
 import ./coins { Time }
+import ./extremes { Extremes }
+import ./finish { completes, finish }
 import ./floor { Floor }
 import ./hexagon { Hexagon }
 import ./layout { Bits, Layout }
@@ -29,8 +32,8 @@ pub fn random_floor(hexagon: Hexagon, seed: u64, threads: Int) -> Floor {
   claim any start: Time { all_end_showing(result, Sweeper.new(hexagon, seed), start) }
 
   sweeper = Sweeper.new(hexagon, seed)
-  extremes = Pair.empty_and_full(sweeper.layout)
-  bits = couple(sweeper, Plan.new(sweeper.layout, threads), extremes, likely_start(hexagon))
+  pair = Pair.empty_and_full(sweeper.layout)
+  bits = couple(sweeper, Plan.new(sweeper.layout, threads), pair, likely_start(hexagon))
   floor = floor_of(sweeper.layout, bits)
   prove every start: Time {
     if all_end_as(bits, sweeper, start) {
@@ -41,6 +44,19 @@ pub fn random_floor(hexagon: Hexagon, seed: u64, threads: Int) -> Floor {
   }
 
   floor
+}
+
+// With marks, the stacks start as low and as high as those allow, and only the bare floor is
+// flipped.
+pub fn random_floor_around(extremes: Extremes, seed: u64, threads: Int) -> Chart {
+  require threads > 0
+
+  claim completes(result, extremes.kept)
+
+  sweeper = Sweeper.around(extremes.kept, seed)
+  layout = sweeper.layout
+  bits = couple(sweeper, Plan.new(layout, threads), extremes.pair, likely_start(layout.hexagon))
+  finish(extremes.kept, site => bits.has(layout.place(site)))
 }
 
 fn floor_of(layout: Layout, bits: Bits) -> Floor {
@@ -76,7 +92,7 @@ fn likely_start(hexagon: Hexagon) -> Time {
 }
 
 // The floor doesn't depend on first_start, which only decides how much work is wasted.
-fn couple(sweeper: Sweeper, plan: Plan, extremes: Pair, first_start: Time) -> Bits {
+fn couple(sweeper: Sweeper, plan: Plan, first: Pair, first_start: Time) -> Bits {
   require first_start > 0
 
   // It's what any stack at all becomes by time zero, if it starts long enough ago.
@@ -84,7 +100,7 @@ fn couple(sweeper: Sweeper, plan: Plan, extremes: Pair, first_start: Time) -> Bi
 
   var start = first_start
   loop {
-    pair = bands.run_from(sweeper, plan, extremes, start)
+    pair = bands.run_from(sweeper, plan, first, start)
     if pair.lower == pair.upper {
       proof all_are_trapped(pair.lower, sweeper, start)
       return pair.lower
@@ -151,9 +167,9 @@ pub proof fn plans_and_starts_make_no_difference(
 ) {
   require one.1 > 0, other.1 > 0
 
-  claim if Pair.empty_and_full(sweeper.layout) returns extremes
-      and couple(sweeper, one.0, extremes, one.1) returns bits
-      and couple(sweeper, other.0, extremes, other.1) returns others {
+  claim if Pair.empty_and_full(sweeper.layout) returns pair
+      and couple(sweeper, one.0, pair, one.1) returns bits
+      and couple(sweeper, other.0, pair, other.1) returns others {
     bits == others
   }
 

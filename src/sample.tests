@@ -1,5 +1,10 @@
+import ./extremes { Untileable }
 import ./floor { Tile }
+import ./marks { Marks }
 import ./plain { Stack }
+import ./plan as plans
+import ./tiler { Grid }
+import ./triangle { Triangle }
 
 type Small = Int where 1 <= it <= 4
 
@@ -79,4 +84,83 @@ fn seeds_that_agree(box: Hexagon, start: Time) -> Int {
 
 test "the smallest and largest rooms have a start" {
   expect likely_start(Hexagon { a: each(1, 65_535), b: each(1, 65_535), c: each(1, 65_535) }) > 0
+}
+
+fn extremes_of(room: Hexagon, text: Str) -> Extremes {
+  Extremes.of(Marks.new(plans.parse(room, text)))
+}
+
+test "with only dots, the floor is the one with no marks" (
+  a: Small,
+  b: Small,
+  c: Small,
+  seed: u64,
+) {
+  room = Hexagon { a, b, c }
+  expect random_floor_around(extremes_of(room, Grid.dotted(room).text()), seed, 1)
+    == Chart.of(random_floor(room, seed, 1))
+}
+
+// This fails if some floor that fits the marks isn't between the two that the sweeps start from.
+test "any floor that fits the marks, from long ago, ends up as the sample" (
+  shape: u64,
+  seed: u64,
+  pick: u8,
+) {
+  grid = Grid.furnished(Hexagon { a: 3, b: 2, c: 3 }, shape)
+  floors = grid.floors()
+  if floors.is_empty() { return }
+
+  extremes = extremes_of(grid.room, grid.text())
+  sweeper = Sweeper.around(extremes.kept, seed)
+  layout = sweeper.layout
+  other = extremes_of(grid.room, floors[Int(pick) % floors.size].text())
+  bits = layout.pack(site => {
+    grid.room.has(site.ahead(:i))
+      and other.kept.at(Triangle { from: site, pointing: :down }) != :tile(:i)
+  })
+
+  ends = bands.run_from(sweeper, Plan.new(layout, 1), Pair { lower: bits, upper: bits }, 1000)
+  expect finish(extremes.kept, site => ends.lower.has(layout.place(site)))
+    == random_floor_around(extremes, seed, 1)
+}
+
+test "with marks too, neither the bands nor the first start make any difference" (
+  shape: u64,
+  seed: u64,
+  bands: Few,
+  sweeps_per_round: Few,
+  start: u8,
+) {
+  grid = Grid.furnished(Hexagon { a: 4, b: 5, c: 4 }, shape)
+  extremes = extremes_of(grid.room, grid.text()) catch Untileable(_) { return }
+  sweeper = Sweeper.around(extremes.kept, seed)
+  expect couple(sweeper, Plan { bands, sweeps_per_round }, extremes.pair, Int(start) + 1)
+    == couple(sweeper, Plan.new(sweeper.layout, 1), extremes.pair, 1)
+}
+
+// The marks are a kept tile, two fixtures of one triangle that only touch a wall with their
+// corners, and a fixture that cuts the room in two. A fair sampler's chi-squared statistic is over
+// the limit less than once in a thousand times.
+test "every floor that fits the marks comes up, and about equally often" {
+  (a, b, c, rows) = each(
+    (2, 3, 2, [" .....", "...L...", "........", " .......", "  ....."]),
+    (3, 2, 3, ["  .X.....", " .........", "..........", ".........", " .....X."]),
+    (3, 2, 4, ["  ....XX...", " ....XX.....", ".....XX.....", ".....XX....", " ....XX..."]),
+  )
+  grid = Grid { room: Hexagon { a, b, c }, rows: rows.map(row => copy row.bytes) }
+  floors = grid.floors().map(floor => plans.parse(grid.room, floor.text()).marks)
+  extremes = extremes_of(grid.room, grid.text())
+  expected = 30
+  var counts = List.filled(floors.size, 0)
+  for seed in 0..floors.size * expected {
+    counts[
+      floors.find(random_floor_around(extremes, u64(seed), 1)) else panic("it doesn't fit")
+    ] += 1
+  }
+
+  expect floors.size >= 10 and not counts.has(0)
+  freedom = F64(floors.size - 1)
+  expect F64(counts.sum(count => (count - expected).pow(2))) / F64(expected)
+    < freedom + 5.0 * (2.0 * freedom).sqrt()
 }
