@@ -55,6 +55,13 @@ pub fn Chart.each<E>(self, visit: fn(Triangle, Mark) fails E) {
   }
 }
 
+// Visits the tiles that face one way, in the same order as a Floor does.
+pub fn Chart.each_tile<E>(self, axis: Axis, visit: fn(Tile) fails E) {
+  @each((triangle, mark) => {
+    if mark == :tile(axis) and triangle.pointing is :down { visit(triangle.tile(axis)) }
+  })
+}
+
 // The number of triangles that have this mark and point that way. A tile has one of each.
 pub fn Chart.count(self, wanted: Mark, pointing: Pointing) -> Int {
   var count = 0

@@ -1,5 +1,6 @@
 // Draws a floor as an SVG picture.
 import markup
+import ./chart { Chart }
 import ./floor { Floor, Tile }
 import ./hexagon { Axis, Hexagon, Site }
 
@@ -11,6 +12,7 @@ const slant_height = 15
 const margin = 30
 const longer_side_pixels = 900
 const grout = "#f7f3ea"
+const fixture_grey = "#9a9a9a"
 
 // Light, medium and dark glazes make the tiles read as lit cubes.
 table glaze(axis: Axis) -> Str {
@@ -24,13 +26,59 @@ const piece_size = 16 * 1024
 
 // Passes the picture to `add`, a piece at a time.
 pub fn draw<E>(floor: Floor, title: Str, add: fn([u8]) fails E) {
-  rulers = Rulers.new(floor.hexagon())
-  var piece = Piece { bytes: List.filled(piece_size + spare_bytes, u8(0)) }
   add(opening(floor.hexagon(), title))
+  draw_tiles(floor, add)
+}
+
+// The same, for a floor that may have fixtures. They come first, so the tiles' grout is on top.
+pub fn draw_chart<E>(floor: Chart, title: Str, add: fn([u8]) fails E) {
+  add(opening(floor.room, title))
+  draw_fixtures(floor, add)
+  draw_tiles(floor, add)
+}
+
+// A grey outline hides the seams between a fixture's triangles.
+fn draw_fixtures<E>(floor: Chart, add: fn([u8]) fails E) {
+  if floor.count(:fixture, :up) + floor.count(:fixture, :down) == 0 { return }
+  add("<g fill=\"{fixture_grey}\" stroke=\"{fixture_grey}\">\n")
+  floor.each((triangle, mark) => {
+    if mark is :fixture {
+      add("{tile_start}{triangle.corners().map(point).join(" ")}{tile_end}")
+    }
+  })
+
+  add("</g>\n")
+}
+
+fn point(site: Site) -> Text {
+  "{(site.x - site.y) * slant_width},{(site.x + site.y) * slant_height}"
+}
+
+trait Tiled {
+  walls(self) -> Hexagon
+  visit_tiles<E>(self, axis: Axis, visit: fn(Tile) fails E) fails E
+}
+
+Floor is Tiled {
+  fn walls(self) -> Hexagon { @hexagon() }
+  inline fn visit_tiles<E>(self, axis: Axis, visit: fn(Tile) fails E) fails E {
+    @each_tile(axis, visit)
+  }
+}
+
+Chart is Tiled {
+  fn walls(self) -> Hexagon { @room }
+  fn visit_tiles<E>(self, axis: Axis, visit: fn(Tile) fails E) fails E { @each_tile(axis, visit) }
+}
+
+// Draws the tiles, and ends the picture.
+fn draw_tiles<E>(floor: any Tiled, add: fn([u8]) fails E) {
+  rulers = Rulers.new(floor.walls())
+  var piece = Piece { bytes: List.filled(piece_size + spare_bytes, u8(0)) }
   for axis in Axis.all {
     piece.add("<g fill=\"{glaze(axis)}\">\n")
     outline = outline_of(axis)
-    floor.each_tile(axis, tile => {
+    floor.visit_tiles(axis, tile => {
       piece.add_tile(rulers, tile.from, outline)
       if piece.size >= piece_size {
         add(piece.bytes[..piece.size])

@@ -1,4 +1,5 @@
 import ./plain { Stack }
+import ./plan
 
 type Small = Int where 1 <= it <= 9
 
@@ -90,5 +91,43 @@ test "a full box of one cube is drawn with its light face on top" {
     </g>
     </svg>
 
+    """
+}
+
+fn chart_svg(floor: Chart, title: Str) -> Text {
+  var bytes = List<u8>()
+  draw_chart(floor, title, piece => bytes.extend(piece))
+  bytes.into_text() else panic("the picture isn't UTF-8")
+}
+
+test "a chart with no fixture has the same picture as its floor" (
+  a: Small,
+  b: Small,
+  c: Small,
+  seed: u64,
+) {
+  floor = Stack.bumpy(Hexagon { a, b, c }, seed).floor()
+  expect chart_svg(Chart.of(floor), "Hall") == svg(floor, "Hall")
+}
+
+test "a fixture's triangles are plain grey" {
+  floor = plan.parse(Hexagon { a: 1, b: 1, c: 1 }, "XXL\nXXL").marks
+  expect chart_svg(floor, "Bath").lines()[3..].join("\n") == """
+    <g stroke="#f7f3ea" stroke-width="2" stroke-linejoin="round">
+    <g fill="#9a9a9a" stroke="#9a9a9a">
+    <polygon points="26,-15 0,0 26,15"/>
+    <polygon points="-26,-15 0,0 -26,15"/>
+    <polygon points="0,0 -26,15 0,30"/>
+    <polygon points="0,0 26,15 0,30"/>
+    </g>
+    <g fill="#1f4a63">
+    </g>
+    <g fill="#4fa3a5">
+    </g>
+    <g fill="#f0cf8e">
+    <polygon points="0,0 -26,-15 0,-30 26,-15"/>
+    </g>
+    </g>
+    </svg>
     """
 }
