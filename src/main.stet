@@ -1,11 +1,13 @@
-// lozenge SIDE [SIDE SIDE] [--seed N] [--threads N] [--plan] [--out FILE]
+// lozenge SIDE [SIDE SIDE] [--seed N] [--threads N] [--plan] [--keep FILE] [--out FILE]
 //
 // Draws a random lozenge tiling of a hexagonal floor, as an SVG picture or a plan to lay from.
 import cli
 import cores
 import io
 import ./chart { Chart }
+import ./extremes { Extremes }
 import ./hexagon { Hexagon, Side }
+import ./marks { Marks }
 import ./picture
 import ./plan
 import ./sample
@@ -16,13 +18,16 @@ data Options {
   seed: u64?,         // the same seed draws the same floor (default: a new one)
   threads: Threads?,  // use at most this many threads (default: one for each core)
   plan: Bool,         // write a plan, with a letter for each triangle, instead of the picture
+  keep: cli.File?,    // keep the tiles (L, M, D) and fixtures (X) in this plan, and draw its dots
   out: cli.File?,     // save the picture or plan here instead of printing it
 }
 
 type Sides = List<Side> where it.size == 1 or it.size == 3, "takes one number or three"
 type Threads = Int where it >= 1
 
-Options is cli.Cli { sides as "SIDE", out as "-o --out FILE" }
+Options is cli.Cli {
+  sides as "SIDE", keep as "--keep FILE", out as "-o --out FILE"
+}
 
 fn hexagon_of(sides: Sides) -> Hexagon {
   if sides is [a, b, c] { return Hexagon { a, b, c } }
@@ -36,20 +41,49 @@ fn new_seed() -> u64 {
   seed
 }
 
+fn title_of(hexagon: Hexagon, seed: u64) -> Text {
+  "Lozenge floor {hexagon.a} by {hexagon.b} by {hexagon.c}, seed {seed}"
+}
+
+fn lay_whole_room(options: Options, hexagon: Hexagon) {
+  seed = options.seed else new_seed()
+  title = title_of(hexagon, seed)
+  floor = sample.random_floor(hexagon, seed, cores.count())
+  io.save_or_print(options.out?.path(), add => {
+    if options.plan {
+      plan.write(Chart.of(floor), none, title, add)
+    } else {
+      picture.draw(floor, title, add)
+    }
+  })
+}
+
+// The file is read, and every refusal made, before anything is written.
+fn lay_around_marks(options: Options, hexagon: Hexagon, file: Path) {
+  extremes = Extremes.of(Marks.new(plan.parse(hexagon, io.read(file))))
+  seed = options.seed else new_seed()
+  title = title_of(hexagon, seed)
+  floor = sample.random_floor_around(extremes, seed, cores.count())
+  io.save_or_print(options.out?.path(), add => {
+    if options.plan {
+      plan.write(floor, extremes.kept, title, add)
+    } else {
+      picture.draw_chart(floor, title, add)
+    }
+  })
+}
+
 fn main() -> u8 {
   options = cli.read<Options>("lozenge") catch e { return cli.report(e) }
   if options.threads is some(threads) { cores.at_most(threads) }
   hexagon = hexagon_of(options.sides)
-  seed = options.seed else new_seed()
-  title = "Lozenge floor {hexagon.a} by {hexagon.b} by {hexagon.c}, seed {seed}"
-  floor = sample.random_floor(hexagon, seed, cores.count())
-  io.save_or_print(options.out?.path(), add => {
-    if options.plan {
-      plan.write(Chart.of(floor), title, add)
+  {
+    if options.keep is some(file) {
+      lay_around_marks(options, hexagon, file.path())
     } else {
-      picture.draw(floor, title, add)
+      lay_whole_room(options, hexagon)
     }
-  }) catch e {
+  } catch e {
     return io.report(1, "lozenge: {e}")
   }
 

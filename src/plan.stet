@@ -11,10 +11,14 @@ table letter(mark: Mark) -> u8 {
   :fixture  => 'X'
 }
 
-// Passes the plan to `add`, a line at a time.
-pub fn write<E>(floor: Chart, title: Str, add: fn([u8]) fails E) {
+// Passes the plan to `add`, a line at a time. Given what was kept, it also counts the new tiles.
+pub fn write<E>(floor: Chart, kept: Chart?, title: Str, add: fn([u8]) fails E) {
   add("# {title}\n")
   add("# Tiles: {by_color(axis => tile_count(floor, axis))}\n")
+  if kept is some(before) {
+    add("# New: {by_color(axis => tile_count(floor, axis) - tile_count(before, axis))}\n")
+  }
+
   for number in 0..strip_count(floor.room) {
     strip = Strip.new(floor.room, number)
     var line = List.filled(strip.indent, u8(' '))

@@ -13,7 +13,7 @@ fn marked_lines(file: [u8]) -> List<(Int, Mark)> {
 test "a plan that was written reads back the same" (a: Small, b: Small, c: Small, seed: u64) {
   floor = Chart.of(Stack.bumpy(Hexagon { a, b, c }, seed).floor())
   var file = List<u8>()
-  write(floor, "Hall", line => file.extend(line))
+  write(floor, none, "Hall", line => file.extend(line))
   expect parse(floor.room, file).marks == floor
 }
 
