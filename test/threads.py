@@ -2,6 +2,7 @@
 """Counts the built program's threads. The floor is the same on any number, so it can't show them."""
 import os
 import pathlib
+import re
 import subprocess
 import sys
 
@@ -26,6 +27,19 @@ if sys.platform != "linux" or len(os.sched_getaffinity(0)) < 2:
 os.sched_setaffinity(0, sorted(os.sched_getaffinity(0))[:2])
 os.environ.pop("STET_CORES", None)
 
-for arguments, expected in [("120", 2), ("120 --threads 1", 1), ("120 --threads 9", 2), ("60", 1)]:
+# This keeps a floor's dark tiles along its top wall, and draws the rest again.
+plan = subprocess.check_output([os.environ["PROGRAM"], "120", "--seed", "2", "--plan"], text=True)
+top, *rest = plan.splitlines()[2:]
+rows = [re.sub("[LM]", ".", top), *(re.sub("[LMD]", ".", row) for row in rest)]
+pathlib.Path("marks.txt").write_text("\n".join(rows))
+
+for arguments, expected in [
+    ("120", 2),
+    ("120 --threads 1", 1),
+    ("120 --threads 9", 2),
+    ("60", 1),
+    ("120 --keep marks.txt", 2),
+    ("120 --keep marks.txt --threads 1", 1),
+]:
     used = threads_used(arguments)
     assert used == expected, f"lozenge {arguments} used {used} threads, not {expected}"
