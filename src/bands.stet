@@ -24,8 +24,7 @@ import parallel
 import ./coins { Time, bands_share_coins }
 import ./layout { Bits, Layout, lanes }
 import ./pair { Pair }
-import ./proofs/cubes { Shuffle }
-import ./proofs/grout { flip_takes_a_turn, is_moved, nothing_is_outside, packs, word, word_stays }
+import ./proofs/history { History }
 import ./proofs/words { flipped, flipped_word, is_flipped, new_steps, swept, woven }
 import ./stretch { Edge, Stretch, Window, word_beyond }
 import ./sweep { Sweeper }
@@ -83,45 +82,46 @@ const comparisons = 100
 
 // Returns the stacks at time zero, if they were this pair `start` sweeps before it.
 pub fn run_from(sweeper: Sweeper, plan: Plan, pair: Pair, start: Time) -> Pair {
-  spec empty = sweeper.shuffle(:empty, start)
-  spec full = sweeper.shuffle(:full, start)
+  spec low = sweeper.history(pair.lower, start)
+  spec high = sweeper.history(pair.upper, start)
+  proved require low.is_confined(), high.is_confined()
 
   // However the work is divided, and whenever the upper stack is dropped, each stack ends as it
   // would if all of its sites took each turn together.
-  claim packs(result.lower, empty, 0), packs(result.upper, full, 0)
+  claim low.ends_as(result.lower), high.ends_as(result.upper)
 
   layout = sweeper.layout
   bands = Bands.new(layout, plan)
   size = bands.part_start(plan.bands + 1)
-  proof unfold packs(pair.lower, empty, 3 * start)
-  proof unfold packs(pair.upper, full, 3 * start)
+  proof unfold low.is_confined()
+  proof unfold high.is_confined()
   var stacks = Workspace.new(layout, pair, bands.shift, size)
   rounds = start.ceil_div(plan.sweeps_per_round) + 1
   rounds_per_comparison = rounds.ceil_div(comparisons)
-  proof bands.holds_at_first(stacks.words(0), pair.lower, empty, rounds)
-  proof bands.holds_at_first(stacks.words(1), pair.upper, full, rounds)
+  proof bands.holds_at_first(stacks.words(0), low, rounds)
+  proof bands.holds_at_first(stacks.words(1), high, rounds)
   for number in reverse 0..rounds {
     invariant stacks.layout == layout, stacks.shift == bands.shift
-    invariant bands.holds_after(stacks.words(0), empty, number)
-    invariant bands.holds_after(stacks.upper_words(), full, number)
+    invariant bands.holds_after(stacks.words(0), low, number)
+    invariant bands.holds_after(stacks.upper_words(), high, number)
 
     round = Round { sweeper, bands, number, start }
     spec was = stacks
     round.run(edit stacks)
-    proof round.moves_on(was.words(0), stacks.words(0), empty)
-    proof round.moves_on(was.upper_words(), stacks.upper_words(), full)
+    proof round.moves_on(was.words(0), stacks.words(0), low)
+    proof round.moves_on(was.upper_words(), stacks.upper_words(), high)
     if number % rounds_per_comparison == 0 {
       spec apart = stacks
       stacks.compare()
       proof if stacks.have_met and not apart.have_met {
-        bands.one_stands_for_both(apart.words(0), apart.words(1), empty, full, number)
+        bands.one_stands_for_both(apart.words(0), apart.words(1), low, high, number)
       }
     }
   }
 
   ends = stacks.pair()
-  proof bands.packs_at_last(stacks, stacks.words(0), ends.lower, empty)
-  proof bands.packs_at_last(stacks, stacks.upper_words(), ends.upper, full)
+  proof bands.ends_at_last(stacks, stacks.words(0), ends.lower, low)
+  proof bands.ends_at_last(stacks, stacks.upper_words(), ends.upper, high)
   ends
 }
 

@@ -26,6 +26,8 @@ pub fn Chart.is_bare(self, triangle: Triangle) -> Bool { @at(triangle) == :bare 
 
 // Whether all six triangles at the site are bare. No other site can flip.
 pub fn Chart.is_bare_around(self, site: Site) -> Bool {
+  claim if result { @room.surrounds(site.x, site.y) }
+
   every sector in 0..6 { @is_bare(Corner { site, sector }.triangle()) }
 }
 

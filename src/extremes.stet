@@ -25,6 +25,7 @@ Untileable is Shown {
 
 // Marks that can be finished. Every floor that fits them is between the two of the pair.
 pub type Extremes { pub readonly kept: Chart, pub readonly pair: Pair }
+  claim Layout.new(@kept.room).fits(@pair.lower), Layout.new(@kept.room).fits(@pair.upper)
 
 pub fn Extremes.of(marks: Marks) -> Extremes {
   kept = marks.kept

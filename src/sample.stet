@@ -32,8 +32,7 @@ pub fn random_floor(hexagon: Hexagon, seed: u64, threads: Int) -> Floor {
   claim any start: Time { all_end_showing(result, Sweeper.new(hexagon, seed), start) }
 
   sweeper = Sweeper.new(hexagon, seed)
-  pair = Pair.empty_and_full(sweeper.layout)
-  bits = couple(sweeper, Plan.new(sweeper.layout, threads), pair, likely_start(hexagon))
+  bits = couple(sweeper, Plan.new(sweeper.layout, threads), likely_start(hexagon))
   floor = floor_of(sweeper.layout, bits)
   prove every start: Time {
     if all_end_as(bits, sweeper, start) {
@@ -55,8 +54,16 @@ pub fn random_floor_around(extremes: Extremes, seed: u64, threads: Int) -> Chart
 
   sweeper = Sweeper.around(extremes.kept, seed)
   layout = sweeper.layout
-  bits = couple(sweeper, Plan.new(layout, threads), extremes.pair, likely_start(layout.hexagon))
-  finish(extremes.kept, site => bits.has(layout.place(site)))
+  proof pinned_room_is_confined(sweeper, extremes.pair)
+  bits =
+    couple_from(sweeper, Plan.new(layout, threads), extremes.pair, likely_start(layout.hexagon))
+  chart_of(extremes.kept, layout, bits)
+}
+
+fn chart_of(kept: Chart, layout: Layout, bits: Bits) -> Chart {
+  claim completes(result, kept)
+
+  finish(kept, site => bits.has(layout.place(site)))
 }
 
 fn floor_of(layout: Layout, bits: Bits) -> Floor {
@@ -92,19 +99,44 @@ fn likely_start(hexagon: Hexagon) -> Time {
 }
 
 // The floor doesn't depend on first_start, which only decides how much work is wasted.
-fn couple(sweeper: Sweeper, plan: Plan, first: Pair, first_start: Time) -> Bits {
-  require first_start > 0
+fn couple(sweeper: Sweeper, plan: Plan, first_start: Time) -> Bits {
+  require first_start > 0, not sweeper.pins.are_used
 
   // It's what any stack at all becomes by time zero, if it starts long enough ago.
   claim is_the_end(result, sweeper)
 
+  first = Pair.empty_and_full(sweeper.layout)
+  proof whole_room_is_confined(sweeper, first)
+  couple_from(sweeper, plan, first, first_start)
+}
+
+// Runs the first pair from ever further back, until it agrees at time zero.
+fn couple_from(sweeper: Sweeper, plan: Plan, first: Pair, first_start: Time) -> Bits {
+  require first_start > 0
+  proved require is_confined(sweeper, first)
+
+  // It's where both stacks end, in the first attempt in which they agree. The plan has no say in
+  // that.
+  claim is_first_agreement(result, sweeper, first, first_start)
+
+  // In a whole room, it's what any stack at all becomes by time zero, if it starts long enough ago.
+  claim if is_whole_room(sweeper, first) { is_the_end(result, sweeper) }
+
   var start = first_start
+  spec var attempts = 0
   loop {
+    invariant 0 <= attempts < start, start == attempt_start(first_start, attempts)
+    invariant none_agree(sweeper, first, first_start, attempts)
+
     pair = bands.run_from(sweeper, plan, first, start)
     if pair.lower == pair.upper {
-      proof all_are_trapped(pair.lower, sweeper, start)
+      prove agrees_first(pair.lower, sweeper, first, first_start, attempts)
+      proof if is_whole_room(sweeper, first) { all_are_trapped(pair.lower, sweeper, first, start) }
       return pair.lower
     }
+
+    proof one_more_disagrees(pair, sweeper, first, first_start, attempts)
+    spec attempts += 1
 
     // Stacks that differ after a likely start nearly agree, so doubling it would be wasteful.
     start += start.ceil_div(3)
@@ -159,17 +191,38 @@ pub proof fn threads_make_no_difference(hexagon: Hexagon, seed: u64, threads: In
   only_one_end(Sweeper.new(hexagon, seed))
 }
 
-// Nor does any other division of the work, or how many restarts it takes.
+// So do one seed and one set of marks.
+pub proof fn threads_make_no_difference_with_marks(
+  extremes: Extremes,
+  seed: u64,
+  threads: Int,
+  others: Int,
+) {
+  require threads > 0, others > 0
+
+  claim if random_floor_around(extremes, seed, threads) returns floor
+      and random_floor_around(extremes, seed, others) returns other {
+    floor == other
+  }
+
+  spec sweeper = Sweeper.around(extremes.kept, seed)
+  spec (layout, start) = (sweeper.layout, likely_start(sweeper.layout.hexagon))
+  pinned_room_is_confined(sweeper, extremes.pair)
+  only_one_agreement(sweeper, extremes.pair, start)
+  prove couple_from(sweeper, Plan.new(layout, threads), extremes.pair, start)
+    == couple_from(sweeper, Plan.new(layout, others), extremes.pair, start)
+}
+
+// In a whole room, nor does any other division of the work, or how many restarts it takes.
 pub proof fn plans_and_starts_make_no_difference(
   sweeper: Sweeper,
   one: (Plan, Time),
   other: (Plan, Time),
 ) {
-  require one.1 > 0, other.1 > 0
+  require one.1 > 0, other.1 > 0, not sweeper.pins.are_used
 
-  claim if Pair.empty_and_full(sweeper.layout) returns pair
-      and couple(sweeper, one.0, pair, one.1) returns bits
-      and couple(sweeper, other.0, pair, other.1) returns others {
+  claim if couple(sweeper, one.0, one.1) returns bits
+      and couple(sweeper, other.0, other.1) returns others {
     bits == others
   }
 

@@ -8,10 +8,6 @@ import ./triangle { Triangle }
 
 type Small = Int where 1 <= it <= 4
 
-fn couple_whole(sweeper: Sweeper, plan: Plan, first_start: Time) -> Bits {
-  couple(sweeper, plan, Pair.empty_and_full(sweeper.layout), first_start)
-}
-
 test "the floor is the plain version's" (a: Small, b: Small, c: Small, seed: u64) {
   box = Hexagon { a, b, c }
   expect Set.of(plain.tiles(random_floor(box, seed, 1)))
@@ -22,7 +18,7 @@ test "the floor is the plain version's" (a: Small, b: Small, c: Small, seed: u64
 test "how far back it starts makes no difference" (a: Small, b: Small, seed: u64, start: u8) {
   sweeper = Sweeper.new(Hexagon { a, b, c: 3 }, seed)
   plan = Plan.new(sweeper.layout, 1)
-  expect couple_whole(sweeper, plan, Int(start) + 1) == couple_whole(sweeper, plan, 1)
+  expect couple(sweeper, plan, Int(start) + 1) == couple(sweeper, plan, 1)
 }
 
 type Few = Int where 1 <= it <= 5
@@ -34,8 +30,8 @@ test "nor does it when the restarts fall anywhere in several bands' rounds" (
   start: u8,
 ) {
   sweeper = Sweeper.new(Hexagon { a: 3, b: 5, c: 4 }, seed)
-  expect couple_whole(sweeper, Plan { bands, sweeps_per_round }, Int(start) + 1)
-    == couple_whole(sweeper, Plan.new(sweeper.layout, 1), 1)
+  expect couple(sweeper, Plan { bands, sweeps_per_round }, Int(start) + 1)
+    == couple(sweeper, Plan.new(sweeper.layout, 1), 1)
 }
 
 test "any stack from long ago ends up as the same floor" (seed: u64, shape: u64) {
@@ -135,8 +131,8 @@ test "with marks too, neither the bands nor the first start make any difference"
   grid = Grid.furnished(Hexagon { a: 4, b: 5, c: 4 }, shape)
   extremes = extremes_of(grid.room, grid.text()) catch Untileable(_) { return }
   sweeper = Sweeper.around(extremes.kept, seed)
-  expect couple(sweeper, Plan { bands, sweeps_per_round }, extremes.pair, Int(start) + 1)
-    == couple(sweeper, Plan.new(sweeper.layout, 1), extremes.pair, 1)
+  expect couple_from(sweeper, Plan { bands, sweeps_per_round }, extremes.pair, Int(start) + 1)
+    == couple_from(sweeper, Plan.new(sweeper.layout, 1), extremes.pair, 1)
 }
 
 // The marks are a kept tile, two fixtures of one triangle that only touch a wall with their

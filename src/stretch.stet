@@ -158,6 +158,14 @@ pub inline fn Window.each_group(self, stretch: Stretch, turn: Turn, visit: fn(In
   visit(last, Group { wanted, upcoming: rightward })
 }
 
+// Which of a group's sites aren't pinned.
+pub inline fn Window.free_lanes(self, has_pins: Bool, sublattice: Sublattice, at: Size) -> Lanes {
+  proved require has_pins == @pins.are_used
+  claim @pins.are_free(sublattice, @first_word + at, result)
+
+  if has_pins { @pins.free_lanes(sublattice, @first_word, at) } else { all_lanes }
+}
+
 const lookahead = 3 * lanes
 
 // Fetching a word beyond the window would take it from the thread that's using it.

@@ -3,10 +3,11 @@ import ./chart { Chart }
 import ./coins { Coins, Stream, lane_has_its_coins, words_are_consecutive }
 import ./flip { Flanks, Steps, flip }
 import ./hexagon { Hexagon }
-import ./layout { Lanes, Layout, RowStep, lanes }
+import ./layout { Bits, Lanes, Layout, RowStep, lanes }
 import ./pins { Pins }
 import ./proofs/cubes { Shape, Shuffle }
 import ./proofs/grout { flip_word }
+import ./proofs/history { History }
 import ./proofs/words { flipped, flipped_word, flips_join, one_more_turn, swept, woven, woven_at }
 import ./stretch { Group, Stretch, Turn, Window, all_lanes, masks }
 
@@ -15,6 +16,7 @@ pub type Sweeper { pub readonly layout: Layout, pub readonly coins: Coins, pub r
 
 pub fn Sweeper.new(hexagon: Hexagon, seed: u64) -> Sweeper {
   claim result.layout.hexagon == hexagon, result.coins == Coins.new(seed, result.layout)
+  claim not result.pins.are_used
 
   layout = Layout.new(hexagon)
   Sweeper { layout, coins: Coins.new(seed, layout), pins: Pins.unused() }
@@ -22,6 +24,9 @@ pub fn Sweeper.new(hexagon: Hexagon, seed: u64) -> Sweeper {
 
 // It has the same coins, but only flips the sites that have bare floor all around them.
 pub fn Sweeper.around(kept: Chart, seed: u64) -> Sweeper {
+  claim result.layout == Layout.new(kept.room), result.coins == Coins.new(seed, result.layout)
+  claim result.pins.hold_the_walls(result.layout)
+
   whole = Sweeper.new(kept.room, seed)
   Sweeper { ..whole, pins: Pins.around(kept, whole.layout) }
 }
@@ -29,6 +34,11 @@ pub fn Sweeper.around(kept: Chart, seed: u64) -> Sweeper {
 // What a stack goes through under this sweeper's coins, from that start on.
 pub spec fn Sweeper.shuffle(self, stack: Shape, start: Int) -> Shuffle {
   Shuffle { layout: @layout, coins: @coins, stack, start }
+}
+
+// What any words go through under its coins and pins.
+pub spec fn Sweeper.history(self, first: Bits, start: Int) -> History {
+  History { layout: @layout, coins: @coins, pins: @pins, first, start }
 }
 
 // Sweeps a window of each stack's three planes, which starts at the layout's `first_word`. Doing
@@ -127,6 +137,7 @@ inline fn sweep(
   spec upper = woven(old upper_0, old upper_1, old upper_2)
   proved require fill(window, lower_0, lower_1, lower_2), fill(window, upper_0, upper_1, upper_2)
   proved require window.fits(stretch), edges_move == stretch.has_moving_edge()
+  proved require has_pins == window.pins.are_used
   claim never panics
   claim woven(lower_0, lower_1, lower_2) == swept(lower, window, stretch, 3 * stretch.sweeps)
   claim if is_pair {
@@ -189,6 +200,7 @@ inline fn take_turn(
   spec end = turn.words.end
   proved require fill(window, lower_0, lower_1, lower_2), fill(window, upper_0, upper_1, upper_2)
   proved require window.can_take(turn), coins.starts_at(turn.words.coins)
+  proved require has_pins == window.pins.are_used
   claim never panics
   claim woven(lower_0, lower_1, lower_2) == flipped(lower, window, number, start, end)
   claim if is_pair {
@@ -221,17 +233,13 @@ inline fn take_turn(
 
     if group.is_second_last { coins.jump_after_two(turn.next_coins) }
     tosses = coins.next()
+    free = window.free_lanes(has_pins, turn.sublattice, at)
     proof words_are_consecutive(window.coins, turn.words.time, turn.sublattice, at, lanes)
 
-    // The group has its own coins, and wants just the turn's words.
+    // The group has its own coins and pins, and wants just the turn's words.
     prove window.coins.at(turn.words.time, turn.sublattice, at).starts(tosses)
+    prove window.pins.are_free(turn.sublattice, window.first_word + at, free)
     prove masks(group.wanted, max(at, start) - at, min(at + lanes, end) - at)
-    free = if has_pins {
-      window.pins.free_lanes(turn.sublattice, window.first_word, at)
-    } else {
-      all_lanes
-    }
-
     flip_group(edit lower_0, edit lower_1, edit lower_2, window, turn, at, group, tosses, free)
     if is_pair {
       flip_group(edit upper_0, edit upper_1, edit upper_2, window, turn, at, group, tosses, free)
@@ -263,6 +271,7 @@ inline fn flip_group(
   proved require fill(window, plane_0, plane_1, plane_2)
   proved require window.row_step < at < window.size - lanes - window.row_step
   proved require window.coins.at(turn.words.time, turn.sublattice, at).starts(tosses)
+  proved require window.pins.are_free(turn.sublattice, window.first_word + at, free)
   proved require masks(group.wanted, start - at, end - at)
   claim never panics
   claim woven(plane_0, plane_1, plane_2) == flipped(before, window, number, start, end)
@@ -310,6 +319,7 @@ inline fn flip_group(
     spec word = (n + 1 - turn.sublattice).floor_div(3)
     if start <= word < end {
       lane_has_its_coins(window.coins, turn.words.time, turn.sublattice, at, tosses, word - at)
+      window.pins.lane_is_free(turn.sublattice, window.first_word + at, free, word - at)
       woven_at(old plane_0, old plane_1, old plane_2, word)
       woven_at(old plane_0, old plane_1, old plane_2, word - row)
       woven_at(old plane_0, old plane_1, old plane_2, word + row)

@@ -143,16 +143,16 @@ spec fn Bands.holds(
   self,
   words: [u64],
   base: Int,
-  shuffle: Shuffle,
+  history: History,
   round: Int,
   turn: Int,
 ) -> Bool {
   opaque
-  every n in 0..words.size { words[n] == @expected(shuffle, round, turn, base + n) }
+  every n in 0..words.size { words[n] == @expected(history, round, turn, base + n) }
 }
 
-spec fn Bands.expected(self, shuffle: Shuffle, round: Int, turn: Int, number: Int) -> u64 {
-  word(shuffle, @version(round, turn, number), number)
+spec fn Bands.expected(self, history: History, round: Int, turn: Int, number: Int) -> u64 {
+  history.word(@version(round, turn, number), number)
 }
 
 // A site that takes a turn has neighbors that are waiting for it, so it reads them at that turn.
@@ -180,25 +180,26 @@ proof fn Bands.neighbors_are_ready(
 }
 
 // Whether the round would have this site's word flipped in the turn, and that could change it.
-spec fn Bands.is_due(self, shuffle: Shuffle, round: Int, turn: Int, number: Int) -> Bool {
-  @covers(round, turn, number) and is_moved(shuffle, turn, number)
+spec fn Bands.is_due(self, history: History, round: Int, turn: Int, number: Int) -> Bool {
+  @covers(round, turn, number) and history.is_moved(turn, number)
 }
 
-proof fn Bands.word_waits(self, shuffle: Shuffle, round: Int, turn: Int, number: Int) {
-  require not @is_due(shuffle, round, turn, number), not @is_due(shuffle, round, turn, number + 1)
+proof fn Bands.word_waits(self, history: History, round: Int, turn: Int, number: Int) {
+  require history.is_confined()
+  require not @is_due(history, round, turn, number), not @is_due(history, round, turn, number + 1)
   require (@depth(round, number) - @depth(round, number + 1)).abs() <= 1
 
-  claim @expected(shuffle, round, turn - 1, number) == @expected(shuffle, round, turn, number)
+  claim @expected(history, round, turn - 1, number) == @expected(history, round, turn, number)
 
   if @version(round, turn - 1, number) != @version(round, turn, number) {
-    word_stays(shuffle, turn, number)
+    history.word_stays(turn, number)
   }
 }
 
 // The site's own two words come out at the next turn.
 proof fn Bands.site_takes_its_turn(
   self,
-  shuffle: Shuffle,
+  history: History,
   words: [u64],
   window: Window,
   band: Int,
@@ -209,24 +210,24 @@ proof fn Bands.site_takes_its_turn(
   spec base = @part_number(band)
   spec distance = @layout.neighbor_distance()
 
-  require @is_in_round(band, round), @is_view(shuffle, window, band), words.size == 6 * @width
-  require @holds(words, base, shuffle, round, turn), turn <= 3 * shuffle.start
+  require @is_in_round(band, round), @is_view(history, window, band), words.size == 6 * @width
+  require @holds(words, base, history, round, turn), turn <= 3 * history.start
   require @covers(round, turn, base + n), (turn + n).floor_mod(3) == 0
   require distance <= n <= words.size - distance
 
   claim new_steps(words, window, turn, n).arriving
-    == @expected(shuffle, round, turn - 1, base + n - 1)
-  claim new_steps(words, window, turn, n).leaving == @expected(shuffle, round, turn - 1, base + n)
+    == @expected(history, round, turn - 1, base + n - 1)
+  claim new_steps(words, window, turn, n).leaving == @expected(history, round, turn - 1, base + n)
 
   spec number = base + n
   prove base.floor_mod(3) == 0
   @own_words_are_ready(band, round, turn, n)
-  @flank_is_ready(shuffle, band, round, turn, n, n - distance)
-  @flank_is_ready(shuffle, band, round, turn, n, n + distance - 1)
-  unfold @holds(words, base, shuffle, round, turn)
-  prove words[n - 1] == word(shuffle, turn, number - 1) and words[n] == word(shuffle, turn, number)
-  bands_share_coins(shuffle.coins, base / 3, turn, n)
-  flip_takes_a_turn(shuffle, turn, number)
+  @flank_is_ready(history, band, round, turn, n, n - distance)
+  @flank_is_ready(history, band, round, turn, n, n + distance - 1)
+  unfold @holds(words, base, history, round, turn)
+  prove words[n - 1] == history.word(turn, number - 1) and words[n] == history.word(turn, number)
+  bands_share_coins(history.coins, base / 3, turn, n)
+  history.takes_a_turn(turn, number)
 }
 
 proof fn Bands.own_words_are_ready(self, band: Int, round: Int, turn: Int, n: Int) {
@@ -246,7 +247,7 @@ proof fn Bands.own_words_are_ready(self, band: Int, round: Int, turn: Int, n: In
 // A flank may be a turn ahead, but that turn doesn't write it.
 proof fn Bands.flank_is_ready(
   self,
-  shuffle: Shuffle,
+  history: History,
   band: Int,
   round: Int,
   turn: Int,
@@ -255,25 +256,28 @@ proof fn Bands.flank_is_ready(
 ) {
   spec base = @part_number(band)
 
+  require history.is_confined()
   require @is_in_round(band, round),
     @covers(round, turn, base + n),
     (turn + base + flank).floor_mod(3) == 1
   require 0 <= n < 6 * @width, 0 <= flank < 6 * @width
   require n - @layout.neighbor_distance() <= flank < n + @layout.neighbor_distance()
 
-  claim @expected(shuffle, round, turn, base + flank) == word(shuffle, turn, base + flank)
+  claim @expected(history, round, turn, base + flank) == history.word(turn, base + flank)
 
   @neighbors_are_ready(band, round, turn, n, flank)
   @neighbors_are_ready(band, round, turn, n, flank + 1)
-  word_stays(shuffle, turn, base + flank)
+  history.word_stays(turn, base + flank)
 }
 
-// Whether the window is the band's, with this stack's coins.
-spec fn Bands.is_view(self, shuffle: Shuffle, window: Window, band: Int) -> Bool {
-  shuffle.layout == @layout
-    and shuffle.starts_as_stack()
+// Whether the window is the band's, with this stack's coins and pins.
+spec fn Bands.is_view(self, history: History, window: Window, band: Int) -> Bool {
+  history.layout == @layout
+    and history.is_confined()
+    and window.pins == history.pins
+    and 3 * window.first_word == @part_number(band)
     and window.row_step == @layout.row_step
-    and window.coins == shuffle.coins.counted_from(@part_number(band) / 3)
+    and window.coins == history.coins.counted_from(@part_number(band) / 3)
 }
 
 // An edge moves on from one end of its part until the middle of the round, and then goes back.
@@ -303,7 +307,7 @@ spec fn Bands.are_edges(self, band: Int, round: Int, turn: Int, left: Int, right
 // The sites between the edges are those whose turn it is, give or take some that can't move.
 proof fn Bands.edges_match_depths(
   self,
-  shuffle: Shuffle,
+  history: History,
   band: Int,
   round: Int,
   turn: Int,
@@ -312,13 +316,13 @@ proof fn Bands.edges_match_depths(
   n: Int,
 ) {
   require @is_in_round(band, round), @are_edges(band, round, turn, left, right)
-  require shuffle.layout == @layout, 0 <= n <= 6 * @width
+  require history.layout == @layout, 0 <= n <= 6 * @width
 
   spec number = @part_number(band) + n
   claim if left <= n < right {
     @covers(round, turn, number)
   } else {
-    not @is_due(shuffle, round, turn, number)
+    not @is_due(history, round, turn, number)
   }
 
   @depth_is_local(band, round, n)
@@ -341,7 +345,7 @@ proof fn Bands.depths_are_close(self, band: Int, round: Int, n: Int) {
 // Flipping the words between a band's edges moves its whole window on by a turn.
 proof fn Bands.takes_a_turn(
   self,
-  shuffle: Shuffle,
+  history: History,
   words: [u64],
   window: Window,
   band: Int,
@@ -352,22 +356,22 @@ proof fn Bands.takes_a_turn(
 ) {
   spec base = @part_number(band)
 
-  require @is_in_round(band, round), @is_view(shuffle, window, band), words.size == 6 * @width
-  require @holds(words, base, shuffle, round, turn), turn <= 3 * shuffle.start
+  require @is_in_round(band, round), @is_view(history, window, band), words.size == 6 * @width
+  require @holds(words, base, history, round, turn), turn <= 3 * history.start
   require @are_edges(band, round, turn, left, right)
 
   spec start = word_beyond(left, (-turn).floor_mod(3))
   spec end = word_beyond(right, (-turn).floor_mod(3))
-  claim @holds(flipped(words, window, turn, start, end), base, shuffle, round, turn - 1)
+  claim @holds(flipped(words, window, turn, start, end), base, history, round, turn - 1)
 
   // A window starts with sublattice 0, so its own numbers give the same sublattices.
   prove base.floor_mod(3) == 0
   prove every n in 0..words.size {
     flipped_word(words, window, turn, start, end, n)
-      == @expected(shuffle, round, turn - 1, base + n)
+      == @expected(history, round, turn - 1, base + n)
   } by {
-    @edges_match_depths(shuffle, band, round, turn, left, right, n)
-    @edges_match_depths(shuffle, band, round, turn, left, right, n + 1)
+    @edges_match_depths(history, band, round, turn, left, right, n)
+    @edges_match_depths(history, band, round, turn, left, right, n + 1)
 
     // The edges, which are numbers, pick out the same sites as the words do.
     prove is_flipped(turn, start, end, n) == ((turn + n).floor_mod(3) == 0 and left <= n < right)
@@ -377,15 +381,15 @@ proof fn Bands.takes_a_turn(
     // The margins keep their neighbors in the window.
     prove @layout.neighbor_distance() <= left and right <= words.size - @layout.neighbor_distance()
     if is_flipped(turn, start, end, n) {
-      @site_takes_its_turn(shuffle, words, window, band, round, turn, n)
+      @site_takes_its_turn(history, words, window, band, round, turn, n)
     } else if is_flipped(turn, start, end, n + 1) {
-      @site_takes_its_turn(shuffle, words, window, band, round, turn, n + 1)
+      @site_takes_its_turn(history, words, window, band, round, turn, n + 1)
     } else {
       @depths_are_close(band, round, n)
-      @word_waits(shuffle, round, turn, base + n)
+      @word_waits(history, round, turn, base + n)
 
       // So it's still what it was.
-      prove words[n] == @expected(shuffle, round, turn, base + n)
+      prove words[n] == @expected(history, round, turn, base + n)
     }
   }
 }
@@ -393,16 +397,16 @@ proof fn Bands.takes_a_turn(
 // A word stays as it is before the start, beyond the walls, and in a part that has no band.
 proof fn Bands.word_is_idle(
   self,
-  shuffle: Shuffle,
+  history: History,
   round: Int,
   since: Int,
   turn: Int,
   number: Int,
 ) {
-  spec movable = shuffle.layout.movable_span()
+  spec movable = history.layout.movable_span()
 
-  require turn <= since
-  require (turn >= 3 * shuffle.start
+  require history.is_confined(), turn <= since
+  require (turn >= 3 * history.start
       and (@depth(round, number) - @depth(round, number + 1)).abs() <= 1)
     or (@depth(round, number) == @depth(round, number + 1)
       and (@depth(round, number) == 0
@@ -410,10 +414,10 @@ proof fn Bands.word_is_idle(
         or number >= 3 * movable.end))
   decreases since - turn
 
-  claim @expected(shuffle, round, turn, number) == @expected(shuffle, round, since, number)
+  claim @expected(history, round, turn, number) == @expected(history, round, since, number)
 
   if turn < since {
-    @word_is_idle(shuffle, round, since, turn + 1, number)
-    @word_waits(shuffle, round, turn + 1, number)
+    @word_is_idle(history, round, since, turn + 1, number)
+    @word_waits(history, round, turn + 1, number)
   }
 }

@@ -90,7 +90,7 @@ proof fn Bands.keeps_margins(self, sweeper: Sweeper, band: Size, round: Int, str
 
 proof fn Bands.takes_turns(
   self,
-  shuffle: Shuffle,
+  history: History,
   words: [u64],
   window: Window,
   band: Size,
@@ -100,20 +100,20 @@ proof fn Bands.takes_turns(
 ) {
   spec base = @part_number(band)
 
-  require @is_in_round(band, round), @is_view(shuffle, window, band), words.size == 6 * @width
-  require @is_on_path(band, round, stretch), stretch.time <= shuffle.start
-  require @holds(words, base, shuffle, round, 3 * stretch.time), 0 <= turns <= 3 * stretch.sweeps
+  require @is_in_round(band, round), @is_view(history, window, band), words.size == 6 * @width
+  require @is_on_path(band, round, stretch), stretch.time <= history.start
+  require @holds(words, base, history, round, 3 * stretch.time), 0 <= turns <= 3 * stretch.sweeps
   decreases turns
 
-  claim @holds(swept(words, window, stretch, turns), base, shuffle, round, 3 * stretch.time - turns)
+  claim @holds(swept(words, window, stretch, turns), base, history, round, 3 * stretch.time - turns)
 
   if turns == 0 { return }
   spec taken = turns - 1
-  @takes_turns(shuffle, words, window, band, round, stretch, taken)
+  @takes_turns(history, words, window, band, round, stretch, taken)
   @edges_are_on_path(band, round, stretch, taken)
   spec (so_far, turn) = (swept(words, window, stretch, taken), 3 * stretch.time - taken)
   @takes_a_turn(
-    shuffle,
+    history,
     so_far,
     window,
     band,
@@ -127,7 +127,7 @@ proof fn Bands.takes_turns(
 // Turns before the start are left out.
 proof fn Bands.skips_turns(
   self,
-  shuffle: Shuffle,
+  history: History,
   words: [u64],
   band: Int,
   round: Int,
@@ -138,14 +138,14 @@ proof fn Bands.skips_turns(
 
   require @is_in_round(band, round),
     words.size == 6 * @width,
-    @holds(words, base, shuffle, round, since)
-  require 3 * shuffle.start <= turn <= since
+    @holds(words, base, history, round, since)
+  require history.is_confined(), 3 * history.start <= turn <= since
 
-  claim @holds(words, base, shuffle, round, turn)
+  claim @holds(words, base, history, round, turn)
 
-  prove every n in 0..words.size { words[n] == @expected(shuffle, round, turn, base + n) } by {
+  prove every n in 0..words.size { words[n] == @expected(history, round, turn, base + n) } by {
     @depths_are_close(band, round, n)
-    @word_is_idle(shuffle, round, since, turn, base + n)
+    @word_is_idle(history, round, since, turn, base + n)
   }
 }
 
@@ -153,10 +153,10 @@ spec fn Round.turn_after(self, halves: Int) -> Int { @bands.turn_after(@number, 
 
 // Whether this is a stack that the words held when the round began. They may hold more than one,
 // since stacks that have met share their words.
-spec fn Round.began_with(self, words: [u64], base: Int, shuffle: Shuffle) -> Bool {
-  shuffle == @sweeper.shuffle(shuffle.stack, @start)
-    and shuffle.starts_as_stack()
-    and @bands.holds(words, base, shuffle, @number, @turn_after(0))
+spec fn Round.began_with(self, words: [u64], base: Int, history: History) -> Bool {
+  history == @sweeper.history(history.first, @start)
+    and history.is_confined()
+    and @bands.holds(words, base, history, @number, @turn_after(0))
 }
 
 // Whether every stack that the first words held has been taken on to this turn.
@@ -165,8 +165,8 @@ spec fn Round.reaches(self, before: [u64], after: [u64], base: Int, turn: Int) -
 
   claim if result { after.size == before.size }
 
-  after.size == before.size and every shuffle: Shuffle {
-    if @began_with(before, base, shuffle) { @bands.holds(after, base, shuffle, @number, turn) }
+  after.size == before.size and every history: History {
+    if @began_with(before, base, history) { @bands.holds(after, base, history, @number, turn) }
   }
 }
 
@@ -199,20 +199,20 @@ proof fn Round.one_more_stretch(
 
   claim @reaches(first, after, base, @turn_after(half + 1))
 
-  prove every shuffle: Shuffle {
-    if @began_with(first, base, shuffle) {
-      @bands.holds(after, base, shuffle, @number, @turn_after(half + 1))
+  prove every history: History {
+    if @began_with(first, base, history) {
+      @bands.holds(after, base, history, @number, @turn_after(half + 1))
     }
   } by {
     if rest is some(stretch) {
       if whole.time > @start {
-        @bands.skips_turns(shuffle, before, band, @number, 3 * whole.time, 3 * stretch.time)
+        @bands.skips_turns(history, before, band, @number, 3 * whole.time, 3 * stretch.time)
       }
 
       @bands.rest_is_on_path(band, @number, whole, stretch)
-      @bands.takes_turns(shuffle, before, window, band, @number, stretch, 3 * stretch.sweeps)
+      @bands.takes_turns(history, before, window, band, @number, stretch, 3 * stretch.sweeps)
     } else if whole.sweeps > 0 {
-      @bands.skips_turns(shuffle, before, band, @number, 3 * whole.time, @turn_after(half + 1))
+      @bands.skips_turns(history, before, band, @number, 3 * whole.time, @turn_after(half + 1))
     }
   }
 }
@@ -243,13 +243,13 @@ proof fn Round.stays_idle(self, words: [u64], base: Int) {
   claim @advances(words, words, base)
 
   spec (first, last) = (@turn_after(0), @turn_after(2))
-  prove every shuffle: Shuffle {
-    if @began_with(words, base, shuffle) { @bands.holds(words, base, shuffle, @number, last) }
+  prove every history: History {
+    if @began_with(words, base, history) { @bands.holds(words, base, history, @number, last) }
   } by {
     prove every n in 0..words.size {
-      words[n] == @bands.expected(shuffle, @number, last, base + n)
+      words[n] == @bands.expected(history, @number, last, base + n)
     } by {
-      @bands.word_is_idle(shuffle, @number, first, last, base + n)
+      @bands.word_is_idle(history, @number, first, last, base + n)
     }
   }
 }
@@ -360,8 +360,8 @@ proof fn Round.covers_the_room(self, before: [u64], after: [u64]) {
 }
 
 // Whether the workspace's words are the stack's, as that round leaves them.
-spec fn Bands.holds_after(self, words: [u64], shuffle: Shuffle, round: Int) -> Bool {
-  @holds(words, @base(), shuffle, round, @end(round))
+spec fn Bands.holds_after(self, words: [u64], history: History, round: Int) -> Bool {
+  @holds(words, @base(), history, round, @end(round))
 }
 
 // Each site starts a round at the very turn where the round before left it.
@@ -371,51 +371,33 @@ proof fn Bands.rounds_meet(self, round: Int, number: Int) {
   claim @front(round + 1, @end(round + 1), number) == @front(round, @turn_after(round, 0), number)
 }
 
-proof fn Round.moves_on(self, before: [u64], after: [u64], shuffle: Shuffle) {
-  require shuffle == @sweeper.shuffle(shuffle.stack, @start), shuffle.starts_as_stack()
-  require @bands.holds_after(before, shuffle, @number + 1), @advances(before, after, @bands.base())
+proof fn Round.moves_on(self, before: [u64], after: [u64], history: History) {
+  require history == @sweeper.history(history.first, @start), history.is_confined()
+  require @bands.holds_after(before, history, @number + 1), @advances(before, after, @bands.base())
 
-  claim @bands.holds_after(after, shuffle, @number)
+  claim @bands.holds_after(after, history, @number)
 
   spec (base, left_at, first) = (@bands.base(), @bands.end(@number + 1), @turn_after(0))
   prove every n in 0..before.size {
-    before[n] == @bands.expected(shuffle, @number, first, base + n)
+    before[n] == @bands.expected(history, @number, first, base + n)
   } by {
     @bands.rounds_meet(@number, base + n)
     @bands.rounds_meet(@number, base + n + 1)
   }
 
-  unfold @bands.holds(before, base, shuffle, @number, first)
+  unfold @bands.holds(before, base, history, @number, first)
 }
 
-proof fn word_before_start(shuffle: Shuffle, turn: Int, number: Int) {
-  require turn >= 3 * shuffle.start
-  decreases turn - 3 * shuffle.start
+proof fn Bands.holds_at_first(self, words: [u64], history: History, rounds: Int) {
+  require history.start >= 0, (rounds - 1) * @plan.sweeps_per_round >= history.start
+  require every n in 0..words.size { words[n] == history.first.word(n - 3 * @shift) }
 
-  claim word(shuffle, turn, number) == word(shuffle, 3 * shuffle.start, number)
-
-  if turn > 3 * shuffle.start {
-    word_before_start(shuffle, turn - 1, number)
-    word_stays(shuffle, turn, number)
-  }
-}
-
-proof fn Bands.holds_at_first(self, words: [u64], bits: Bits, shuffle: Shuffle, rounds: Int) {
-  require packs(bits, shuffle, 3 * shuffle.start),
-    shuffle.start >= 0,
-    (rounds - 1) * @plan.sweeps_per_round >= shuffle.start
-  require every n in 0..words.size { words[n] == bits.word(n - 3 * @shift) }
-
-  claim @holds_after(words, shuffle, rounds)
+  claim @holds_after(words, history, rounds)
 
   prove every n in 0..words.size {
-    words[n] == @expected(shuffle, rounds, @end(rounds), @base() + n)
+    words[n] == @expected(history, rounds, @end(rounds), @base() + n)
   } by {
-    spec number = @base() + n
-    word_before_start(shuffle, @version(rounds, @end(rounds), number), number)
-    if number < 0 or number >= 3 * shuffle.layout.plane_size() {
-      nothing_is_outside(shuffle, 3 * shuffle.start, number)
-    }
+    prove @version(rounds, @end(rounds), @base() + n) >= 3 * history.start
   }
 }
 
@@ -425,29 +407,31 @@ proof fn Bands.one_stands_for_both(
   self,
   lower: [u64],
   upper: [u64],
-  empty: Shuffle,
-  full: Shuffle,
+  low: History,
+  high: History,
   round: Int,
 ) {
-  require empty.layout == @layout, full.layout == @layout, upper.size == lower.size
-  require @holds_after(lower, empty, round), @holds_after(upper, full, round)
+  require low.layout == @layout, high.layout == @layout, upper.size == lower.size
+  require low.is_confined(), high.is_confined()
+  require @holds_after(lower, low, round), @holds_after(upper, high, round)
   require 3 * (@shift + @layout.plane_size()) <= lower.size
   require every n in 3 * @shift..3 * (@shift + @layout.plane_size()) { lower[n] == upper[n] }
 
-  claim @holds_after(lower, full, round)
+  claim @holds_after(lower, high, round)
 
   prove every n in 0..lower.size { lower[n] == upper[n] } by {
     spec number = @base() + n
     if number < 0 or number >= 3 * @layout.plane_size() {
-      nothing_is_outside(empty, @version(round, @end(round), number), number)
+      low.nothing_is_outside(@version(round, @end(round), number), number)
+      high.nothing_is_outside(@version(round, @end(round), number), number)
     }
   }
 }
 
 // After the last round, every site is at time zero.
-proof fn Bands.packs_at_last(self, stacks: Workspace, words: [u64], bits: Bits, shuffle: Shuffle) {
-  require stacks.layout == shuffle.layout, stacks.shift == @shift
-  require stacks.has(words, bits), @holds_after(words, shuffle, 0)
+proof fn Bands.ends_at_last(self, stacks: Workspace, words: [u64], bits: Bits, history: History) {
+  require stacks.layout == history.layout, stacks.shift == @shift
+  require stacks.has(words, bits), @holds_after(words, history, 0)
 
-  claim packs(bits, shuffle, 0)
+  claim history.ends_as(bits)
 }
