@@ -2,7 +2,6 @@
 import ./chart { Chart }
 import ./hexagon { Site }
 import ./layout { Lanes, Layout, Sublattice, lanes }
-import ./proofs/grout { same_bits }
 
 // The planes have a bit for each site that's free to flip, and a group of zeros at each end.
 pub type Pins { pub readonly are_used: Bool, planes: [List<u64>; 3] }
@@ -27,7 +26,6 @@ pub fn Pins.around(kept: Chart, layout: Layout) -> Pins {
     }
   } by {
     layout.finds_row(site.x, site.y)
-    layout.is_in_planes(site.x, site.y)
   }
 
   free = layout.pack(site => kept.is_bare_around(site))
@@ -45,8 +43,6 @@ pub fn Pins.around(kept: Chart, layout: Layout) -> Pins {
         layout.is_movable(number - layout.number(0, y), y)
       }
     }
-
-    if not is_movable(layout, number) { same_bits(free.word(number), 0) }
   }
 
   pins
@@ -110,8 +106,6 @@ pub proof fn Pins.none_is_free_beyond(self, layout: Layout, number: Int) {
   require @hold_the_walls(layout)
 
   claim is_movable(layout, number) or @free(number) == 0
-
-  unfold @hold_the_walls(layout)
 }
 
 spec fn is_movable(layout: Layout, number: Int) -> Bool {

@@ -43,9 +43,9 @@ proof fn all_are_trapped(bits: Bits, sweeper: Sweeper, first: Pair, start: Time)
 
   claim all_end_as(bits, sweeper, start)
 
+  // The two stacks' words are those of the empty and the full box.
   sweeper.history(first.lower, start).is_the_shuffle(empty)
   sweeper.history(first.upper, start).is_the_shuffle(full)
-  prove packs(bits, empty, 0), packs(bits, full, 0)
   prove every shuffle: Shuffle {
     if is_early(shuffle, sweeper, start) { packs(bits, shuffle, 0) }
   } by {
@@ -182,6 +182,7 @@ proof fn only_one_agreement(sweeper: Sweeper, first: Pair, first_start: Int) {
         }
       }
     } by {
+      // Only one attempt can be the first to agree.
       prove attempt == other_attempt
       sweeper.history(first.lower, attempt_start(first_start, attempt)).has_one_end(bits, others)
     }

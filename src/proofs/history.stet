@@ -46,9 +46,6 @@ pub proof fn History.takes_a_turn(self, turn: Int, number: Int) {
 
   claim @new_steps(turn, number).arriving == @word(turn - 1, number - 1)
   claim @new_steps(turn, number).leaving == @word(turn - 1, number)
-
-  unfold @word(turn - 1, number - 1)
-  unfold @word(turn - 1, number)
 }
 
 // Whether the turn could move any of this word's sites.
@@ -81,7 +78,7 @@ pub proof fn History.word_stays(self, turn: Int, number: Int) {
   claim @word(turn - 1, number) == @word(turn, number)
 
   spec at = WordAt { turn, number }
-  prove @is_confined_at(at.turn, at.number) by { unfold @is_confined() }
+  prove @is_confined_at(at.turn, at.number)
 }
 
 pub proof fn History.nothing_is_outside(self, turn: Int, number: Int) {
@@ -93,8 +90,6 @@ pub proof fn History.nothing_is_outside(self, turn: Int, number: Int) {
   if turn < 3 * @start {
     @nothing_is_outside(turn + 1, number)
     @word_stays(turn + 1, number)
-  } else {
-    unfold @is_confined()
   }
 }
 
@@ -172,7 +167,6 @@ proof fn History.follows(self, shuffle: Shuffle, turn: Int, number: Int) {
 
   if turn >= 3 * @start {
     word_before_start(shuffle, turn, number)
-    unfold packs(@first, shuffle, 3 * @start)
     if number < 0 or number >= 3 * @layout.plane_size() {
       nothing_is_outside(shuffle, turn, number)
     }
@@ -187,6 +181,8 @@ proof fn History.follows(self, shuffle: Shuffle, turn: Int, number: Int) {
     @follows(shuffle, turn + 1, flipped - distance)
     @follows(shuffle, turn + 1, flipped + distance - 1)
     prove @pins.free(flipped) == u64.max_value()
+
+    // Both models then make the same flip of the same words.
     @takes_a_turn(turn + 1, flipped)
     flip_takes_a_turn(shuffle, turn + 1, flipped)
   }
@@ -209,6 +205,7 @@ pub proof fn History.is_the_shuffle(self, shuffle: Shuffle) {
     }
   }
 
+  // Their words are the same at time zero too.
   prove every number in 0..3 * @layout.plane_size() {
     @word(0, number) == word(shuffle, 0, number)
   } by {

@@ -393,12 +393,6 @@ proof fn Bands.holds_at_first(self, words: [u64], history: History, rounds: Int)
   require every n in 0..words.size { words[n] == history.first.word(n - 3 * @shift) }
 
   claim @holds_after(words, history, rounds)
-
-  prove every n in 0..words.size {
-    words[n] == @expected(history, rounds, @end(rounds), @base() + n)
-  } by {
-    prove @version(rounds, @end(rounds), @base() + n) >= 3 * history.start
-  }
 }
 
 // If the planes are equal between two rounds, the lower one's words hold both stacks. That's so
