@@ -6,8 +6,8 @@ None.
 ## Rules that must always hold
 1. Every floor is covered exactly: no gap, no overlap, and no tile outside the walls. With `--keep`,
    every kept tile is where it was marked, no tile is on a fixture, and all the rest is covered.
-2. Every tiling that fits the marks, if there are any, is as likely as any other, as far as the random
-   numbers allow.
+2. Every tiling that fits the marks, if there are any, is as likely as any other, as far as the
+   random numbers allow.
 3. The lower stack never rises above the upper one.
 4. Starting further back reuses exactly the same choices for the times already visited.
 5. The same room, marks and seed give one floor, as a plan or a picture, whatever the number of

@@ -1,7 +1,8 @@
 # lozenge
 
-Draws a uniformly random lozenge tiling of a hexagonal floor, as an SVG picture. The corners freeze
-into regular patterns around a disordered circle.
+Draws a uniformly random lozenge tiling of a hexagonal floor, as an SVG picture or as a plan to lay
+from. The corners freeze into regular patterns around a disordered circle. It can also tile around
+fixtures and tiles that are already down.
 
 Build it with `stet build -o tmp/lozenge`, and then:
 
@@ -11,7 +12,7 @@ Build it with `stet build -o tmp/lozenge`, and then:
 
 A seed gives the same floor on any number of threads. Without `--seed`, it picks one and reports it
 on standard error. The seed is also in the picture's title. It exits with 2 for a wrong command
-line, and with 1 if the picture can't be written.
+line, and with 1 if a plan is refused or the output can't be written.
 
 | Room | One thread | Four threads |
 |-|-|-|
@@ -29,11 +30,88 @@ On another day, the same code took two to three times as long. Without AVX-512, 
 to three times as long too. About one seed in twenty has to start further back, and takes a little
 over twice as long.
 
+Very long, narrow rooms are slow. `5000 1 1` takes about 30 s, where a regular floor of as many
+tiles takes 5 ms, and `65535 1 1` would take most of a day.
+
+## A room with a bath
+
+First print a plan of the room:
+
+    tmp/lozenge 4 4 5 --seed 3 --plan --out tmp/room.txt
+
+    # Lozenge floor 4 by 4 by 5, seed 3
+    # Tiles: 16 light, 20 medium, 20 dark
+       MMMMLDDDDDD
+      MMMMLLLDDDDDD
+     MMLDDLLLMMMMMML
+    LDDLMMLLMMLDDDDLL
+    LMMLDDLLDDLMMMMLL
+     DDLMMLLMMLDDDDL
+      DDDDLLDDLMMMM
+       DDDDLMMMMMM
+
+It's the picture turned a quarter turn clockwise, so the left wall is on top. Each line is a strip of
+triangles, and each letter is the color of the tile on one of them. The first in the top line points
+up, and they alternate from there. A light tile is two `L`s, one above the other. A medium or dark
+one is two letters side by side.
+
+Now edit the file. Put `X` where the bath stands, leave the letters of the tiles that are down, and
+put a dot on everything else. One half of a tile is enough to keep it.
+
+    # A bath along the left wall, and two tiles down by the door
+       XXXXXXXXX..
+      .XXXXXXXXX...
+     ...............
+    .................
+    .................
+     ...............
+      .............
+       DDD........
+
+Then have the rest drawn:
+
+    tmp/lozenge 4 4 5 --seed 3 --keep tmp/room.txt --plan
+
+    # Lozenge floor 4 by 4 by 5, seed 3
+    # Tiles: 15 light, 16 medium, 16 dark
+    # New: 15 light, 16 medium, 14 dark
+       XXXXXXXXXDD
+      LXXXXXXXXXMML
+     LLMMMMMMLDDDDLL
+    LLMMMMLDDLLDDDDLL
+    LMMLDDLLDDLMMMMLL
+     DDLMMLLMMLDDDDL
+      DDDDLLDDLMMMM
+       DDDDLMMMMMM
+
+`# New:` counts the tiles that are still to lay. Without `--plan` it draws the same floor as a
+picture, with the bath in grey. Try other seeds until you like one, as every floor that fits the
+marks is equally likely. `--out` may name the file that `--keep` reads.
+
+Blank lines, spaces around a line and lines that begin with `#` are ignored. A fixture needn't be
+whole lozenges, and may cut the room in two. These are refused, the earliest first, and nothing is
+written:
+
+1. A file that can't be read, or has the wrong number of strips.
+2. A line of the wrong length, or with another character.
+3. A kept tile that crosses a wall, or overlaps another or a fixture.
+4. A kept tile or a fixture that isn't joined to a wall, by itself or through others. Touching at a
+   corner is enough.
+5. Marks that leave no way to finish. Each tile covers one triangle that points up and one that
+   points down, so if the counts that it gives differ, move the fixture's edge to even them.
+
+With `--keep`, a side of 48 takes about 20 ms. Large floors take about a fifth longer than without
+it, and more memory: 21 MB at a side of 300, and 77 MB at 600.
+
 ## How it works
 
 A tiling is a stack of cubes in a box. The tool runs the empty and the full stack under the same
 coin tosses, from ever further in the past, until they agree at time zero. If they meet sooner,
 it runs just one of them from there on.
+
+With `--keep`, the two stacks start as the lowest and the highest floors that fit the marks, and
+the corners of the marks are pinned. Since every mark is joined to a wall, the bare floor has no
+holes, so flips can reach all of its tilings.
 
 | File in src/ | What it has |
 |-|-|
@@ -44,6 +122,9 @@ it runs just one of them from there on.
 | coins.stet | The coin for a seed, a time and a site |
 | layout.stet, pair.stet, workspace.stet | A stack as one bit for each site, and where both are kept in memory |
 | hexagon.stet, floor.stet, picture.stet | The room, its tiles and the SVG |
+| plan.stet, chart.stet, triangle.stet | A plan's text, the mark on each triangle, and where those are |
+| marks.stet, extremes.stet | Refusing marks that don't fit, and the lowest and highest floors that do |
+| pins.stet, finish.stet | The sites that marks hold still, and the checked floor around them |
 | proofs/ | Only proofs, which aren't compiled |
 
 ## What's proved
@@ -52,7 +133,7 @@ The proofs tie the program to a plain model, `Shuffle` in src/proofs/cubes.stet.
 each site, and no bits, bands or threads. In each turn, every site of one sublattice that's inside
 the walls adds a cube on heads or removes one on tails, if the tiles would still fit.
 
-These hold for every room and seed, in any run that finishes:
+Without `--keep`, these hold for every room and seed, in any run that finishes:
 
 | Rule | Claim |
 |-|-|
@@ -60,7 +141,7 @@ These hold for every room and seed, in any run that finishes:
 | The floor is what any stack at all becomes under the seed's coins, if it starts long enough ago | `random_floor` |
 | A seed gives one floor on any number of threads | `threads_make_no_difference` |
 | So it does for any division into bands, and however far back the first attempt starts | `plans_and_starts_make_no_difference` |
-| Both stacks end as the model's do, however they're divided into bands, and even if the upper one is dropped when they meet | `run_from` |
+| Both stacks end as the model's do, however they're divided into bands, and even if the upper one is dropped when they meet | `run_from`, `History.is_the_shuffle` |
 | Each word that's flipped gets the right neighbors and coins, and comes out as the model's next turn | `Sweeper.run`, `Bands.takes_a_turn`, `flip_takes_a_turn` |
 | In the model, the lower stack is never above the upper one, at any site or turn | `lower_stays_lower` |
 | A wall never moves. The steps just outside the room, which it reads, are always 0 | `walls_never_move`, `bit_is_grout` |
@@ -70,10 +151,23 @@ These hold for every room and seed, in any run that finishes:
 | The move is fair: of two stacks that differ at one site, heads gives the higher and tails the lower, whichever it starts from | `the_move_is_fair` |
 | Every band keeps its margins, and the vector loop never panics | `Bands.keeps_margins`, `Sweeper.run` |
 
+With `--keep`, less is proved. The model is `History` in src/proofs/history.stet, which has bits and
+pins, but no cubes, bands or threads. These hold for any marks that were accepted:
+
+| Rule | Claim |
+|-|-|
+| The same room, marks and seed give one floor on any number of threads | `threads_make_no_difference_with_marks` |
+| Both stacks end as they would after whole turns, however they're divided into bands, and with the same coins whatever the start | `run_from` |
+| The floor comes from the first attempt in which they agree at time zero | `couple_from` |
+| The coins are those of the same room and seed with no marks | `Sweeper.around` |
+| Just the sites that have bare floor all around them are free to flip | `Pins.around` |
+| The vector loop never panics | `Sweeper.run` |
+
 Where the proofs stop:
 
-- They start at `random_floor`'s arguments, and end at which tiles its floor has. The command line,
-  going through those tiles and drawing them are only tested.
+- They start at the arguments of `random_floor` or `random_floor_around`, and end at which tiles the
+  floor has. The command line, reading a plan, going through the tiles and writing them as a picture
+  or a plan are only tested.
 - They don't say that a run finishes, which depends on the coins. Outside the vector loop, they don't
   rule out a panic from an index or an overflow.
 - While bands are at work, sites are at different turns. The order of the stacks is about each site
@@ -86,6 +180,10 @@ Where the proofs stop:
 
 The finished tiles cover the floor with no gap or overlap, and none crosses a wall. Otherwise the
 tool would stop without drawing anything. The proof of the cover doesn't rely on this check.
+
+With `--keep`, every kept tile is in its place, no tile is on a fixture, and all the rest is covered
+with no gap or overlap. Here it's only proved that no floor gets past the check (`completes`), and
+not that the sweeps always satisfy it.
 
 ## What's only tested
 
@@ -101,3 +199,16 @@ tool would stop without drawing anything. The proof of the cover doesn't rely on
 - That a large floor is shared among the cores, and that `--threads` limits how many.
 - That the check of the cover accepts just what a plain one does.
 - That the SVG shows the floor's tiles, and that a side of 60 takes under five seconds.
+- That a plan shows the same floor as the picture.
+
+With `--keep`, these are only tested too:
+
+- That the marks are read as written, and refused for the right reason and line. The program is
+  compared with a plain version that works on the text (src/tiler.tests).
+- That marks are refused as "cannot be tiled" only if they can't be. Small rooms are compared with
+  a search of every tiling, and rooms up to a side of 48 with a matching (test/keep.py).
+- That the stacks start as the lowest and highest floors, that any other floor ends as they do, and
+  that the first start makes no difference. That they stay in order is only proved without marks.
+- That floors are uniform. Every floor comes up about equally often for three small sets of marks.
+- That a file of only dots gives the same floor as no file.
+- That a side of 48 takes under five seconds, refusals included, and that large floors use threads.
