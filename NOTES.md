@@ -5,7 +5,8 @@ None.
 
 ## Rules that must always hold
 1. Every floor is covered exactly: no gap, no overlap, and no tile outside the walls. With `--keep`,
-   every kept tile is where it was marked, no tile is on a fixture, and all the rest is covered.
+   every kept tile and the drain are where they were marked, no tile is on a fixture or the drain,
+   and all the rest is covered.
 2. Every tiling that fits the marks, if there are any, is as likely as any other, as far as the
    random numbers allow.
 3. The lower stack never rises above the upper one.
@@ -16,6 +17,8 @@ None.
    of 48, and so does refusing one.
 7. Marks that can be finished are never refused as "cannot be tiled".
 8. A refused plan writes nothing, so `--out` can safely name the file that `--keep` reads.
+9. A plan with no drain gives the floor that it always has for each seed. A drain that's joined to a
+   wall gives the same tiles as `X` in its place.
 
 ## Other rules
 - A side is from 1 to 65,535, which keeps the arithmetic in range. Time runs out long before that,
@@ -35,3 +38,5 @@ None.
 - The counts of triangles that point up and down are for the whole room. They aren't given if they're
   equal, even if a fixture cuts off a part where they differ.
 - A refused plan reports no new seed.
+- A kept tile on the drain is refused in the same words as one on any other fixture.
+- If marks touch a drain that stands free, the line that's reported is theirs, and not the drain's.
