@@ -3,7 +3,9 @@ import ./floor { Floor, Tile }
 import ./hexagon { Axis, Hexagon, Site }
 import ./triangle { Corner, Pointing, Triangle, half }
 
-pub type Mark = bare | tile(Axis) | fixture
+pub type Mark = bare | tile(Axis) | fixture | drain
+
+pub fn Mark.is_fixture(self) -> Bool { self is :fixture | :drain }
 
 pub type Chart { pub readonly room: Hexagon, marks: List<Mark> }
 

@@ -35,6 +35,7 @@ fn is_complete_at(floor: Chart, kept: Chart, triangle: Triangle) -> Bool {
   mark = kept.at(triangle) else return true
   match floor.at(triangle) {
     some(:fixture) => mark is :fixture
+    some(:drain) => mark is :drain
     some(:tile(axis)) =>
       (mark is :bare or mark == :tile(axis)) and floor.at(triangle.across(axis)) == :tile(axis)
     else => false

@@ -31,10 +31,16 @@ test "the check wants the kept tiles, the fixtures and no others" {
   expect not completes(chart("XXL\nDDL"), chart("...\n..."))
 }
 
+test "the check wants the drain just where it was marked" {
+  expect completes(chart("OOL\nDDL"), chart("OO.\n..."))
+  expect not completes(chart(each("MML\nDDL", "XXL\nDDL", "MML\nOOL")), chart("OO.\n..."))
+  expect not completes(chart("OOL\nDDL"), chart(each("XX.\n...", "...\n...")))
+}
+
 test "the check refuses a floor with any one triangle changed" {
   right = Chart.of(Stack.bumpy(Hexagon { a: 2, b: 3, c: 4 }, 1).floor())
   right.each((triangle, original) => {
-    for mark in [Mark.bare, :fixture, :tile(:i), :tile(:j), :tile(:k)] {
+    for mark in [Mark.bare, :fixture, :drain, :tile(:i), :tile(:j), :tile(:k)] {
       var floor = copy right
       floor.set(triangle, mark)
       expect completes(floor, Chart.new(right.room)) == (mark == original)

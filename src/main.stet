@@ -18,7 +18,7 @@ data Options {
   seed: u64?,         // the same seed draws the same floor (default: a new one)
   threads: Threads?,  // use at most this many threads (default: one for each core)
   plan: Bool,         // write a plan, with a letter for each triangle, instead of the picture
-  keep: cli.File?,    // keep the tiles (L, M, D) and fixtures (X) in this plan, and draw its dots
+  keep: cli.File?,    // draw a plan's dots around its tiles (L, M, D), fixtures (X) and drain (O)
   out: cli.File?,     // save the picture or plan here instead of printing it
 }
 

@@ -201,7 +201,7 @@ test "a plan of the wrong shape is refused" with scenarios {
     check_refusal(2, " .....\n.......\n......\n .....\n", "line 3 needs 7 triangles, but has 6")
 
     // The tile in line 1 crosses a wall, but that comes later in the list.
-    check_refusal(1, "D..\n..?\n", "line 2: triangle 3 isn't a dot, L, M, D or X")
+    check_refusal(1, "D..\n..?\n", "line 2: triangle 3 isn't a dot, L, M, D, X or O")
   })
 }
 
@@ -229,5 +229,76 @@ test "marks that can't be finished are refused, with the counts if they differ" 
       reason,
     )
     check_refusal(1, "X..\n...\n", "{reason}: 2 of its triangles point up, and 3 down")
+  })
+}
+
+test "a drain that's joined to a wall is laid around and drawn just as a fixture is"
+    with scenarios {
+  with_tool(() => {
+    // It's on a wall, touches one with a corner, is joined through a tile, and joins a fixture.
+    top = each(
+      "OO.....\n.........\n...........",
+      "..O....\n...O.....\n...........",
+      "..L....\n.........\n....OO.....",
+      ".OO....\n...XX....\n...........",
+    )
+    marks = "{top}\n...........\n.........\n......."
+    write_file("drain.txt", marks)
+    write_file("fixture.txt", marks.replace("O", "X"))
+    for seed in 0..5 {
+      picture = run_command("3 --seed {seed} --keep fixture.txt").stdout
+      expect run_command("3 --seed {seed} --keep drain.txt") == CommandResult { stdout: picture }
+    }
+  })
+}
+
+// Expects that plan, and the same floor when the plan is read again.
+fn check_plan(arguments: Str, marks: Str, expected: Str) {
+  write_file("room.txt", marks)
+  command = "{arguments} --keep room.txt --plan"
+  expect run_command(command) == CommandResult { stdout: expected }
+  write_file("room.txt", expected)
+  expect run_command(command).stdout.lines()[3..] == expected.lines()[3..]
+}
+
+test "a fixture can be joined to a wall through the drain" with scenarios {
+  with_tool(() => {
+    marks = "  .OO....\n ...XX....\n...........\n...........\n .........\n  .......\n"
+    expected = """
+      # Lozenge floor 3 by 3 by 3, seed 4
+      # Tiles: 9 light, 9 medium, 7 dark
+      # New: 9 light, 9 medium, 7 dark
+        LOODDDD
+       LLLXXDDDD
+      LLLLLDDDDDD
+      LLLLLMMMMMM
+       LLLMMMMMM
+        LMMMMMM
+
+      """
+    check_plan("3 3 3 --seed 4", marks, expected)
+  })
+}
+
+test "a drain of the wrong shape is refused, and so is a tile on one" with scenarios {
+  with_tool(() => {
+    reason = "a plan can have one drain, which is two triangles that share a side"
+    (top, bottom) = ("  .......\n .........\n", " .........\n  .......\n")
+    check_refusal(
+      3,
+      "# these meet only at a corner\n{top}.....O.....\n.....O.....\n{bottom}",
+      "line 4: {reason}",
+    )
+    check_refusal(
+      3,
+      "  MD.....\n .........\n...OO.OO...\n...........\n{bottom}",
+      "line 3: {reason}",
+    )
+    check_refusal(
+      3,
+      "{top}....OO.....\n....L......\n{bottom}",
+      "line 4: a kept tile overlaps a fixture",
+    )
+    check_refusal(1, "O..\n....\n", "line 2 needs 3 triangles, but has 4")
   })
 }

@@ -1,5 +1,6 @@
 // What has to stay as it is: the tiles that are already down, and the fixtures.
 import ./chart { Chart }
+import ./floor { Tile }
 import ./hexagon { Axis, Site }
 import ./plan { Sheet }
 import ./triangle { Corner, Pointing, Sector, Triangle, half }
@@ -9,6 +10,7 @@ import ./triangle { Corner, Pointing, Sector, Triangle, half }
 pub type Marks { pub readonly kept: Chart }
 
 pub table Fault | message: LogLine {
+  odd_drain     | "a plan can have one drain, which is two triangles that share a side"
   crosses_wall  | "a kept tile crosses a wall"
   on_tile       | "a kept tile overlaps another"
   on_fixture    | "a kept tile overlaps a fixture"
@@ -23,6 +25,7 @@ Misplaced is Shown {
 }
 
 pub fn Marks.new(sheet: Sheet) -> Marks {
+  _ = drain_of(sheet)
   var kept = copy sheet.marks
   sheet.each_mark((line, triangle, mark) => {
     if mark is :tile(axis) {
@@ -34,11 +37,26 @@ pub fn Marks.new(sheet: Sheet) -> Marks {
   is_joined = joined_sites(kept)
   sheet.each_mark((line, triangle, mark) => {
     if not is_joined[kept.room.slot(triangle.from)] {
-      fail Misplaced { line, fault: if mark is :fixture { :free_fixture } else { :free_tile } }
+      fail Misplaced { line, fault: if mark.is_fixture() { :free_fixture } else { :free_tile } }
     }
   })
 
   Marks { kept }
+}
+
+// The tile whose place the drain takes, if there is a drain.
+fn drain_of(sheet: Sheet) -> Tile? {
+  var halves = List<(Int, Triangle)>()
+  sheet.each_mark((line, triangle, mark) => {
+    if mark is :drain { halves.push((line, triangle)) }
+  })
+
+  (line, first) = try halves.first()
+  for axis in Axis.all {
+    if halves is [_, (_, second)] and first.across(axis) == second { return first.tile(axis) }
+  }
+
+  fail Misplaced { line, fault: :odd_drain }
 }
 
 // What's in the way of the other half of this triangle's tile, if anything is.
@@ -47,7 +65,7 @@ fn fault_of(kept: Chart, triangle: Triangle, axis: Axis) -> Fault? {
   match other {
     :bare => none
     :tile(other_axis) => if other_axis == axis { none } else { :on_tile }
-    :fixture => :on_fixture
+    :fixture | :drain => :on_fixture
   }
 }
 

@@ -53,3 +53,19 @@ test "marks are refused just when the plain version finds one at fault, and by i
   expect at_fault.is_empty()
   expect marks.kept == plan.parse(grid.room, grid.with_whole_tiles().text()).marks
 }
+
+test "a drain can lie any of the three ways" {
+  _ = marks_of(1, each("OO.\n...", ".OO\n...", "O..\nO.."))
+}
+
+test "anything else is refused by the line of its first triangle, before a tile that's at fault" {
+  rows = each(
+    "...O...\n.......",
+    "..OOO..\n.......",
+    "OO...OO\n.......",
+    "..O.O..\n.......",
+    "...O...\n...O...",
+    "......O\nO......",
+  )
+  expect marks_of(2, "MD...\n{rows}\n.....") fails Misplaced { line: 2, fault: :odd_drain }
+}

@@ -39,10 +39,12 @@ pub fn draw_chart<E>(floor: Chart, title: Str, add: fn([u8]) fails E) {
 
 // A grey outline hides the seams between a fixture's triangles.
 fn draw_fixtures<E>(floor: Chart, add: fn([u8]) fails E) {
-  if floor.count(:fixture, :up) + floor.count(:fixture, :down) == 0 { return }
+  var has_fixture = false
+  floor.each((_, mark) => { has_fixture = has_fixture or mark.is_fixture() })
+  if not has_fixture { return }
   add("<g fill=\"{fixture_grey}\" stroke=\"{fixture_grey}\">\n")
   floor.each((triangle, mark) => {
-    if mark is :fixture {
+    if mark.is_fixture() {
       add("{tile_start}{triangle.corners().map(point).join(" ")}{tile_end}")
     }
   })

@@ -9,6 +9,7 @@ table letter(mark: Mark) -> u8 {
   :tile(:j) => 'M'
   :tile(:i) => 'D'
   :fixture  => 'X'
+  :drain    => 'O'
 }
 
 // Passes the plan to `add`, a line at a time. Given what was kept, it also counts the new tiles.
@@ -50,12 +51,12 @@ Malformed is Shown {
     match self {
       :strips(found, needed) => "this room needs {needed} strips, but the plan has {found}"
       :length(line, found, needed) => "line {line} needs {needed} triangles, but has {found}"
-      :character(line, place) => "line {line}: triangle {place} isn't a dot, L, M, D or X"
+      :character(line, place) => "line {line}: triangle {place} isn't a dot, L, M, D, X or O"
     }
   }
 }
 
-const all_marks: [Mark; 5] = [:bare, :tile(:k), :tile(:j), :tile(:i), :fixture]
+const all_marks: [Mark; 6] = [:bare, :tile(:k), :tile(:j), :tile(:i), :fixture, :drain]
 
 fn mark_of(byte: u8) -> Mark? { all_marks.first_where(mark => letter(mark) == byte) }
 

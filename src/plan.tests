@@ -39,7 +39,7 @@ test "a line of the wrong length is refused" {
 }
 
 test "any other character is refused" {
-  other = each("l", "x", " ", "#", "\r", "é")
+  other = each("l", "x", "o", "0", " ", "#", "\r", "é")
   expect parse(room, "...\n..{other}.\n...\n") fails :character(2, 3)
 }
 
