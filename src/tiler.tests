@@ -156,3 +156,26 @@ pub fn Grid.furnished(room: Hexagon, seed: u64) -> Grid {
 
   grid
 }
+
+// Every way to add a drain that touches neither a wall nor a mark.
+pub fn Grid.with_free_drains(self) -> List<Grid> {
+  whole = @with_whole_tiles()
+  var grids = List<Grid>()
+  for cell in @cells().filter(cell => @points_up(cell)) {
+    for letter in "LMD".bytes {
+      halves = [cell, @other_half(cell, letter)]
+      if halves.any(half => whole.at(half) != '.') { continue }
+      var grid = copy self
+      for half in halves { grid.put(half, 'O') }
+      if grid.standing_free().has(cell) { grids.push(grid) }
+    }
+  }
+
+  grids
+}
+
+// Each cube moves a light tile to the right, so this grows with the drain's level.
+pub fn Grid.light_after_drain(self) -> Int {
+  row = @rows.first_where(row => row.has('O')) else panic("there's no drain")
+  (row.cut('O').1 else []).count(letter => letter == 'L')
+}
