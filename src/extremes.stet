@@ -6,12 +6,16 @@
 //
 // A fixture that isn't whole lozenges has no consistent levels around it. So where the bare floor
 // meets a site from two sides, each of those wedges has a level of its own.
+//
+// A drain that stands free has no edge to fix its level. It counts as bare floor, with one step
+// that has to cross a tile.
 import ./chart { Chart }
+import ./floor { Tile }
 import ./hexagon { Site }
 import ./layout { Layout }
 import ./marks { Marks }
 import ./pair { Pair }
-import ./triangle { Corner, Pointing, Triangle }
+import ./triangle { Corner, Pointing, Triangle, half }
 
 // The numbers of bare triangles that point each way.
 pub data Untileable { up: Int, down: Int }
@@ -24,26 +28,55 @@ Untileable is Shown {
 }
 
 // Marks that can be finished. Every floor that fits them is between the two of the pair.
-pub type Extremes { pub readonly kept: Chart, pub readonly pair: Pair }
+pub type Extremes {
+  pub readonly kept: Chart,
+  pub readonly free_drain: Tile?,
+  pub readonly pair: Pair,
+}
   claim Layout.new(@kept.room).fits(@pair.lower), Layout.new(@kept.room).fits(@pair.upper)
 
 pub fn Extremes.of(marks: Marks) -> Extremes {
-  kept = marks.kept
-  (some(lowest), some(highest)) = (Levels.extreme(kept, -1), Levels.extreme(kept, 1))
-    else fail Untileable { up: kept.count(:bare, :up), down: kept.count(:bare, :down) }
+  (kept, free_drain) = (marks.kept, marks.free_drain)
+  open = if free_drain is some(drain) { without(kept, drain) } else { kept }
+  (some(lowest), some(highest)) = (
+    Levels.extreme(open, free_drain, -1),
+    Levels.extreme(open, free_drain, 1),
+  ) else fail Untileable { up: kept.count(:bare, :up), down: kept.count(:bare, :down) }
 
-  layout = Layout.new(kept.room)
-  pair = Pair {
+  Extremes { kept, free_drain, pair: pair_of(Layout.new(kept.room), lowest, highest) }
+}
+
+// The lowest and highest of the floors whose free drain is that many cubes above its lowest level.
+pub fn Extremes.with_drain_raised(self, cubes: Size) -> Pair {
+  claim Layout.new(@kept.room).fits(result.lower), Layout.new(@kept.room).fits(result.upper)
+
+  drain = @free_drain else panic("only a free drain can be raised")
+  open = without(@kept, drain)
+  var lowest = Levels.extreme(open, drain, -1) else panic("the marks can be finished")
+  var highest = Levels.extreme(open, drain, 1) else panic("the marks can be finished")
+  wedge = Corner { site: drain.from, sector: 0 }
+  level = 3 * cubes - lowest.at(wedge)
+  lowest.limit(Reached { wedge, level: -level })
+  highest.limit(Reached { wedge, level })
+  pair_of(Layout.new(@kept.room), lowest, highest)
+}
+
+fn without(kept: Chart, drain: Tile) -> Chart {
+  var open = copy kept
+  for pointing in Pointing.all { open.set(half(drain, pointing), :bare) }
+  open
+}
+
+fn pair_of(layout: Layout, lowest: Levels, highest: Levels) -> Pair {
+  Pair {
     lower: layout.pack(site => lowest.has_grout(site)),
     upper: layout.pack(site => highest.has_grout(site)),
   }
-
-  Extremes { kept, pair }
 }
 
 // A level for each wedge. They're multiplied by the sign, so the lowest floor is found in just the
 // same way as the highest.
-type Levels { kept: read Chart, sign: Int, levels: List<Int> }
+type Levels { kept: read Chart, free_drain: Tile?, sign: Int, levels: List<Int> }
 
 const unknown = Int.max_value()
 
@@ -52,10 +85,20 @@ type Reached { wedge: Corner, level: Int }
 
 fn is_lower(one: Reached, other: Reached) -> Bool { one.level < other.level }
 
-fn Levels.extreme(kept: Chart, sign: Int) -> Levels? {
-  var levels = Levels { kept, sign, levels: List.filled(3 * kept.room.slot_count(), unknown) }
+// In this chart, a free drain's triangles are bare.
+fn Levels.extreme(kept: Chart, free_drain: Tile?, sign: Int) -> Levels? {
+  unknowns = List.filled(3 * kept.room.slot_count(), unknown)
+  var levels = Levels { kept, free_drain, sign, levels: unknowns }
   edge = try levels.walk_edges()
   if levels.spread_from(edge) { levels } else { none }
+}
+
+// Brings a wedge down to that level, and the others as far as they then have to come.
+fn Levels.limit(edit self, reached: Reached) {
+  require reached.level <= @at(reached.wedge)
+
+  @levels[@slot(reached.wedge)] = reached.level
+  if not @spread_from([reached]) { panic("no floor has that level") }
 }
 
 // Gives a level to each wedge on the edge of the bare floor, and returns those. Returns none if
@@ -90,7 +133,8 @@ fn Levels.walk_from(edit self, first: Corner, edit edge: List<Reached>) -> Bool 
 }
 
 // This is Dijkstra's search. It returns false if two places on the edge are too close together for
-// the difference in their levels.
+// the difference in their levels. A step across the drain can go down, and then the wedges beyond
+// it are reached again.
 fn Levels.spread_from(edit self, take edge: List<Reached>) -> Bool {
   var waiting = Heap.of(edge, is_lower)
   while waiting.pop(is_lower) is some(reached) {
@@ -98,8 +142,7 @@ fn Levels.spread_from(edit self, take edge: List<Reached>) -> Bool {
       corner = reached.wedge.turned(turns)
       if not @kept.is_bare(corner.triangle()) { break }
 
-      // A step that goes down by 1 along grout would go up by 2 across a tile.
-      level = reached.level + if @rise_along_grout(corner) == 1 { 1 } else { 2 }
+      level = reached.level + @greatest_rise(corner)
       wedge = @wedge_of(corner.next())
       if level < @levels[@slot(wedge)] {
         if not @kept.is_bare_around(wedge.site) { return false }
@@ -110,6 +153,18 @@ fn Levels.spread_from(edit self, take edge: List<Reached>) -> Bool {
   }
 
   true
+}
+
+// A step that goes down by 1 along grout would go up by 2 across a tile.
+fn Levels.greatest_rise(self, corner: Corner) -> Int {
+  rise = @rise_along_grout(corner)
+  if @crosses_drain(corner) { -2 * rise } else { max(rise, -2 * rise) }
+}
+
+fn Levels.crosses_drain(self, corner: Corner) -> Bool {
+  drain = @free_drain else return false
+  corner.triangle().tile(drain.axis) == drain
+    and corner.turned(-1).triangle().tile(drain.axis) == drain
 }
 
 // How the level would change from this corner to the next, if that side were grout.

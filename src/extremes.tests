@@ -26,11 +26,23 @@ fn check_extremes(grid: Grid) -> Bool {
     return false
   }
 
+  check_pair(marks, extremes.pair, floors)
+  if marks.free_drain is not none {
+    levels = Set.of(floors.map(floor => floor.light_after_drain())).keys().sorted()
+    for raised, level in levels {
+      at_level = floors.filter(floor => floor.light_after_drain() == level)
+      check_pair(marks, extremes.with_drain_raised(raised), at_level)
+    }
+  }
+
+  true
+}
+
+fn check_pair(marks: Marks, pair: Pair, floors: [Grid]) {
   lowest = floors.min_by(floor => cubes(floor)) else panic("it should have been refused")
   highest = floors.max_by(floor => cubes(floor)) else panic("it should have been refused")
-  expect floor_of(marks, extremes.pair.lower) == plan.parse(grid.room, lowest.text()).marks
-  expect floor_of(marks, extremes.pair.upper) == plan.parse(grid.room, highest.text()).marks
-  true
+  expect floor_of(marks, pair.lower) == plan.parse(lowest.room, lowest.text()).marks
+  expect floor_of(marks, pair.upper) == plan.parse(highest.room, highest.text()).marks
 }
 
 test "with no marks, they are the empty and the full stack" (a: u8, b: Small, c: Small) {
@@ -52,6 +64,13 @@ test "so it is for many marks in one room, of which plenty can be finished and p
   room = Hexagon { a: 3, b: 3, c: 3 }
   finished = List.filled_by(200, seed => check_extremes(Grid.furnished(room, u64(seed))))
   expect 50 <= finished.count(can => can) <= 150
+}
+
+test "so it is with a drain that stands free, and at each of its levels" {
+  grids = List.filled_by(20, seed => Grid.furnished(Hexagon { a: 3, b: 3, c: 3 }, u64(seed)))
+  even = grids.filter(grid => grid.remaining().0 == grid.remaining().1)
+  finished = even.flat_map(grid => grid.with_free_drains()).map(grid => check_extremes(grid))
+  expect finished.count(can => can) >= 50 and finished.count(can => not can) >= 20
 }
 
 test "the floor can pass on both sides of a fixture that only touches a wall with its corner" {

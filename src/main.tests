@@ -302,3 +302,56 @@ test "a drain of the wrong shape is refused, and so is a tile on one" with scena
     check_refusal(1, "O..\n....\n", "line 2 needs 3 triangles, but has 4")
   })
 }
+
+test "a drain can stand out on the open floor" with scenarios {
+  with_tool(() => {
+    upright = """
+      # Lozenge floor 3 by 3 by 2, seed 1
+      # Tiles: 8 light, 6 medium, 6 dark
+      # New: 8 light, 5 medium, 5 dark
+        MMLDD
+       MMLLLDD
+      MMLLOLLDD
+      DDLLOLLMM
+       DDLLLMM
+        DDLMM
+
+      """
+    check_plan(
+      "3 3 2 --seed 1",
+      "  .....\n .......\n.M..O...D\n....O....\n .......\n  .....\n",
+      upright,
+    )
+    slanted = """
+      # Lozenge floor 3 by 2 by 3, seed 8
+      # Tiles: 6 light, 8 medium, 6 dark
+      # New: 6 light, 8 medium, 4 dark
+        LDDDDDD
+       LLLDDDDDD
+      LLLLMMMMMM
+      LLLOOMMMM
+       LMMMMMM
+
+      """
+    check_plan(
+      "3 2 3 --seed 8",
+      "  ...D...\n ...D.....\n..........\n...OO....\n .......\n",
+      slanted,
+    )
+  })
+}
+
+test "a free drain doesn't excuse other marks, and isn't counted as floor" with scenarios {
+  with_tool(() => {
+    check_refusal(
+      3,
+      "  .......\n .........\n....O.L....\n....O......\n .........\n  .......\n",
+      "line 3: a kept tile is not joined to a wall",
+    )
+    check_refusal(
+      3,
+      "  X......\n .........\n....O......\n....O......\n .........\n  .......\n",
+      "the rest of the floor cannot be tiled: 25 of its triangles point up, and 26 down",
+    )
+  })
+}

@@ -5,9 +5,9 @@ import ./hexagon { Axis, Site }
 import ./plan { Sheet }
 import ./triangle { Corner, Pointing, Sector, Triangle, half }
 
-// The kept tiles are whole, and nothing overlaps. All of it is joined to a wall, so no part of the
-// bare floor has a hole in it.
-pub type Marks { pub readonly kept: Chart }
+// The kept tiles are whole, and nothing overlaps. All of it is joined to a wall, except for a drain
+// that stands free. So that's the only hole that any part of the bare floor can have.
+pub type Marks { pub readonly kept: Chart, pub readonly free_drain: Tile? }
 
 pub table Fault | message: LogLine {
   odd_drain     | "a plan can have one drain, which is two triangles that share a side"
@@ -25,7 +25,7 @@ Misplaced is Shown {
 }
 
 pub fn Marks.new(sheet: Sheet) -> Marks {
-  _ = drain_of(sheet)
+  drain = drain_of(sheet)
   var kept = copy sheet.marks
   sheet.each_mark((line, triangle, mark) => {
     if mark is :tile(axis) {
@@ -36,12 +36,13 @@ pub fn Marks.new(sheet: Sheet) -> Marks {
 
   is_joined = joined_sites(kept)
   sheet.each_mark((line, triangle, mark) => {
-    if not is_joined[kept.room.slot(triangle.from)] {
+    if mark is not :drain and not is_joined[kept.room.slot(triangle.from)] {
       fail Misplaced { line, fault: if mark.is_fixture() { :free_fixture } else { :free_tile } }
     }
   })
 
-  Marks { kept }
+  is_free = drain is some(tile) and not is_joined[kept.room.slot(tile.from)]
+  Marks { kept, free_drain: if is_free { drain } else { none } }
 }
 
 // The tile whose place the drain takes, if there is a drain.

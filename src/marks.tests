@@ -69,3 +69,13 @@ test "anything else is refused by the line of its first triangle, before a tile 
   )
   expect marks_of(2, "MD...\n{rows}\n.....") fails Misplaced { line: 2, fault: :odd_drain }
 }
+
+test "the drain may stand free, but then nothing can be joined through it" {
+  rest = "...........\n.........\n......."
+  expect marks_of(3, ".......\n.........\n....OO.....\n{rest}").free_drain is not none
+  expect marks_of(3, "..L....\n.........\n....OOX....\n{rest}").free_drain is none
+  expect marks_of(3, ".......\n.........\n....OOX....\n{rest}") fails Misplaced {
+    line: 3,
+    fault: :free_fixture,
+  }
+}

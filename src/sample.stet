@@ -9,6 +9,7 @@ part proofs/coupling
 import ./bands { Plan }
 import ./chart { Chart }
 import ./coins { Time }
+import ./drain { first_pair }
 import ./extremes { Extremes }
 import ./finish { completes, finish }
 import ./floor { Floor }
@@ -54,9 +55,9 @@ pub fn random_floor_around(extremes: Extremes, seed: u64, threads: Int) -> Chart
 
   sweeper = Sweeper.around(extremes.kept, seed)
   layout = sweeper.layout
-  proof pinned_room_is_confined(sweeper, extremes.pair)
-  bits =
-    couple_from(sweeper, Plan.new(layout, threads), extremes.pair, likely_start(layout.hexagon))
+  first = first_pair(extremes, sweeper.coins)
+  proof pinned_room_is_confined(sweeper, first)
+  bits = couple_from(sweeper, Plan.new(layout, threads), first, likely_start(layout.hexagon))
   chart_of(extremes.kept, layout, bits)
 }
 
@@ -206,8 +207,10 @@ pub proof fn threads_make_no_difference_with_marks(
   }
 
   spec sweeper = Sweeper.around(extremes.kept, seed)
-  pinned_room_is_confined(sweeper, extremes.pair)
-  only_one_agreement(sweeper, extremes.pair, likely_start(sweeper.layout.hexagon))
+  if first_pair(extremes, sweeper.coins) returns first {
+    pinned_room_is_confined(sweeper, first)
+    only_one_agreement(sweeper, first, likely_start(sweeper.layout.hexagon))
+  }
 }
 
 // In a whole room, nor does any other division of the work, or how many restarts it takes.

@@ -144,7 +144,23 @@ test "every floor that fits the marks comes up, and about equally often" {
     (3, 2, 3, ["  .X.....", " .........", "..........", ".........", " .....X."]),
     (3, 2, 4, ["  ....XX...", " ....XX.....", ".....XX.....", ".....XX....", " ....XX..."]),
   )
+  check_uniform(Grid { room: Hexagon { a, b, c }, rows: rows.map(row => copy row.bytes) })
+}
+
+// In each of these, more floors have the drain at one level than at the other.
+test "so it does around a drain that stands free, lying any of the three ways" {
+  (a, b, c, rows) = each(
+    (2, 2, 3, [" .......", "..O......", "..O......", " ......."]),
+    (3, 2, 2, ["  .....", " ...OO..", "........", ".......", " ....."]),
+    (2, 3, 2, [" .....", "..OO...", "........", " .......", "  ....."]),
+  )
   grid = Grid { room: Hexagon { a, b, c }, rows: rows.map(row => copy row.bytes) }
+  levels = grid.floors().group_by(floor => floor.light_after_drain()).values()
+  expect levels is [one, other] and one.size != other.size
+  check_uniform(grid)
+}
+
+fn check_uniform(grid: Grid) {
   floors = grid.floors().map(floor => plans.parse(grid.room, floor.text()).marks)
   extremes = extremes_of(grid.room, grid.text())
   expected = 30
