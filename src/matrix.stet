@@ -10,7 +10,7 @@ pub type Polynomial = List<Residue>
 // there are rows, times the scale.
 pub data Matrix { prime: Prime, rows: List<Row> = [], scale: Residue = 1 }
 
-pub fn zeros(size: Size) -> Row { List.filled(size, Residue(0)) }
+fn zeros(size: Size) -> Row { List.filled(size, Residue(0)) }
 
 pub fn unit_row(size: Size, column: Size) -> Row {
   var row = zeros(size)

@@ -25,7 +25,7 @@ pub fn Prime.inverse(self, residue: Residue) -> Residue {
   inverse
 }
 
-// Nearly all of the time goes here. It's Shoup's method, which divides just once for the whole row.
+// Most of the time goes here. It's Shoup's method, which divides just once for the whole row.
 pub simd fn Prime.add_multiple(self, edit row: [Residue], factor: Residue, other: [Residue]) {
   require factor < @value, other.size == row.size
 
@@ -37,6 +37,11 @@ pub simd fn Prime.add_multiple(self, edit row: [Residue], factor: Residue, other
     product = factor *% other[at] -% quotient *% @value
     row[at] = @reduced(row[at] +% @reduced(product))
   }
+}
+
+// Adds the next item to each, except to the last.
+pub simd fn Prime.add_neighbors(self, edit row: [Residue]) {
+  for at in 1..row.size { row[at - 1] = @reduced(row[at - 1] +% row[at]) }
 }
 
 // For a number that's less than twice the prime.

@@ -13,7 +13,7 @@ import big { Nat }
 import ./chart { Chart }
 import ./floor { Tile }
 import ./hexagon { Axis, Hexagon, Site }
-import ./matrix { Matrix, unit_row, zeros }
+import ./matrix { Matrix, unit_row }
 import ./modular { Prime, magnitudes }
 import ./triangle { Pointing, half }
 
@@ -69,7 +69,7 @@ fn View.site_at(self, place: Site) -> Site {
 // What happens to the paths at a row. A column is one of its sites' steps along it.
 type Crossing {
   width: Size,
-  shift: Size,  // a path in column n of the last row comes to n - shift, or the column after that
+  starts_sooner: Bool,  // whether it starts half a step before the last row, or half a step after
   blocked: List<Size> = [],
   ends: List<Size> = [],
   beginnings: List<Size> = [],
@@ -84,7 +84,7 @@ fn View.crossing(self, y: Int, direction: Int) -> Crossing {
   (first_x, is_forward) = (@room.first_x(y), direction == 1)
   var crossing = Crossing {
     width: @room.last_x(y) - first_x,
-    shift: first_x - @room.first_x(y - direction) + if is_forward { 0 } else { 1 },
+    starts_sooner: 2 * (first_x - @room.first_x(y - direction)) < direction,
   }
 
   for column in 0..crossing.width {
@@ -115,9 +115,10 @@ fn follow(journey: [Crossing], prime: Prime) -> Matrix? {
   var paths = Matrix { prime }
   for crossing in journey {
     for edit row in paths.rows {
-      var stepped = zeros(1) + row
-      prime.add_multiple(edit stepped[..row.size], 1, row)
-      row = copy stepped[crossing.shift..][..crossing.width]
+      if crossing.starts_sooner { row.insert(0, 0) }
+      row.push(0)
+      prime.add_neighbors(edit row[..crossing.width + 1])
+      row.truncate(crossing.width)
       for column in crossing.blocked { row[column] = 0 }
     }
 
