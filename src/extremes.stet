@@ -95,10 +95,8 @@ fn Levels.extreme(kept: Chart, free_drain: Tile?, sign: Int) -> Levels? {
 
 // Brings a wedge down to that level, and the others as far as they then have to come.
 fn Levels.limit(edit self, reached: Reached) {
-  require reached.level <= @at(reached.wedge)
-
-  @levels[@slot(reached.wedge)] = reached.level
-  if not @spread_from([reached]) { panic("no floor has that level") }
+  before = replace(edit @levels[@slot(reached.wedge)], reached.level)
+  if before < reached.level or not @spread_from([reached]) { panic("no floor has that level") }
 }
 
 // Gives a level to each wedge on the edge of the bare floor, and returns those. Returns none if
