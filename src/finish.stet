@@ -31,6 +31,14 @@ pub fn completes(floor: Chart, kept: Chart) -> Bool {
   }
 }
 
+// So the drain is just where it was marked, and not even half of a tile lies on it.
+pub proof fn the_drain_is_left_clear(floor: Chart, kept: Chart, triangle: Triangle) {
+  require completes(floor, kept), triangle.is_in(kept.room)
+
+  claim (floor.at(triangle) == :drain) == (kept.at(triangle) == :drain)
+  claim if floor.at(triangle) is some(:tile(axis)) { floor.at(triangle.across(axis)) != :drain }
+}
+
 fn is_complete_at(floor: Chart, kept: Chart, triangle: Triangle) -> Bool {
   mark = kept.at(triangle) else return true
   match floor.at(triangle) {

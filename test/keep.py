@@ -60,7 +60,7 @@ def check_floor(sides, marks, floor):
     assert floor.keys() == marks.keys()
     for cell, letter in floor.items():
         assert letter in ("LMD" if marks[cell] == "." else marks[cell]), f"{cell} is wrong"
-        assert letter == "X" or floor[other_half(sides, cell, letter)] == letter, f"{cell} is half"
+        assert letter in "XO" or floor[other_half(sides, cell, letter)] == letter, f"{cell} is half"
 
 
 def can_be_tiled(sides, marks, floor):
@@ -108,14 +108,28 @@ def furnished(sides, floor, rng):
     return marks
 
 
+def add_drain(sides, marks, cell, letter):
+    marks[cell] = marks[other_half(sides, cell, letter)] = "O"
+
+
+def drained(sides, floor, rng):
+    """Furnishes the room, and puts a drain anywhere that's left."""
+    marks = furnished(sides, floor, rng)
+    bare = [cell for cell in marks if marks[cell] == "."]
+    places = [(c, way) for c in bare for way in "LMD" if marks.get(other_half(sides, c, way)) == "."]
+    if places:
+        add_drain(sides, marks, *rng.choice(places))
+    return marks
+
+
 def usual_floor(sides):
     return cells_of(run(sides, "--seed", 1, "--plan", seconds=60).stdout)
 
 
-def check_random_marks(sides, tries):
+def check_random_marks(sides, furnish, tries):
     floor, finished = usual_floor(sides), 0
     for seed in range(tries):
-        marks = furnished(sides, floor, random.Random(seed))
+        marks = furnish(sides, floor, random.Random(seed))
         save(marks)
         plan = run(sides, "--seed", seed, "--keep", "room.txt", "--plan")
         if not can_be_tiled(sides, marks, floor):
@@ -125,13 +139,13 @@ def check_random_marks(sides, tries):
         assert plan.returncode == 0, f"{sides}, seed {seed}: {plan.stderr}"
         check_floor(sides, marks, cells_of(plan.stdout))
         picture = run(sides, "--seed", seed, "--keep", "room.txt").stdout
-        assert cells_of_picture(sides, picture) == cells_of(plan.stdout)
+        assert cells_of_picture(sides, picture) == cells_of(plan.stdout.replace("O", "X"))
         finished += 1
     print(f"{sides}: {finished} of {tries} could be finished")
     assert 0 < finished < tries
 
 
-def check_large_room(sides):
+def check_large_room(sides, furnish):
     """These rooms are large enough to be split, and STET_CORES splits them on any machine."""
     floor = usual_floor(sides)
     save(dict.fromkeys(floor, "."))
@@ -139,7 +153,7 @@ def check_large_room(sides):
     assert cells_of(dotted.stdout) == floor
 
     rng = random.Random(1)
-    while not can_be_tiled(sides, marks := furnished(sides, floor, rng), floor):
+    while not can_be_tiled(sides, marks := furnish(sides, floor, rng), floor):
         pass
     save(marks)
     options = ["--seed", 7, "--keep", "room.txt", "--plan"]
@@ -151,8 +165,34 @@ def check_large_room(sides):
     assert {pathlib.Path("room.txt").read_text()} == plans
 
 
-check_random_marks((5, 7, 6), tries=100)
-check_random_marks((70, 3, 9), tries=20)
-check_random_marks((48, 48, 48), tries=12)
-check_large_room((120, 120, 120))
-check_large_room((20, 170, 90))
+def check_drains(sides, marks, cells):
+    for cell in cells:
+        for letter in "LMD":
+            room = dict(marks)
+            add_drain(sides, room, cell, letter)
+            save(room)
+            plan = run(sides, "--seed", 1, "--keep", "room.txt", "--plan")
+            assert plan.returncode == 0, f"{letter} at {cell}: {plan.stderr}"
+            check_floor(sides, room, cells_of(plan.stdout))
+
+
+def check_unlikely_drains():
+    """A tile would almost never lie as most of these drains do, but they take no longer."""
+    sides = (48, 48, 48)
+    marks = dict.fromkeys(usual_floor(sides), ".")
+    check_drains(sides, marks, [(3, 51), (47, 6), (92, 139)])
+
+    # Fixtures along two walls leave just two paths of slanted tiles, which are far apart. Either of
+    # them could go out of its way to the drain.
+    for row in [0, 95]:
+        marks.update({(row, column): "X" for column in range(50, 141, 2)})
+    check_drains(sides, marks, [(47, 95), (47, 80)])
+
+
+for furnish in [furnished, drained]:
+    check_random_marks((5, 7, 6), furnish, tries=100)
+    check_random_marks((70, 3, 9), furnish, tries=20)
+    check_random_marks((48, 48, 48), furnish, tries=12)
+    check_large_room((20, 170, 90), furnish)
+check_large_room((120, 120, 120), furnished)
+check_unlikely_drains()

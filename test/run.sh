@@ -25,3 +25,10 @@ done
 
 # This sum is from the version before the tuning.
 test "$(cksum < large.svg)" = "3563284957 9838913"
+
+# This one is from the version before the drain, for a room with fixtures and kept tiles.
+"$PROGRAM" 40 --seed 2 --plan | sed 's/M/X/g; 20,$s/[LXD]/./g' > marks.txt
+for seed in 1 2 3; do
+  "$PROGRAM" 40 --seed $seed --keep marks.txt
+done > marked.svg
+test "$(cksum < marked.svg)" = "2370480371 835469"
