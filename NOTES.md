@@ -1,7 +1,9 @@
 # Notes
 
 ## Open questions
-None.
+- Do very large rooms need a drain that stands free? To keep rules 2 and 6 for every plan, the tool
+  counts floors to pick the drain's level, and only then couples from the past. That takes 0.2 s at
+  a side of 48, but 24 s at 200, where a room with no drain takes 1 s. We assume that's acceptable.
 
 ## Rules that must always hold
 1. Every floor is covered exactly: no gap, no overlap, and no tile outside the walls. With `--keep`,
@@ -22,7 +24,7 @@ None.
 
 ## Other rules
 - A side is from 1 to 65,535, which keeps the arithmetic in range. Time runs out long before that,
-  since doubling the sides takes about 16 times as long.
+  since doubling the sides takes about 16 times as long, or up to 32 with a drain that stands free.
 - Three sides are the lengths of the upper right, upper left and upright walls, in that order.
 - A seed is from 0 to 2^64 - 1.
 - `--threads` is an upper limit. The tool uses no more threads than there are cores, and fewer if the

@@ -2,7 +2,7 @@
 
 Draws a uniformly random lozenge tiling of a hexagonal floor, as an SVG picture or as a plan to lay
 from. The corners freeze into regular patterns around a disordered circle. It can also tile around
-fixtures and tiles that are already down.
+fixtures, a drain and tiles that are already down.
 
 Build it with `stet build -o tmp/lozenge`, and then:
 
@@ -94,14 +94,55 @@ written:
 
 1. A file that can't be read, or has the wrong number of strips.
 2. A line of the wrong length, or with another character.
-3. A kept tile that crosses a wall, or overlaps another or a fixture.
-4. A kept tile or a fixture that isn't joined to a wall, by itself or through others. Touching at a
+3. Any `O`s that aren't just two that share a side. They mark the drain, as below.
+4. A kept tile that crosses a wall, or overlaps another, a fixture or the drain.
+5. A kept tile or a fixture that isn't joined to a wall, by itself or through others. Touching at a
    corner is enough.
-5. Marks that leave no way to finish. Each tile covers one triangle that points up and one that
+6. Marks that leave no way to finish. Each tile covers one triangle that points up and one that
    points down, so if the counts that it gives differ, move the fixture's edge to even them.
 
 With `--keep`, a side of 48 takes about 20 ms. Large floors take about a fifth longer than without
 it, and more memory: 21 MB at a side of 300, and 77 MB at 600.
+
+## A room with a drain
+
+Mark the drain with two `O`s that share a side, lying any of the three ways that a tile can. It
+needn't be joined to a wall, and a plan can have one.
+
+    # The same bath, and a drain out on the floor
+       XXXXXXXXX..
+      .XXXXXXXXX...
+     ...............
+    .................
+    .......OO........
+     ...............
+      .............
+       ...........
+
+Save that as tmp/wet.txt, and then:
+
+    tmp/lozenge 4 4 5 --seed 3 --keep tmp/wet.txt --plan
+
+    # Lozenge floor 4 by 4 by 5, seed 3
+    # Tiles: 15 light, 15 medium, 16 dark
+    # New: 15 light, 15 medium, 16 dark
+       XXXXXXXXXDD
+      LXXXXXXXXXMML
+     LLMMMMMMLDDDDLL
+    LLMMMMLDDLLDDDDLL
+    LMMLDDLOOLLMMMMLL
+     DDLMMLDDLLDDDDL
+      DDDDLLDDLMMMM
+       DDDDLMMMMMM
+
+In all else it's a fixture: it gets no tile, isn't counted, and is grey in the picture. Other marks
+can be joined to a wall through it, but touching a drain that stands free isn't enough. Every floor
+that fits is still equally likely.
+
+With a drain that stands free, a side of 48 takes about 0.2 s, wherever the drain is. Large floors
+are much slower than without one, since doubling the sides takes up to 32 times as long. On four
+threads, a side of 100 took 1 s, 200 took 24 s, and 240 took 51 s and 26 MB. A side of 600 would
+take over an hour.
 
 ## How it works
 
@@ -110,8 +151,12 @@ coin tosses, from ever further in the past, until they agree at time zero. If th
 it runs just one of them from there on.
 
 With `--keep`, the two stacks start as the lowest and the highest floors that fit the marks, and
-the corners of the marks are pinned. Since every mark is joined to a wall, the bare floor has no
+the corners of the marks are pinned. If every mark is joined to a wall, the bare floor has no
 holes, so flips can reach all of its tilings.
+
+A drain that stands free is a hole. It's a face of the stack that can be at several levels, and no
+flip takes it from one to another. So the tool first counts the floors at each level, exactly, and
+the seed picks a level in proportion. The stacks then start as that level's lowest and highest floors.
 
 | File in src/ | What it has |
 |-|-|
@@ -125,6 +170,8 @@ holes, so flips can reach all of its tilings.
 | plan.stet, chart.stet, triangle.stet | A plan's text, the mark on each triangle, and where those are |
 | marks.stet, extremes.stet | Refusing marks that don't fit, and the lowest and highest floors that do |
 | pins.stet, finish.stet | The sites that marks hold still, and the checked floor around them |
+| drain.stet, paths.stet | Picking a free drain's level, and counting the floors at each |
+| matrix.stet, modular.stet | Exact determinants for those counts |
 | proofs/ | Only proofs, which aren't compiled |
 
 ## What's proved
@@ -152,7 +199,8 @@ Without `--keep`, these hold for every room and seed, in any run that finishes:
 | Every band keeps its margins, and the vector loop never panics | `Bands.keeps_margins`, `Sweeper.run` |
 
 With `--keep`, less is proved. The model is `History` in src/proofs/history.stet, which has bits and
-pins, but no cubes, bands or threads. These hold for any marks that were accepted:
+pins, but no cubes, bands or threads. These hold for any marks that were accepted, with or without
+a drain:
 
 | Rule | Claim |
 |-|-|
@@ -162,6 +210,7 @@ pins, but no cubes, bands or threads. These hold for any marks that were accepte
 | The coins are those of the same room and seed with no marks | `Sweeper.around` |
 | Just the sites that have bare floor all around them are free to flip | `Pins.around` |
 | The vector loop never panics | `Sweeper.run` |
+| Unless a drain stands free, the seed has no say in where the stacks start | `first_pair` |
 
 Where the proofs stop:
 
@@ -181,9 +230,9 @@ Where the proofs stop:
 The finished tiles cover the floor with no gap or overlap, and none crosses a wall. Otherwise the
 tool would stop without drawing anything. The proof of the cover doesn't rely on this check.
 
-With `--keep`, every kept tile is in its place, no tile is on a fixture, and all the rest is covered
-with no gap or overlap. Here it's only proved that no floor gets past the check (`completes`), and
-not that the sweeps always satisfy it.
+With `--keep`, every kept tile and the drain are in their places, no tile is on a fixture or the
+drain, and all the rest is covered with no gap or overlap. Here it's only proved that no floor gets
+past the check (`completes`, `the_drain_is_left_clear`), and not that the sweeps always satisfy it.
 
 ## What's only tested
 
@@ -212,3 +261,14 @@ With `--keep`, these are only tested too:
 - That floors are uniform. Every floor comes up about equally often for three small sets of marks.
 - That a file of only dots gives the same floor as no file.
 - That a side of 48 takes under five seconds, refusals included, and that large floors use threads.
+
+And with a drain:
+
+- That one of the wrong shape is refused, and that one that's joined to a wall gives the same tiles
+  as `X`.
+- That the counts of floors are right. Small rooms are compared with a search of every tiling, and
+  larger ones with MacMahon's formula.
+- That floors are uniform. Every floor of three small rooms comes up about equally often, with the
+  drain lying each way.
+- That a side of 48 takes under five seconds, even where a tile would almost never lie as it does.
+- That a plan without one gives the floors that it did before there were drains (test/run.sh).
