@@ -176,63 +176,70 @@ the seed picks a level in proportion. The stacks then start as that level's lowe
 
 ## What's proved
 
-The proofs tie the program to a plain model, `Shuffle` in src/proofs/cubes.stet. That has a level at
-each site, and no bits, bands or threads. In each turn, every site of one sublattice that's inside
-the walls adds a cube on heads or removes one on tails, if the tiles would still fit.
+The proofs compare the program with a plain model, `Shuffle` in src/proofs/cubes.stet, which has no
+threads. A *site* is a point where the corners of tiles meet. In each *sweep*, every site inside the
+walls tosses a coin. It adds a cube on heads or removes one on tails, if the tiles would still fit.
+The program shares a sweep among threads by dividing the floor into *bands*.
 
-Without `--keep`, these hold for every room and seed, in any run that finishes:
+Without `--keep`, these hold for every room and seed:
 
 | Rule | Claim |
 |-|-|
 | The tiles cover the room with no gap or overlap, and none crosses a wall | `random_floor` |
 | The floor is what any stack at all becomes under the seed's coins, if it starts long enough ago | `random_floor` |
 | A seed gives one floor on any number of threads | `threads_make_no_difference` |
-| So it does for any division into bands, and however far back the first attempt starts | `plans_and_starts_make_no_difference` |
-| Both stacks end as the model's do, however they're divided into bands, and even if the upper one is dropped when they meet | `run_from`, `History.is_the_shuffle` |
-| Each word that's flipped gets the right neighbors and coins, and comes out as the model's next turn | `Sweeper.run`, `Bands.takes_a_turn`, `flip_takes_a_turn` |
-| In the model, the lower stack is never above the upper one, at any site or turn | `lower_stays_lower` |
-| A wall never moves. The steps just outside the room, which it reads, are always 0 | `walls_never_move`, `bit_is_grout` |
-| A site has one turn in each sweep. Its coin there depends only on the seed, the room, the time and the site, and not on the start or the band | `coin_is_the_sites_own`, `bands_share_coins` |
-| No two sites or times take the same bit of the generator's output, until its cycle is used up | `no_coin_is_shared` |
+| It gives that floor however the bands are divided, and however far back the first attempt starts | `plans_and_starts_make_no_difference` |
+| The program's two stacks end as the model's do, even if it runs just one after they meet | `run_from`, `History.is_the_shuffle` |
+| The program makes the model's move at each site, with the right neighbors and coin | `Sweeper.run`, `Bands.takes_a_turn`, `flip_takes_a_turn` |
+| In the model, the lower stack never rises above the upper one | `lower_stays_lower` |
+| A wall never moves | `walls_never_move`, `bit_is_grout` |
+| A site tosses one coin in each sweep. It depends only on the seed, the room, the time and the site, so starting further back reuses it | `coin_is_the_sites_own`, `bands_share_coins` |
+| No two tosses use the same random bit, until the generator's cycle is used up | `no_coin_is_shared` |
 | No two seeds start at the same place in that cycle | `seeds_have_their_own_coins` |
-| The move is fair: of two stacks that differ at one site, heads gives the higher and tails the lower, whichever it starts from | `the_move_is_fair` |
-| Every band keeps its margins, and the vector loop never panics | `Bands.keeps_margins`, `Sweeper.run` |
+| The move is fair: of two stacks that differ by one cube, heads takes both to the higher and tails to the lower | `the_move_is_fair` |
+| The innermost loop stays inside its band's memory, and never crashes | `Bands.keeps_margins`, `Sweeper.run` |
 
-With `--keep`, less is proved. The model is `History` in src/proofs/history.stet, which has bits and
-pins, but no cubes, bands or threads. These hold for any marks that were accepted, with or without
-a drain:
+With `--keep`, one rule is proved of the finished floor, with or without a drain:
 
 | Rule | Claim |
 |-|-|
 | The same room, marks and seed give one floor on any number of threads | `threads_make_no_difference_with_marks` |
-| Both stacks end as they would after whole turns, however they're divided into bands, and with the same coins whatever the start | `run_from` |
-| The floor comes from the first attempt in which they agree at time zero | `couple_from` |
-| The coins are those of the same room and seed with no marks | `Sweeper.around` |
-| Just the sites that have bare floor all around them are free to flip | `Pins.around` |
-| The vector loop never panics | `Sweeper.run` |
+
+The rest are each proved of one step on the way to it. That the steps are put together rightly is
+only tested, so it isn't proved that the floor is the one that the seed's coins lead to.
+
+| Rule | Claim |
+|-|-|
 | Unless a drain stands free, the seed has no say in where the stacks start | `first_pair` |
+| The coins are those of the same room and seed with no marks | `Sweeper.around` |
+| A site is free to move just when it has bare floor all around it | `Pins.around` |
+| Dividing the floor into bands doesn't change how the stacks end, and starting further back reuses the same coins | `run_from` |
+| The search stops at the first attempt in which the two stacks end the same | `couple_from` |
+| The innermost loop never crashes | `Sweeper.run` |
 
 Where the proofs stop:
 
-- They start at the arguments of `random_floor` or `random_floor_around`, and end at which tiles the
-  floor has. The command line, reading a plan, going through the tiles and writing them as a picture
-  or a plan are only tested.
-- They don't say that a run finishes, which depends on the coins. Outside the vector loop, they don't
-  rule out a panic from an index or an overflow.
-- While bands are at work, sites are at different turns. The order of the stacks is about each site
-  at the same turn in both.
-- The generator's cycle has 2^64 words, and each sweep uses about as many as a stack has. Only the
-  very largest rooms could use it up, after centuries.
-- They take Stet's word that a parallel loop gives the same result as its passes in order.
+- They don't say that every floor is equally likely, or that a free drain's level is picked fairly.
+- They start once the room and the marks have been accepted, and end at which tiles the floor has.
+  The command line, reading or refusing a plan, and writing the picture or plan are only tested.
+- They're about runs that finish, and don't say that a run will. That depends on the coins, and they
+  only rule out a crash in the innermost loop.
+- While threads are at work, some sites are further along than others. The lower stack is compared
+  with the upper one at the same toss of each site.
+- The generator's cycle has 2^64 numbers. Only the very largest rooms could use it up, after
+  centuries.
+- They take Stet's word that a parallel loop gives the same result as running its passes in order.
 
 ## What's also checked on every run
 
 The finished tiles cover the floor with no gap or overlap, and none crosses a wall. Otherwise the
-tool would stop without drawing anything. The proof of the cover doesn't rely on this check.
+tool would stop without drawing anything. Without `--keep`, this is proved too, by a proof that
+doesn't rely on the check.
 
-With `--keep`, every kept tile and the drain are in their places, no tile is on a fixture or the
-drain, and all the rest is covered with no gap or overlap. Here it's only proved that no floor gets
-past the check (`completes`, `the_drain_is_left_clear`), and not that the sweeps always satisfy it.
+With `--keep`, it also checks that every kept tile and the drain are in their places, and that no
+tile is on a fixture or the drain. It's proved that no wrong floor gets past this check
+(`completes`, `the_drain_is_left_clear`). That the tool always finds a floor that passes is only
+tested.
 
 ## What's only tested
 
