@@ -164,26 +164,57 @@ test "a fixture gets no tile, and only the new tiles are counted as new" with sc
   })
 }
 
-test "--out can name the file that --keep reads" with scenarios {
+const bath = "  XX.....\n .........\n...........\n...........\n .........\n  .......\n"
+
+const would_replace = CommandResult {
+  exit_code: 2,
+  stderr: "lozenge: --out would replace the marks\n",
+}
+
+test "--out can't name the file that --keep reads" with scenarios {
   with_tool(() => {
-    write_file("room.txt", "XX.\n...\n")
-    expect run_command("1 --seed 1 --keep room.txt --plan --out room.txt") == CommandResult {}
+    write_file("room.txt", bath)
+    expect run_command("3 --seed 1 --keep room.txt --out room.txt") == would_replace
+    expect run_command("3 --seed 1 --keep room.txt --plan --out ./room.txt") == would_replace
+    expect read_file("room.txt") == bath
+
+    // So another seed still gives another floor.
+    expected = """
+      # Lozenge floor 3 by 3 by 3, seed 2
+      # Tiles: 9 light, 8 medium, 9 dark
+      # New: 9 light, 8 medium, 9 dark
+        XXMMMML
+       LDDDDDDLL
+      LLMMLDDDDLL
+      LLDDLMMLDDL
+       LLDDDDLMM
+        LMMMMMM
+
+      """
+    expect run_command("3 --seed 2 --keep room.txt --plan") == CommandResult { stdout: expected }
+  })
+}
+
+test "--out replaces a copy of the marks, and a finished plan has nothing new" with scenarios {
+  with_tool(() => {
+    for name in ["room.txt", "copy.txt"] { write_file(name, "XX.\n...\n") }
+    expect run_command("1 --seed 1 --keep room.txt --plan --out copy.txt") == CommandResult {}
     tiles = "# Lozenge floor 1 by 1 by 1, seed 1\n# Tiles: 1 light, 0 medium, 1 dark\n"
-    expect read_file("room.txt") == "{tiles}# New: 1 light, 0 medium, 1 dark\nXXL\nDDL\n"
+    expect read_file("copy.txt") == "{tiles}# New: 1 light, 0 medium, 1 dark\nXXL\nDDL\n"
 
     // Now it's all kept.
-    expect run_command("1 --seed 1 --keep room.txt --plan").stdout
+    expect run_command("1 --seed 1 --keep copy.txt --plan").stdout
       == "{tiles}# New: 0 light, 0 medium, 0 dark\nXXL\nDDL\n"
   })
 }
 
 // Expects exit code 1, just that reason, and nothing written.
 fn check_refusal(side: Int, marks: Str, reason: Str) {
-  write_file("room.txt", marks)
-  for options in ["--seed 1 --plan", "--out room.txt"] {
+  for name in ["room.txt", "copy.txt"] { write_file(name, marks) }
+  for options in ["--seed 1 --plan", "--out copy.txt"] {
     expect run_command("{side} --keep room.txt {options}")
       == CommandResult { exit_code: 1, stderr: "lozenge: {reason}\n" }
-    expect read_file("room.txt") == marks
+    expect read_file("room.txt") == marks and read_file("copy.txt") == marks
   }
 }
 

@@ -161,8 +161,8 @@ def check_large_room(sides, furnish):
     assert len(plans) == 1
     check_floor(sides, marks, cells_of(*plans))
 
-    assert run(sides, *options, "--out", "room.txt", seconds=60).returncode == 0
-    assert {pathlib.Path("room.txt").read_text()} == plans
+    assert run(sides, *options, "--out", "plan.txt", seconds=60).returncode == 0
+    assert {pathlib.Path("plan.txt").read_text()} == plans
 
 
 def check_drains(sides, marks, cells):
