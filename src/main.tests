@@ -1,5 +1,7 @@
 // These tests run the real main on a simulated machine.
-import server/scenarios { CommandResult, read_file, run_command, write_file }
+import file_details
+import io
+import server/scenarios { CommandResult, main_host, read_file, run_command, write_file }
 
 fn with_tool(scene: fn()) { scenarios.run(main, autostart: false, scene) }
 
@@ -192,6 +194,72 @@ test "--out can't name the file that --keep reads" with scenarios {
 
       """
     expect run_command("3 --seed 2 --keep room.txt --plan") == CommandResult { stdout: expected }
+  })
+}
+
+// Each file has all of these names.
+table Name | prefix: Str {
+  plain    | ""
+  dotted   | "./"
+  detour   | "sub/../"
+  absolute | "/here/"
+  link     | "link-"
+  far_link | "sub/link-"
+  hard     | "hard-"
+}
+
+data Named { is_first: Bool, name: Name }
+
+fn Named.file(self) -> Str {
+  if @is_first { "first.txt" } else { "second.txt" }
+}
+
+fn Named.path(self) -> Text { "{@name.prefix}{@file()}" }
+
+fn write_with_every_name(file: Str, contents: Str) {
+  write_file(file, contents)
+  main_host().run_function(() => {
+    io.make_folders("sub")
+    here = io.Folder.open_to_edit(".")
+    file_details.make_symlink_below(here, "link-{file}", file)
+    file_details.make_symlink_below(here, "sub/link-{file}", "../link-{file}")
+    file_details.make_hard_link("./{file}", "./hard-{file}")
+  })
+}
+
+fn all_files() -> Map<Text, List<u8>> { main_host().edit_disk(disk => copy disk.files) }
+
+test "no run changes the marks, and a refused one changes no file" (
+  keep: Named,
+  out: Named,
+  has_fault: Bool,
+  has_seed: Bool,
+  is_plan: Bool,
+) with scenarios {
+  with_tool(() => {
+    marks = if has_fault { "?\n" } else { bath }
+    for file in ["first.txt", "second.txt"] { write_with_every_name(file, marks) }
+    before = all_files()
+    options = "{if has_seed { " --seed 1" } else { "" }}{if is_plan { " --plan" } else { "" }}"
+    result = run_command("3 --keep {keep.path()} --out {out.path()}{options}")
+    expect read_file(keep.path()) == marks
+    if keep.file() == out.file() {
+      expect result == would_replace
+    } else {
+      expect result.exit_code == if has_fault { 1 } else { 0 }
+    }
+
+    expect (all_files() == before) == (result.exit_code != 0)
+  })
+}
+
+test "marks that aren't an ordinary file are reported as they are with no --out" with scenarios {
+  with_tool(() => {
+    write_file("sub/room.txt", bath)
+    for name in ["missing.txt", "sub", "/dev/null"] {
+      expected = run_command("3 --keep {name}")
+      expect expected.exit_code == 1 and run_command("3 --keep {name} --out {name}") == expected
+    }
   })
 }
 
