@@ -1,9 +1,11 @@
 # Notes
 
 ## Open questions
-- Do very large rooms need a drain that stands free? To keep rules 2 and 6 for every plan, the tool
-  counts floors to pick the drain's level, and only then couples from the past. That takes 0.2 s at
-  a side of 48, but 24 s at 200, where a room with no drain takes 1 s. We assume that's acceptable.
+- How far does rule 8 reach beyond `--out`? We take it to cover printing, so `>> room.txt` is refused
+  too. We assume that it doesn't cover these:
+  - `> room.txt`, where the shell empties the file before the tool starts.
+  - `2>> room.txt`, where even a refusal's message would land in the file.
+  - Marks that are kept in the hidden part of an interrupted save, which the next save removes.
 
 ## Rules that must always hold
 1. Every floor is covered exactly: no gap, no overlap, and no tile outside the walls. With `--keep`,
@@ -18,7 +20,7 @@
 6. A floor a few dozen tiles along each side takes seconds at most. With `--keep`, so does a side
    of 48, and so does refusing one.
 7. Marks that can be finished are never refused as "cannot be tiled".
-8. A refused plan writes nothing, so `--out` can safely name the file that `--keep` reads.
+8. No run changes the file that `--keep` reads, and a refused run changes no file at all.
 9. A plan with no drain gives the floor that it always has for each seed. A drain that's joined to a
    wall gives the same tiles as `X` in its place.
 
@@ -26,6 +28,7 @@
 - A side is from 1 to 65,535, which keeps the arithmetic in range. Time runs out long before that,
   since doubling the sides takes about 16 times as long, or up to 32 with a drain that stands free.
 - Three sides are the lengths of the upper right, upper left and upright walls, in that order.
+- A very large room may be slow with a drain that stands free, or when a finished plan is drawn.
 - A seed is from 0 to 2^64 - 1.
 - `--threads` is an upper limit. The tool uses no more threads than there are cores, and fewer if the
   floor is too small to keep them busy.
@@ -39,6 +42,7 @@
   always one where a letter was written, and never that of a tile's dotted half.
 - The counts of triangles that point up and down are for the whole room. They aren't given if they're
   equal, even if a fixture cuts off a part where they differ.
-- A refused plan reports no new seed.
+- A refused run reports no new seed.
+- A hard link to the marks is the same file, so `--out` can't name one.
 - A kept tile on the drain is refused in the same words as one on any other fixture.
 - If marks touch a drain that stands free, the line that's reported is theirs, and not the drain's.

@@ -86,7 +86,12 @@ Then have the rest drawn:
 
 `# New:` counts the tiles that are still to lay. Without `--plan` it draws the same floor as a
 picture, with the bath in grey. Try other seeds until you like one, as every floor that fits the
-marks is equally likely. `--out` may name the file that `--keep` reads.
+marks is equally likely.
+
+`--out` can't name the file that `--keep` reads, by any path or link, since that would replace the
+marks. It's refused as a wrong command line, before any fault in the marks, and so is printing into
+that file with `>>`. `--out` replaces any other file, even a copy of the marks. Never send the output
+to the marks with `>`: the shell empties the file before the tool starts.
 
 Blank lines, spaces around a line and lines that begin with `#` are ignored. A fixture needn't be
 whole lozenges, and may cut the room in two. These are refused, the earliest first, and nothing is
@@ -217,11 +222,17 @@ only tested, so it isn't proved that the floor is the one that the seed's coins 
 | The search stops at the first attempt in which the two stacks end the same | `couple_from` |
 | The innermost loop never crashes | `Sweeper.run` |
 
+And this is proved of the files, with `--keep`:
+
+| Rule | Claim |
+|-|-|
+| No file is saved but the output. It's saved only after the check that it isn't the marks' file has passed, and the marks have been accepted | `lay_around_marks` |
+
 Where the proofs stop:
 
 - They don't say that every floor is equally likely, or that a free drain's level is picked fairly.
-- They start once the room and the marks have been accepted, and end at which tiles the floor has.
-  The command line, reading or refusing a plan, and writing the picture or plan are only tested.
+- Those about the floor start once the room and the marks have been accepted, and end at which tiles
+  it has. The command line, reading the marks, and writing the picture or plan are only tested.
 - They're about runs that finish, and don't say that a run will. That depends on the coins, and they
   only rule out a crash in the innermost loop.
 - While threads are at work, some sites are further along than others. The lower stack is compared
@@ -259,6 +270,8 @@ tested.
 
 With `--keep`, these are only tested too:
 
+- That the check knows the marks' file by any path, link or stream, and lets other files and pipes
+  through (src/main.tests, test/marks.sh).
 - That the marks are read as written, and refused for the right reason and line. The program is
   compared with a plain version that works on the text (src/tiler.tests).
 - That marks are refused as "cannot be tiled" only if they can't be. Small rooms are compared with

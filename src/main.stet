@@ -58,13 +58,43 @@ fn lay_whole_room(options: Options, hexagon: Hexagon) {
   })
 }
 
-// The file is read, and every refusal made, before anything is written.
+// Whether the output would go to the ordinary file that has the marks, however either is named.
+fn would_overwrite(file: Path, out: Path?) -> Bool {
+  source = io.stat(file) else return false
+  if source.kind is not :file { return false }
+
+  // A path that can't be followed can't be saved to either, and the save reports that.
+  target = io.stat(out else "/dev/stdout") catch io.Error { reason: :invalid | :denied, .. } {
+    none
+  }
+
+  target is some(found) and found.is_same_file(source)
+}
+
+// The output would go to the marks' file, by --out or by the shell's redirection.
+table Overwrite | message: LogLine {
+  saved         | "--out would replace the marks"
+  printed       | "printing to the file that --keep reads would change the marks"
+}
+
 fn lay_around_marks(options: Options, hexagon: Hexagon, file: Path) {
+  // Nothing is written until the marks are known to be elsewhere, and have been accepted.
+  claim before io.save_or_print(target, _) {
+    would_overwrite(file: file, out: target) returned false and Extremes.of returned _
+  }
+
+  claim never uses files except [files.read, io.save_or_print]
+
+  out = options.out?.path()
+  if would_overwrite(file, out) {
+    fail if out is none { Overwrite.printed } else { Overwrite.saved }
+  }
+
   extremes = Extremes.of(Marks.new(plan.parse(hexagon, io.read(file))))
   seed = options.seed else new_seed()
   title = title_of(hexagon, seed)
   floor = sample.random_floor_around(extremes, seed, cores.count())
-  io.save_or_print(options.out?.path(), add => {
+  io.save_or_print(out, add => {
     if options.plan {
       plan.write(floor, extremes.kept, title, add)
     } else {
@@ -84,6 +114,7 @@ fn main() -> u8 {
       lay_whole_room(options, hexagon)
     }
   } catch e {
+    if e is Overwrite(how) { return cli.report(cli.invalid("lozenge", how.message)) }
     return io.report(1, "lozenge: {e}")
   }
 

@@ -170,7 +170,7 @@ const bath = "  XX.....\n .........\n...........\n...........\n .........\n  ...
 
 const would_replace = CommandResult {
   exit_code: 2,
-  stderr: "lozenge: --out would replace the marks\n",
+  stderr: "lozenge: --out would replace the marks (see --help)\n",
 }
 
 test "--out can't name the file that --keep reads" with scenarios {
@@ -242,7 +242,7 @@ test "no run changes the marks, and a refused one changes no file" (
     before = all_files()
     options = "{if has_seed { " --seed 1" } else { "" }}{if is_plan { " --plan" } else { "" }}"
     result = run_command("3 --keep {keep.path()} --out {out.path()}{options}")
-    expect read_file(keep.path()) == marks
+    expect read_file(keep.file()) == marks
     if keep.file() == out.file() {
       expect result == would_replace
     } else {
