@@ -151,7 +151,10 @@ test "a kept tile looks like any other" with scenarios {
 
 test "a fixture gets no tile, and only the new tiles are counted as new" with scenarios {
   with_tool(() => {
-    write_file("room.txt", " XXXX.\nX......\nD......\n ....X\n")
+    // Neither a title's seed nor another comment makes a difference.
+    comments =
+      each("", "# Lozenge floor 2 by 2 by 2, seed 77\n# Lozenge floor next door is 4 by 3 by 3\n")
+    write_file("room.txt", "{comments} XXXX.\nX......\nD......\n ....X\n")
     expected = """
       # Lozenge floor 2 by 2 by 2, seed 9
       # Tiles: 2 light, 0 medium, 7 dark
@@ -301,6 +304,59 @@ test "a plan of the wrong shape is refused" with scenarios {
 
     // The tile in line 1 crosses a wall, but that comes later in the list.
     check_refusal(1, "D..\n..?\n", "line 2: triangle 3 isn't a dot, L, M, D, X or O")
+  })
+}
+
+test "a plan isn't used for the mirror image of its room" with scenarios {
+  with_tool(() => {
+    marks = """
+      # Lozenge floor 4 by 3 by 3, seed 1
+      # Tiles: 12 light, 12 medium, 9 dark
+         .......
+        .........
+       ....OO.....
+      ............
+      ...........
+       .........
+        .......
+
+      """
+    write_file("room.txt", marks)
+    reason = "line 1: the plan is for a room of 4 by 3 by 3, not 3 by 4 by 3"
+    expect run_command("3 4 3 --seed 1 --keep room.txt --plan")
+      == CommandResult { exit_code: 1, stderr: "lozenge: {reason}\n" }
+
+    expected = """
+      # Lozenge floor 4 by 3 by 3, seed 1
+      # Tiles: 12 light, 11 medium, 9 dark
+      # New: 12 light, 11 medium, 9 dark
+         MMMMLDD
+        LDDDDLMML
+       LLMMOOLDDLL
+      LLMMMMLLMMLL
+      LMMLDDLMMLL
+       DDLMMMMLL
+        DDDDDDL
+
+      """
+    check_plan("4 3 3 --seed 1", marks, expected)
+  })
+}
+
+test "any title for another room is refused, before the wrong number of strips" with scenarios {
+  with_tool(() => {
+    dots = bath.replace("X", ".")
+    titles = "# Lozenge floor 3 by 3 by 3, seed 1\n\n  # Lozenge floor 3 by 3 by 30\n"
+    check_refusal(
+      3,
+      "{titles}{dots}".replace("\n", "\r\n"),
+      "line 3: the plan is for a room of 3 by 3 by 30, not 3 by 3 by 3",
+    )
+    check_refusal(
+      4,
+      "# upstairs\n# Lozenge floor 3 by 3 by 3, seed 5\n{dots}",
+      "line 2: the plan is for a room of 3 by 3 by 3, not 4 by 4 by 4",
+    )
   })
 }
 
