@@ -360,6 +360,32 @@ test "any title for another room is refused, before the wrong number of strips" 
   })
 }
 
+// There are few of these, so that two rooms often have the same sides in some order.
+type Tiny = Int where 1 <= it <= 3
+
+test "a printed plan gives a floor just for its own room, wherever its title is" (
+  own: [Tiny; 3],
+  other: [Tiny; 3],
+  place: u8,
+  is_padded: Bool,
+) with scenarios {
+  with_tool(() => {
+    [a, b, c] = own
+    var lines = run_command("{a} {b} {c} --seed 1 --plan").stdout.lines().map(line => "{line}")
+    title = lines.remove(0)
+    at = Int(place) % (lines.size + 1)
+    lines.insert(at, if is_padded { " \t{title} \r" } else { title })
+    write_file("room.txt", lines.join("\n"))
+    for [x, y, z] in [own, [b, a, c], [a, c, b], [c, b, a], other] {
+      result = run_command("{x} {y} {z} --seed 1 --keep room.txt --plan")
+      expect (result.exit_code == 0) == ([x, y, z] == own)
+      if result.exit_code == 0 { continue }
+      reason = "the plan is for a room of {a} by {b} by {c}, not {x} by {y} by {z}"
+      expect result == CommandResult { exit_code: 1, stderr: "lozenge: line {at + 1}: {reason}\n" }
+    }
+  })
+}
+
 test "a misplaced mark is refused" with scenarios {
   with_tool(() => {
     check_refusal(
