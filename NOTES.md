@@ -23,6 +23,7 @@
 8. No run changes the file that `--keep` reads, and a refused run changes no file at all.
 9. A plan with no drain gives the floor that it always has for each seed. A drain that's joined to a
    wall gives the same tiles as `X` in its place.
+10. No floor is given for a room other than the one that the plan's title names.
 
 ## Other rules
 - A side is from 1 to 65,535, which keeps the arithmetic in range. Time runs out long before that,
@@ -38,6 +39,8 @@
 - The picture's longer side is 900 pixels, and it can be zoomed freely.
 - In a plan that's read, tabs around a line count as spaces, a comment may be indented and hold any
   bytes, and a byte-order mark at the start is ignored. Letters have to be capitals.
+- A title's words have to be spelled and spaced as the tool writes them, and its numbers are digits
+  with no sign. Leading zeros don't matter, and a number that no side could be still makes a title.
 - Of several faults of one kind, the first that's met in reading the plan is reported. Its line is
   always one where a letter was written, and never that of a tile's dotted half.
 - The counts of triangles that point up and down are for the whole room. They aren't given if they're

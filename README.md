@@ -58,6 +58,7 @@ one is two letters side by side.
 Now edit the file. Put `X` where the bath stands, leave the letters of the tiles that are down, and
 put a dot on everything else. One half of a tile is enough to keep it.
 
+    # Lozenge floor 4 by 4 by 5, seed 3
     # A bath along the left wall, and two tiles down by the door
        XXXXXXXXX..
       .XXXXXXXXX...
@@ -93,17 +94,24 @@ marks. It's refused as a wrong command line, before any fault in the marks, and 
 that file with `>>`. `--out` replaces any other file, even a copy of the marks. Never send the output
 to the marks with `>`: the shell empties the file before the tool starts.
 
-Blank lines, spaces around a line and lines that begin with `#` are ignored. A fixture needn't be
-whole lozenges, and may cut the room in two. These are refused, the earliest first, and nothing is
+Leave the plan's title in the file. That's any line that begins `# Lozenge floor A by B by C`, with
+whole numbers for the sides, whatever follows them. Without a title, swapped sides can go unnoticed:
+a plan of `4 3 3` has lines of the same lengths as `3 4 3`, so you could get a floor for the mirror
+image of your room.
+
+Other lines that begin with `#`, blank lines and spaces around a line are ignored. A fixture needn't
+be whole lozenges, and may cut the room in two. These are refused, the earliest first, and nothing is
 written:
 
-1. A file that can't be read, or has the wrong number of strips.
-2. A line of the wrong length, or with another character.
-3. Any `O`s that aren't just two that share a side. They mark the drain, as below.
-4. A kept tile that crosses a wall, or overlaps another, a fixture or the drain.
-5. A kept tile or a fixture that isn't joined to a wall, by itself or through others. Touching at a
+1. A file that can't be read.
+2. A title whose sides aren't the command line's, in that order. One side stands for three equal ones.
+3. The wrong number of strips.
+4. A line of the wrong length, or with another character.
+5. Any `O`s that aren't just two that share a side. They mark the drain, as below.
+6. A kept tile that crosses a wall, or overlaps another, a fixture or the drain.
+7. A kept tile or a fixture that isn't joined to a wall, by itself or through others. Touching at a
    corner is enough.
-6. Marks that leave no way to finish. Each tile covers one triangle that points up and one that
+8. Marks that leave no way to finish. Each tile covers one triangle that points up and one that
    points down, so if the counts that it gives differ, move the fixture's edge to even them.
 
 With `--keep`, a side of 48 takes about 20 ms. Large floors take about a fifth longer than without
@@ -114,6 +122,7 @@ it, and more memory: 21 MB at a side of 300, and 77 MB at 600.
 Mark the drain with two `O`s that share a side, lying any of the three ways that a tile can. It
 needn't be joined to a wall, and a plan can have one.
 
+    # Lozenge floor 4 by 4 by 5, seed 3
     # The same bath, and a drain out on the floor
        XXXXXXXXX..
       .XXXXXXXXX...
@@ -227,6 +236,7 @@ And this is proved of the files, with `--keep`:
 | Rule | Claim |
 |-|-|
 | No file is saved but the output. It's saved only after the check that it isn't the marks' file has passed, and the marks have been accepted | `lay_around_marks` |
+| Reading a plan succeeds only if every title that's found in it has the sides that were asked for | `parse`, `check_titles` |
 
 Where the proofs stop:
 
@@ -272,6 +282,8 @@ With `--keep`, these are only tested too:
 
 - That the check knows the marks' file by any path, link or stream, and lets other files and pipes
   through (src/main.tests, test/marks.sh).
+- That every title is found and its sides read rightly, and that they're compared with the command
+  line's.
 - That the marks are read as written, and refused for the right reason and line. The program is
   compared with a plain version that works on the text (src/tiler.tests).
 - That marks are refused as "cannot be tiled" only if they can't be. Small rooms are compared with

@@ -42,7 +42,7 @@ fn new_seed() -> u64 {
 }
 
 fn title_of(hexagon: Hexagon, seed: u64) -> Text {
-  "Lozenge floor {hexagon.a} by {hexagon.b} by {hexagon.c}, seed {seed}"
+  "Lozenge floor {plan.sides_of(hexagon)}, seed {seed}"
 }
 
 fn lay_whole_room(options: Options, hexagon: Hexagon) {
