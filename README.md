@@ -89,6 +89,12 @@ Then have the rest drawn:
 picture, with the bath in grey. Try other seeds until you like one, as every floor that fits the
 marks is equally likely.
 
+**A seed gives the same floor again only with the same marks.** If you lay part of a floor, mark it
+and run the same seed again, much of what's left to lay can change, under the same title. So once
+you like a floor, save the finished plan to a file of its own, and lay from that:
+
+    tmp/lozenge 4 4 5 --seed 3 --keep tmp/room.txt --plan --out tmp/finished.txt
+
 `--out` can't name the file that `--keep` reads, by any path or link, since that would replace the
 marks. It's refused as a wrong command line, before any fault in the marks, and so is printing into
 that file with `>>`. `--out` replaces any other file, even a copy of the marks. Never send the output
