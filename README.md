@@ -110,7 +110,8 @@ be whole lozenges, and may cut the room in two. These are refused, the earliest 
 written:
 
 1. A file that can't be read.
-2. A title whose sides aren't the command line's, in that order. One side stands for three equal ones.
+2. A title whose sides aren't the command line's, in that order. One side stands for three
+   equal ones.
 3. The wrong number of strips.
 4. A line of the wrong length, or with another character.
 5. Any `O`s that aren't just two that share a side. They mark the drain, as below.
