@@ -22,6 +22,34 @@ test "a drain that's joined to a wall is laid around and drawn just as a fixture
   })
 }
 
+test "the drain is grey in the picture, and gets no tile" with scenarios {
+  with_tool(() => {
+    write_file("room.txt", "OO.\n...\n")
+    expected = """
+      <svg xmlns="http://www.w3.org/2000/svg" width="840" height="900" viewBox="-56 -60 112 120">
+      <title>Lozenge floor 1 by 1 by 1, seed 0</title>
+      <rect x="-56" y="-60" width="112" height="120" fill="#f7f3ea"/>
+      <g stroke="#f7f3ea" stroke-width="2" stroke-linejoin="round">
+      <g fill="#9a9a9a" stroke="#9a9a9a">
+      <polygon points="-26,-15 0,0 -26,15"/>
+      <polygon points="0,0 -26,15 0,30"/>
+      </g>
+      <g fill="#1f4a63">
+      <polygon points="0,0 26,-15 26,15 0,30"/>
+      </g>
+      <g fill="#4fa3a5">
+      </g>
+      <g fill="#f0cf8e">
+      <polygon points="0,0 -26,-15 0,-30 26,-15"/>
+      </g>
+      </g>
+      </svg>
+
+      """
+    expect run_command("1 --seed 0 --keep room.txt") == CommandResult { stdout: expected }
+  })
+}
+
 test "a fixture can be joined to a wall through the drain" with scenarios {
   with_tool(() => {
     marks = "  .OO....\n ...XX....\n...........\n...........\n .........\n  .......\n"

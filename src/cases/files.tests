@@ -68,6 +68,30 @@ test "--out replaces a copy of the marks, and a finished plan has nothing new" w
   })
 }
 
+test "a plan that's saved over an old file reads back, and another seed leaves it as it is"
+    with scenarios {
+  with_tool(() => {
+    write_file("done.txt", "an old file\n")
+    expect run_command("2 4 3 --seed 11 --plan -o done.txt") == CommandResult {}
+    expect read_file("done.txt") == run_command("2 4 3 --seed 11 --plan").stdout
+
+    expected = """
+      # Lozenge floor 2 by 4 by 3, seed 12
+      # Tiles: 8 light, 6 medium, 12 dark
+      # New: 0 light, 0 medium, 0 dark
+       LDDDDDD
+      LLMMLDDDD
+      LLDDLMMMML
+       LLDDDDDDLL
+        LMMMMLDDL
+         DDDDLMM
+
+      """
+    expect run_command("2 4 3 --seed 12 --keep done.txt --plan")
+      == CommandResult { stdout: expected }
+  })
+}
+
 test "a file that can't be read is refused" with scenarios {
   with_tool(() => {
     result = run_command("2 --keep missing.txt --out floor.svg")

@@ -25,6 +25,25 @@ test "a plan of only dots gives the seed's usual floor" with scenarios {
   })
 }
 
+test "a byte-order mark, a title's leading zeros, tabs and an indented note make no difference"
+    with scenarios {
+  with_tool(() => {
+    title = "\u{feff}# Lozenge floor 02 by 2 by 002\n"
+    write_file("room.txt", "{title}\t.....\t\n  # an indented note\n.......\n.......\n.....")
+    expected = """
+      # Lozenge floor 2 by 2 by 2, seed 6
+      # Tiles: 4 light, 4 medium, 4 dark
+      # New: 4 light, 4 medium, 4 dark
+       LDDDD
+      LLMMLDD
+      LLDDLMM
+       LMMMM
+
+      """
+    expect run_command("2 --seed 6 --keep room.txt --plan") == CommandResult { stdout: expected }
+  })
+}
+
 test "a kept tile looks like any other" with scenarios {
   with_tool(() => {
     write_file("room.txt", "..L\n...\n")
@@ -75,6 +94,9 @@ test "a plan of the wrong shape is refused" with scenarios {
     check_refusal(2, "...\n...\n", "this room needs 4 strips, but the plan has 2")
     check_refusal(2, " .....\n.......\n......\n .....\n", "line 3 needs 7 triangles, but has 6")
 
+    // The question mark comes later in the list than the number of strips.
+    check_refusal(2, " ..?..\n.......\n", "this room needs 4 strips, but the plan has 2")
+
     // The tile in line 1 crosses a wall, but that comes later in the list.
     check_refusal(1, "D..\n..?\n", "line 2: triangle 3 isn't a dot, L, M, D, X or O")
   })
@@ -82,6 +104,7 @@ test "a plan of the wrong shape is refused" with scenarios {
 
 test "a misplaced mark is refused" with scenarios {
   with_tool(() => {
+    check_refusal(1, "...\n.L.\n", "line 2: a kept tile crosses a wall")
     check_refusal(
       2,
       "# a slip\n MD...\n.......\n.......\n .....\n",

@@ -11,7 +11,7 @@ test "one side makes a regular room, and three an uneven one" with scenarios {
 
 test "a wrong command line exits with 2 and draws nothing" with scenarios {
   with_tool(() => {
-    for arguments in ["", "0", "-3", "65536", "2 2", "2 0 2", "2 2 2 2", "wide"] {
+    for arguments in ["", "0", "-3", "65536", "2 2", "2 0 2", "2 2 2 2", "wide", "3 4 --seed 1"] {
       result = run_command(arguments)
       expect result.exit_code == 2 and result.stdout == "" and result.stderr.contains("SIDE")
     }
@@ -28,6 +28,36 @@ test "a seed is any 64-bit number" with scenarios {
       result = run_command("2 --seed {seed}")
       expect result.exit_code == 2 and result.stdout == "" and result.stderr.contains("--seed")
     }
+  })
+}
+
+test "the largest seed draws its own picture of an uneven room" with scenarios {
+  with_tool(() => {
+    expected = """
+      <svg xmlns="http://www.w3.org/2000/svg" width="753" height="900" viewBox="-56 -90 138 165">
+      <title>Lozenge floor 2 by 1 by 2, seed 18446744073709551615</title>
+      <rect x="-56" y="-90" width="138" height="165" fill="#f7f3ea"/>
+      <g stroke="#f7f3ea" stroke-width="2" stroke-linejoin="round">
+      <g fill="#1f4a63">
+      <polygon points="-26,-45 0,-60 0,-30 -26,-15"/>
+      <polygon points="26,15 52,0 52,30 26,45"/>
+      </g>
+      <g fill="#4fa3a5">
+      <polygon points="26,-45 26,-15 0,-30 0,-60"/>
+      <polygon points="52,-30 52,0 26,-15 26,-45"/>
+      <polygon points="0,0 0,30 -26,15 -26,-15"/>
+      <polygon points="26,15 26,45 0,30 0,0"/>
+      </g>
+      <g fill="#f0cf8e">
+      <polygon points="0,0 -26,-15 0,-30 26,-15"/>
+      <polygon points="26,15 0,0 26,-15 52,0"/>
+      </g>
+      </g>
+      </svg>
+
+      """
+    expect run_command("2 1 2 --seed 18446744073709551615 --threads 3")
+      == CommandResult { stdout: expected }
   })
 }
 
