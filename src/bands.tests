@@ -29,7 +29,7 @@ test "any division of the work gives the same stacks" (
     == without_bands(sweeper, start)
 }
 
-test "so it does when a row takes several words" {
+test "bands give the same stacks as whole sweeps when a row takes several words" {
   sweeper = Sweeper.new(Hexagon { a: 66, b: 64, c: 64 }, 3)
   expected = without_bands(sweeper, 301)
   for (bands, sweeps_per_round) in [(3, 10), (11, 1)] {
@@ -42,7 +42,7 @@ test "a large floor uses every thread, and a small one isn't split" {
   expect plans.map(plan => plan.bands) == [1, 2 * 8]
 }
 
-test "the plans that the program picks give the same stacks too" {
+test "the plans that the program picks give the same stacks as whole sweeps" {
   (a, b, c) = each((10, 10, 500), (500, 3, 4), (70, 90, 110), (200, 200, 200), (900, 64, 1))
   sweeper = Sweeper.new(Hexagon { a, b, c }, 5)
   expected = without_bands(sweeper, 100)
@@ -76,7 +76,7 @@ test "any division gives the same stacks when some sites are pinned" (
   expect with_bands(sweeper, Plan { bands, sweeps_per_round }, 50) == without_bands(sweeper, 50)
 }
 
-test "so it does when they're pinned in rows that take several words" {
+test "bands give the same stacks when sites are pinned in rows that take several words" {
   sweeper = Sweeper.around(scattered_fixtures(Hexagon { a: 66, b: 64, c: 64 }, 1), 3)
   expect with_bands(sweeper, Plan { bands: 3, sweeps_per_round: 10 }, 101)
     == without_bands(sweeper, 101)

@@ -45,13 +45,13 @@ fn check_pair(marks: Marks, pair: Pair, floors: [Grid]) {
   expect floor_of(marks, pair.upper) == plan.parse(highest.room, highest.text()).marks
 }
 
-test "with no marks, they are the empty and the full stack" (a: u8, b: Small, c: Small) {
+test "with no marks, the extremes are the empty and the full stack" (a: u8, b: Small, c: Small) {
   room = Hexagon { a: Int(a) + 1, b: 3 * b, c: 2 * c }
   expect Extremes.of(marks_of(room, Grid.dotted(room).text())).pair
     == Pair.empty_and_full(Layout.new(room))
 }
 
-test "they are the lowest and highest of all the floors, and only marks with none are refused" (
+test "the extremes are the lowest and highest floors, and only marks with none are refused" (
   a: Small,
   b: Small,
   c: Small,
@@ -60,13 +60,13 @@ test "they are the lowest and highest of all the floors, and only marks with non
   _ = check_extremes(Grid.furnished(Hexagon { a, b, c }, seed))
 }
 
-test "so it is for many marks in one room, of which plenty can be finished and plenty can't" {
+test "the extremes are right for many marks in one room, of which plenty can be finished" {
   room = Hexagon { a: 3, b: 3, c: 3 }
   finished = List.filled_by(200, seed => check_extremes(Grid.furnished(room, u64(seed))))
   expect 50 <= finished.count(can => can) <= 150
 }
 
-test "so it is with a drain that stands free, and at each of its levels" {
+test "the extremes are right with a drain that stands free, and at each of its levels" {
   grids = List.filled_by(20, seed => Grid.furnished(Hexagon { a: 3, b: 3, c: 3 }, u64(seed)))
   even = grids.filter(grid => grid.remaining().0 == grid.remaining().1)
   finished = even.flat_map(grid => grid.with_free_drains()).map(grid => check_extremes(grid))

@@ -19,7 +19,7 @@ test "each site of a small room has a bit of its own" (a: Small, b: Small, c: Sm
   check_places(Hexagon { a, b, c })
 }
 
-test "so does each site of a room that only just fits its stride, or only just doesn't" {
+test "each site has a bit of its own in a room that only just fits its stride, or just doesn't" {
   (a, b, c) =
     each((63, 64, 64), (64, 64, 64), (1, 200, 62), (1, 200, 63), (255, 64, 2), (256, 64, 2))
   check_places(Hexagon { a, b, c })

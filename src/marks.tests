@@ -58,7 +58,7 @@ test "a drain can lie any of the three ways" {
   _ = marks_of(1, each("OO.\n...", ".OO\n...", "O..\nO.."))
 }
 
-test "anything else is refused by the line of its first triangle, before a tile that's at fault" {
+test "a drain of the wrong shape is refused by its first line, before a tile that's at fault" {
   rows = each(
     "...O...\n.......",
     "..OOO..\n.......",

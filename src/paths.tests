@@ -36,7 +36,7 @@ test "the counts are right wherever the drain is, and whichever wall is shortest
   expect not levels.has(0) and levels.count(count => count >= 2) >= 6
 }
 
-test "so they are among kept tiles, and fixtures that aren't whole lozenges" {
+test "the counts are right among kept tiles, and fixtures that aren't whole lozenges" {
   (a, b, c) = each((3, 3, 3), (4, 2, 3), (3, 4, 2))
   grids = List.filled_by(25, seed => Grid.furnished(Hexagon { a, b, c }, u64(seed)))
   levels = grids.flat_map(grid => grid.with_free_drains()).map(grid => check_counts(grid))

@@ -58,7 +58,7 @@ test "the picture is the plain version's" (a: Small, b: Small, c: Small, seed: u
   check_picture(Hexagon { a, b, c }, seed, title)
 }
 
-test "so it is when it takes several pieces, and has long numbers" {
+test "a picture that takes several pieces, and has long numbers, is the plain version's" {
   (a, b, c) = each((30, 40, 50), (700, 1, 2), (1, 700, 2), (2, 1, 700))
   check_picture(Hexagon { a, b, c }, 1, "<Hall> & \"stairs\"")
 }

@@ -75,7 +75,7 @@ test "a line of the wrong length is refused" {
   expect parse(room, "...\n....\n....\n") fails :length(3, 4, 3)
 }
 
-test "any other character is refused" {
+test "a character that isn't a mark is refused" {
   other = each("l", "x", "o", "0", " ", "#", "\r", "é")
   expect parse(room, "...\n..{other}.\n...\n") fails :character(2, 3)
 }

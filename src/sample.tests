@@ -23,7 +23,7 @@ test "how far back it starts makes no difference" (a: Small, b: Small, seed: u64
 
 type Few = Int where 1 <= it <= 5
 
-test "nor does it when the restarts fall anywhere in several bands' rounds" (
+test "restarts make no difference, wherever they fall in several bands' rounds" (
   seed: u64,
   bands: Few,
   sweeps_per_round: Few,
@@ -121,7 +121,7 @@ test "any floor that fits the marks, from long ago, ends up as the sample" (
     == random_floor_around(extremes, seed, 1)
 }
 
-test "with marks too, neither the bands nor the first start make any difference" (
+test "with marks, neither the bands nor the first start make any difference" (
   shape: u64,
   seed: u64,
   bands: Few,
@@ -148,7 +148,7 @@ test "every floor that fits the marks comes up, and about equally often" {
 }
 
 // In each of these, more floors have the drain at one level than at the other.
-test "so it does around a drain that stands free, lying any of the three ways" {
+test "every floor comes up about equally often around a free drain, lying any of the three ways" {
   (a, b, c, rows) = each(
     (2, 2, 3, [" .......", "..O......", "..O......", " ......."]),
     (3, 2, 2, ["  .....", " ...OO..", "........", ".......", " ....."]),

@@ -29,14 +29,14 @@ test "sweeps match the plain version, and the lower stack stays lower" (
   check_sweeps(Stack.level_with(box, 0), Stack.level_with(box, c), seed, 40)
 }
 
-test "so they do in rooms whose rows take several words, or wrap around a word's bits" {
+test "sweeps match the plain version when rows take several words, or wrap around a word's bits" {
   (a, b, c) = each((63, 64, 64), (64, 64, 64), (2, 150, 3), (3, 2, 150), (260, 64, 5))
   box = Hexagon { a, b, c }
   check_sweeps(Stack.level_with(box, 0), Stack.bumpy(box, 1), 7, 2)
   check_sweeps(Stack.bumpy(box, 2), Stack.level_with(box, c), 8, 2)
 }
 
-test "so they do around kept tiles, whose corners never flip" {
+test "sweeps match the plain version around kept tiles, whose corners never flip" {
   (a, b, c) = each((3, 4, 5), (9, 8, 7), (64, 64, 64), (2, 150, 3))
   var stack = Stack.bumpy(Hexagon { a, b, c }, 1), rng = random.new(2)
   var kept = Chart.new(stack.box), pinned = Set<Site>()
