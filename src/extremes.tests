@@ -1,12 +1,11 @@
 import ./finish { finish }
+import ./helpers { extremes_of, marks_of }
 import ./hexagon { Hexagon }
 import ./layout { Bits }
 import ./plan
 import ./tiler { Grid }
 
 type Small = Int where 1 <= it <= 3
-
-fn marks_of(room: Hexagon, text: Str) -> Marks { Marks.new(plan.parse(room, text)) }
 
 fn floor_of(marks: Marks, bits: Bits) -> Chart {
   layout = Layout.new(marks.kept.room)
@@ -47,8 +46,7 @@ fn check_pair(marks: Marks, pair: Pair, floors: [Grid]) {
 
 test "with no marks, the extremes are the empty and the full stack" (a: u8, b: Small, c: Small) {
   room = Hexagon { a: Int(a) + 1, b: 3 * b, c: 2 * c }
-  expect Extremes.of(marks_of(room, Grid.dotted(room).text())).pair
-    == Pair.empty_and_full(Layout.new(room))
+  expect extremes_of(room, Grid.dotted(room).text()).pair == Pair.empty_and_full(Layout.new(room))
 }
 
 test "the extremes are the lowest and highest floors, and only marks with none are refused" (
@@ -82,11 +80,8 @@ test "the floor can pass on both sides of a fixture that only touches a wall wit
 
 test "a fixture can cut the room in two, but then each part has to be even" {
   room = Hexagon { a: 2, b: 2, c: 2 }
-  _ = Extremes.of(marks_of(room, ".XXX.\n..XXX..\n..XXX..\n.XXX."))
-  expect Extremes.of(marks_of(room, ".....\nXXXXXXX\nXXXXXXX\n.....")) fails Untileable {
-    up: 5,
-    down: 5,
-  }
+  _ = extremes_of(room, ".XXX.\n..XXX..\n..XXX..\n.XXX.")
+  expect extremes_of(room, ".....\nXXXXXXX\nXXXXXXX\n.....") fails Untileable { up: 5, down: 5 }
 }
 
 test "a room that's all fixture is already finished" {

@@ -1,6 +1,6 @@
 import ./extremes { Untileable }
 import ./floor { Tile }
-import ./marks { Marks }
+import ./helpers { extremes_of }
 import ./plain { Stack }
 import ./plan as plans
 import ./tiler { Grid }
@@ -80,10 +80,6 @@ fn seeds_that_agree(box: Hexagon, start: Time) -> Int {
 
 test "the smallest and largest rooms have a start" {
   expect likely_start(Hexagon { a: each(1, 65_535), b: each(1, 65_535), c: each(1, 65_535) }) > 0
-}
-
-fn extremes_of(room: Hexagon, text: Str) -> Extremes {
-  Extremes.of(Marks.new(plans.parse(room, text)))
 }
 
 test "with only dots, the floor is the one with no marks" (
