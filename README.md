@@ -209,7 +209,7 @@ Without `--keep`, these hold for every room and seed:
 | The tiles cover the room with no gap or overlap, and none crosses a wall | `random_floor` |
 | The floor is what any stack at all becomes under the seed's coins, if it starts long enough ago | `random_floor` |
 | A seed gives one floor on any number of threads | `threads_make_no_difference` |
-| It gives that floor however the bands are divided, and however far back the first attempt starts | `plans_and_starts_make_no_difference` |
+| It gives that floor however the bands are divided, and however far back the first attempt starts | `divisions_and_starts_make_no_difference` |
 | The program's two stacks end as the model's do, even if it runs just one after they meet | `run_from`, `History.is_the_shuffle` |
 | The program makes the model's move at each site, with the right neighbors and coin | `Sweeper.run`, `Bands.takes_a_turn`, `flip_takes_a_turn` |
 | In the model, the lower stack never rises above the upper one | `lower_stays_lower` |

@@ -31,7 +31,7 @@ import ./sweep { Sweeper }
 import ./workspace { Workspace }
 
 // How the work is divided. It affects only the speed.
-pub data Plan { bands: Size where it > 0, sweeps_per_round: Size where it > 0 }
+pub data Division { bands: Size where it > 0, sweeps_per_round: Size where it > 0 }
 
 // A meeting of the threads takes about as long as a sweep of this many words, and a band's two
 // edges add about this many to each sweep.
@@ -52,16 +52,17 @@ const short_round_sweeps = 8
 const lone_round_sweeps = 64
 
 // Uses as many of the threads as are likely to save time.
-pub fn Plan.new(layout: Layout, threads: Int) -> Plan {
+pub fn Division.new(layout: Layout, threads: Int) -> Division {
   require threads > 0
 
   words = layout.movable_span().size()
-  var best = Plan { bands: 1, sweeps_per_round: lone_round_sweeps }, least_cost = words
-  if words > 2 * cached_band_width { best = Plan.shared_by(layout, 1) else best }
+  var best = Division { bands: 1, sweeps_per_round: lone_round_sweeps }, least_cost = words
+  if words > 2 * cached_band_width { best = Division.shared_by(layout, 1) else best }
   for workers in 2..threads + 1 {
-    plan = Plan.shared_by(layout, workers) else break
-    cost = (words + plan.bands * edges_cost) / workers + meeting_cost / plan.sweeps_per_round
-    if cost < least_cost { (best, least_cost) = (plan, cost) }
+    division = Division.shared_by(layout, workers) else break
+    cost =
+      (words + division.bands * edges_cost) / workers + meeting_cost / division.sweeps_per_round
+    if cost < least_cost { (best, least_cost) = (division, cost) }
   }
 
   best
@@ -69,19 +70,19 @@ pub fn Plan.new(layout: Layout, threads: Int) -> Plan {
 
 // Each worker gets as many even bands as odd ones, and the rounds are as long as those allow.
 // Returns none if the bands would be too narrow for even one sweep.
-fn Plan.shared_by(layout: Layout, workers: Size) -> Plan? {
+fn Division.shared_by(layout: Layout, workers: Size) -> Division? {
   words = layout.movable_span().size()
   widest = max(cached_band_width, width_for(layout, short_round_sweeps))
   bands = 2 * workers * words.ceil_div(2 * workers * widest)
   spare = try Size.of(words.ceil_div(bands).round_up(lanes) - gap - width_for(layout, 1))
-  Plan { bands, sweeps_per_round: 1 + spare / layout.neighbor_distance() }
+  Division { bands, sweeps_per_round: 1 + spare / layout.neighbor_distance() }
 }
 
 // How many times in a run to look whether the stacks have met.
 const comparisons = 100
 
 // Returns the stacks at time zero, if they were this pair `start` sweeps before it.
-pub fn run_from(sweeper: Sweeper, plan: Plan, pair: Pair, start: Time) -> Pair {
+pub fn run_from(sweeper: Sweeper, division: Division, pair: Pair, start: Time) -> Pair {
   spec low = sweeper.history(pair.lower, start)
   spec high = sweeper.history(pair.upper, start)
   proved require low.is_confined(), high.is_confined()
@@ -91,12 +92,12 @@ pub fn run_from(sweeper: Sweeper, plan: Plan, pair: Pair, start: Time) -> Pair {
   claim low.ends_as(result.lower), high.ends_as(result.upper)
 
   layout = sweeper.layout
-  bands = Bands.new(layout, plan)
-  size = bands.part_start(plan.bands + 1)
+  bands = Bands.new(layout, division)
+  size = bands.part_start(division.bands + 1)
   proof unfold low.is_confined()
   proof unfold high.is_confined()
   var stacks = Workspace.new(layout, pair, bands.shift, size)
-  rounds = start.ceil_div(plan.sweeps_per_round) + 1
+  rounds = start.ceil_div(division.sweeps_per_round) + 1
   rounds_per_comparison = rounds.ceil_div(comparisons)
   proof bands.holds_at_first(stacks.words(0), low, rounds)
   proof bands.holds_at_first(stacks.words(1), high, rounds)
@@ -132,7 +133,7 @@ type Round { sweeper: read Sweeper, bands: Bands, number: Size, start: Time }
 // The round's bands are every second one, from this one on.
 fn Round.first_band(self) -> Size { @number % 2 }
 
-fn Round.band_count(self) -> Size { (@bands.plan.bands - @first_band()).ceil_div(2) }
+fn Round.band_count(self) -> Size { (@bands.division.bands - @first_band()).ceil_div(2) }
 
 fn Round.run(self, edit stacks: Workspace) {
   spec base = @bands.base()
@@ -232,7 +233,7 @@ fn Round.run_band(
   edit upper_1: [u64],
   edit upper_2: [u64],
 ) {
-  require band < @bands.plan.bands, band % 2 == @first_band(), lower_0.size == 2 * @bands.width
+  require band < @bands.division.bands, band % 2 == @first_band(), lower_0.size == 2 * @bands.width
   require lower_1.size == lower_0.size, lower_2.size == lower_0.size
   require upper_0.size == lower_0.size, upper_1.size == lower_0.size, upper_2.size == lower_0.size
 
@@ -290,27 +291,32 @@ fn Round.run_band(
 
 // Where the bands are. The planes are shifted along and cut into parts of `width` words. Band n
 // has parts n and n + 1 to itself in its rounds, and each of its edges moves within one of those.
-type Bands { layout: Layout, plan: Plan, width: Size, shift: Size }
+type Bands { layout: Layout, division: Division, width: Size, shift: Size }
   claim @width % lanes == 0, @width >= 4 * @layout.margin() + 2 * lanes
-  claim @plan.bands == 1 or @width >= width_for(@layout, @plan.sweeps_per_round)
+  claim @division.bands == 1 or @width >= width_for(@layout, @division.sweeps_per_round)
   // The parts hold all that can move, with a margin at each end.
   claim (@layout.movable_span().start + @shift) % lanes == 0
   claim @layout.movable_span().start + @shift >= 2 * @layout.margin()
-  claim @layout.movable_span().end + @shift <= (@plan.bands + 1) * @width - @layout.margin()
+  claim @layout.movable_span().end + @shift <= (@division.bands + 1) * @width - @layout.margin()
 
 // The room's middle goes where the middle edge is on average, so that the first and last bands have
 // as much to do as each other. Even a narrow part has room for the three groups that a turn takes.
-fn Bands.new(layout: Layout, plan: Plan) -> Bands {
-  claim result.layout == layout, result.plan == plan
+fn Bands.new(layout: Layout, division: Division) -> Bands {
+  claim result.layout == layout, result.division == division
 
   movable = layout.movable_span()
-  used = if plan.bands == 1 { movable.size() } else { width_for(layout, plan.sweeps_per_round) }
-  share = max(movable.size().ceil_div(plan.bands), 4 * layout.margin() + 2 * lanes)
+  used = if division.bands == 1 {
+    movable.size()
+  } else {
+    width_for(layout, division.sweeps_per_round)
+  }
+
+  share = max(movable.size().ceil_div(division.bands), 4 * layout.margin() + 2 * lanes)
   width = max(share, used).round_up(lanes)
-  start = (plan.bands * width + used - movable.size()) / 2
+  start = (division.bands * width + used - movable.size()) / 2
   Bands {
     layout,
-    plan,
+    division,
     width,
     shift: max(start, 2 * layout.margin()).round_up(lanes) - movable.start,
   }
@@ -334,7 +340,7 @@ fn width_for(layout: Layout, sweeps: Size) -> Size {
 fn Bands.stretches(self, band: Size, round: Size) -> [Stretch; 2] {
   claim every half, stretch in result { @is_half(band, round, half, stretch) }
 
-  sweeps = @plan.sweeps_per_round
+  sweeps = @division.sweeps_per_round
   speed = i16(@layout.neighbor_distance())
   near = 3 * @layout.margin()
   forth = Edge { number: near, speed }
@@ -350,9 +356,9 @@ fn Bands.stretch(self, band: Size, time: Time, left: Edge, right: Edge) -> Stret
   right_wall = max(movable.end - @first_word(band), max(@width + margin, left_wall + 3 * lanes))
   Stretch {
     time,
-    sweeps: min(@plan.sweeps_per_round, time),
+    sweeps: min(@division.sweeps_per_round, time),
     left: if band == 0 { Edge { number: 3 * left_wall } } else { left },
-    right: if band == @plan.bands - 1 {
+    right: if band == @division.bands - 1 {
       Edge { number: 3 * right_wall }
     } else {
       Edge { ..right, number: 3 * @width + right.number }

@@ -6,7 +6,7 @@
 // would favor some floors.
 part proofs/coupling
 
-import ./bands { Plan }
+import ./bands { Division }
 import ./chart { Chart }
 import ./coins { Time }
 import ./drain { first_pair }
@@ -33,7 +33,7 @@ pub fn random_floor(hexagon: Hexagon, seed: u64, threads: Int) -> Floor {
   claim any start: Time { all_end_showing(result, Sweeper.new(hexagon, seed), start) }
 
   sweeper = Sweeper.new(hexagon, seed)
-  bits = couple(sweeper, Plan.new(sweeper.layout, threads), likely_start(hexagon))
+  bits = couple(sweeper, Division.new(sweeper.layout, threads), likely_start(hexagon))
   floor = floor_of(sweeper.layout, bits)
   prove every start: Time {
     if all_end_as(bits, sweeper, start) {
@@ -57,7 +57,7 @@ pub fn random_floor_around(extremes: Extremes, seed: u64, threads: Int) -> Chart
   layout = sweeper.layout
   first = first_pair(extremes, sweeper.coins)
   proof pinned_room_is_confined(sweeper, first)
-  bits = couple_from(sweeper, Plan.new(layout, threads), first, likely_start(layout.hexagon))
+  bits = couple_from(sweeper, Division.new(layout, threads), first, likely_start(layout.hexagon))
   chart_of(extremes.kept, layout, bits)
 }
 
@@ -100,7 +100,7 @@ fn likely_start(hexagon: Hexagon) -> Time {
 }
 
 // The floor doesn't depend on first_start, which only decides how much work is wasted.
-fn couple(sweeper: Sweeper, plan: Plan, first_start: Time) -> Bits {
+fn couple(sweeper: Sweeper, division: Division, first_start: Time) -> Bits {
   require first_start > 0, not sweeper.pins.are_used
 
   // It's what any stack at all becomes by time zero, if it starts long enough ago.
@@ -108,16 +108,16 @@ fn couple(sweeper: Sweeper, plan: Plan, first_start: Time) -> Bits {
 
   first = Pair.empty_and_full(sweeper.layout)
   proof whole_room_is_confined(sweeper, first)
-  couple_from(sweeper, plan, first, first_start)
+  couple_from(sweeper, division, first, first_start)
 }
 
 // Runs the first pair from ever further back, until it agrees at time zero.
-fn couple_from(sweeper: Sweeper, plan: Plan, first: Pair, first_start: Time) -> Bits {
+fn couple_from(sweeper: Sweeper, division: Division, first: Pair, first_start: Time) -> Bits {
   require first_start > 0
   proved require is_confined(sweeper, first)
 
-  // It's where both stacks end, in the first attempt in which they agree. The plan has no say in
-  // that.
+  // It's where both stacks end, in the first attempt in which they agree. The division of the work
+  // has no say in that.
   claim is_first_agreement(result, sweeper, first, first_start)
 
   // In a whole room, it's what any stack at all becomes by time zero, if it starts long enough ago.
@@ -130,7 +130,7 @@ fn couple_from(sweeper: Sweeper, plan: Plan, first: Pair, first_start: Time) -> 
     invariant 0 <= attempts < start, start == attempt_start(first_start, attempts)
     invariant none_agree(sweeper, first, first_start, attempts)
 
-    pair = bands.run_from(sweeper, plan, first, start)
+    pair = bands.run_from(sweeper, division, first, start)
     if pair.lower == pair.upper {
       proof if is_whole_room(sweeper, first) { all_are_trapped(pair.lower, sweeper, first, start) }
       return pair.lower
@@ -214,10 +214,10 @@ pub proof fn threads_make_no_difference_with_marks(
 }
 
 // In a whole room, nor does any other division of the work, or how many restarts it takes.
-pub proof fn plans_and_starts_make_no_difference(
+pub proof fn divisions_and_starts_make_no_difference(
   sweeper: Sweeper,
-  one: (Plan, Time),
-  other: (Plan, Time),
+  one: (Division, Time),
+  other: (Division, Time),
 ) {
   require one.1 > 0, other.1 > 0, not sweeper.pins.are_used
 

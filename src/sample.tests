@@ -2,7 +2,7 @@ import ./extremes { Untileable }
 import ./floor { Tile }
 import ./helpers { extremes_of }
 import ./plain { Stack }
-import ./plan as plans
+import ./plan
 import ./tiler { Grid }
 import ./triangle { Triangle }
 
@@ -17,8 +17,8 @@ test "the floor is the plain version's" (a: Small, b: Small, c: Small, seed: u64
 // This fails if a restart changes the coins of any time that was already visited.
 test "how far back it starts makes no difference" (a: Small, b: Small, seed: u64, start: u8) {
   sweeper = Sweeper.new(Hexagon { a, b, c: 3 }, seed)
-  plan = Plan.new(sweeper.layout, 1)
-  expect couple(sweeper, plan, Int(start) + 1) == couple(sweeper, plan, 1)
+  division = Division.new(sweeper.layout, 1)
+  expect couple(sweeper, division, Int(start) + 1) == couple(sweeper, division, 1)
 }
 
 type Few = Int where 1 <= it <= 5
@@ -30,8 +30,8 @@ test "restarts make no difference, wherever they fall in several bands' rounds" 
   start: u8,
 ) {
   sweeper = Sweeper.new(Hexagon { a: 3, b: 5, c: 4 }, seed)
-  expect couple(sweeper, Plan { bands, sweeps_per_round }, Int(start) + 1)
-    == couple(sweeper, Plan.new(sweeper.layout, 1), 1)
+  expect couple(sweeper, Division { bands, sweeps_per_round }, Int(start) + 1)
+    == couple(sweeper, Division.new(sweeper.layout, 1), 1)
 }
 
 test "any stack from long ago ends up as the same floor" (seed: u64, shape: u64) {
@@ -70,7 +70,7 @@ fn seeds_that_agree(box: Hexagon, start: Time) -> Int {
   List.filled_by(20, seed => Sweeper.new(box, u64(seed))).count(sweeper => {
     pair = bands.run_from(
       sweeper,
-      Plan.new(sweeper.layout, 1),
+      Division.new(sweeper.layout, 1),
       Pair.empty_and_full(sweeper.layout),
       start,
     )
@@ -112,7 +112,7 @@ test "any floor that fits the marks, from long ago, ends up as the sample" (
       and other.kept.at(Triangle { from: site, pointing: :down }) != :tile(:i)
   })
 
-  ends = bands.run_from(sweeper, Plan.new(layout, 1), Pair { lower: bits, upper: bits }, 1000)
+  ends = bands.run_from(sweeper, Division.new(layout, 1), Pair { lower: bits, upper: bits }, 1000)
   expect finish(extremes.kept, site => ends.lower.has(layout.place(site)))
     == random_floor_around(extremes, seed, 1)
 }
@@ -127,8 +127,8 @@ test "with marks, neither the bands nor the first start make any difference" (
   grid = Grid.furnished(Hexagon { a: 4, b: 5, c: 4 }, shape)
   extremes = extremes_of(grid.room, grid.text()) catch Untileable(_) { return }
   sweeper = Sweeper.around(extremes.kept, seed)
-  expect couple_from(sweeper, Plan { bands, sweeps_per_round }, extremes.pair, Int(start) + 1)
-    == couple_from(sweeper, Plan.new(sweeper.layout, 1), extremes.pair, 1)
+  expect couple_from(sweeper, Division { bands, sweeps_per_round }, extremes.pair, Int(start) + 1)
+    == couple_from(sweeper, Division.new(sweeper.layout, 1), extremes.pair, 1)
 }
 
 // The marks are a kept tile, two fixtures of one triangle that only touch a wall with their
@@ -157,7 +157,7 @@ test "every floor comes up about equally often around a free drain, lying any of
 }
 
 fn check_uniform(grid: Grid) {
-  floors = grid.floors().map(floor => plans.parse(grid.room, floor.text()).marks)
+  floors = grid.floors().map(floor => plan.parse(grid.room, floor.text()).marks)
   extremes = extremes_of(grid.room, grid.text())
   expected = 30
   var counts = List.filled(floors.size, 0)

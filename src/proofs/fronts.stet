@@ -7,7 +7,7 @@
 part of bands
 
 // The number of turns in a stretch.
-inline spec fn Bands.turns(self) -> Int { 3 * @plan.sweeps_per_round }
+inline spec fn Bands.turns(self) -> Int { 3 * @division.sweeps_per_round }
 
 spec fn Bands.middle(self, round: Int) -> Int { round * @turns() }
 
@@ -55,7 +55,7 @@ proof fn Bands.rises_gently(self, offset: Int, further: Int) {
 // An edge stays a margin away from both ends of its part.
 proof fn Bands.is_flat_at_ends(self, offset: Int) {
   claim if offset < 3 * @layout.margin() { @rise(offset) == 0 }
-  claim if @plan.bands > 1 and offset >= 3 * (@width - @layout.margin()) {
+  claim if @division.bands > 1 and offset >= 3 * (@width - @layout.margin()) {
     @rise(offset) == @turns()
   }
 }
@@ -63,15 +63,15 @@ proof fn Bands.is_flat_at_ends(self, offset: Int) {
 // All that's before the first part counts as in it, and all that's after the last as in that one.
 spec fn Bands.part_of(self, number: Int) -> Int {
   opaque
-  max(0, min((number - @part_number(0)).floor_div(3 * @width), @plan.bands))
+  max(0, min((number - @part_number(0)).floor_div(3 * @width), @division.bands))
 }
 
 proof fn Bands.is_in_part(self, number: Int, part: Int) {
-  require 0 <= part <= @plan.bands
+  require 0 <= part <= @division.bands
 
   claim @part_number(part + 1) == @part_number(part) + 3 * @width
   claim if (part == 0 or number >= @part_number(part))
-      and (part == @plan.bands or number < @part_number(part + 1)) {
+      and (part == @division.bands or number < @part_number(part + 1)) {
     @part_of(number) == part
   }
 }
@@ -86,7 +86,7 @@ spec fn Bands.depth(self, round: Int, number: Int) -> Int {
   part = @part_of(number)
   share = if part == 0 {
     @turns()
-  } else if part == @plan.bands {
+  } else if part == @division.bands {
     0
   } else {
     @rise(number - @part_number(part))
@@ -96,14 +96,14 @@ spec fn Bands.depth(self, round: Int, number: Int) -> Int {
 }
 
 spec fn Bands.is_in_round(self, band: Int, round: Int) -> Bool {
-  0 <= band < @plan.bands and (band + round).floor_mod(2) == 0
+  0 <= band < @division.bands and (band + round).floor_mod(2) == 0
 }
 
 // The same, for an offset in a band's two parts or just after them.
 spec fn Bands.depth_in(self, band: Int, offset: Int) -> Int {
   min(
     if band == 0 { @turns() } else { @rise(offset) },
-    if band == @plan.bands - 1 { @turns() } else { @turns() - @rise(offset - 3 * @width) },
+    if band == @division.bands - 1 { @turns() } else { @turns() - @rise(offset - 3 * @width) },
   )
 }
 
@@ -116,7 +116,7 @@ proof fn Bands.depth_is_local(self, band: Int, round: Int, offset: Int) {
   unfold @depth(round, number)
   @is_in_part(number, band)
   @is_in_part(number, band + 1)
-  if band + 2 <= @plan.bands { @is_in_part(number, band + 2) }
+  if band + 2 <= @division.bands { @is_in_part(number, band + 2) }
   @is_flat_at_ends(offset)
 }
 
@@ -297,7 +297,7 @@ spec fn Bands.are_edges(self, band: Int, round: Int, turn: Int, left: Int, right
     } else {
       left == @offset(moves)
     })
-    and (if band == @plan.bands - 1 {
+    and (if band == @division.bands - 1 {
       @part_number(band) + right >= 3 * movable.end
     } else {
       right == 3 * @width + @offset(@turns() - 1 - moves)

@@ -13,7 +13,7 @@ spec fn Bands.is_on_path(self, band: Int, round: Int, stretch: Stretch) -> Bool 
     } else {
       left.speed == speed and left.number == @offset(moves)
     })
-    and (if band == @plan.bands - 1 {
+    and (if band == @division.bands - 1 {
       right.speed == 0 and right.number == @right_wall(band)
     } else {
       right.speed == -speed and right.number == 3 * @width + @offset(@turns() - 1 - moves)
@@ -53,13 +53,13 @@ proof fn Bands.rest_is_on_path(self, band: Int, round: Int, whole: Stretch, rest
 }
 
 proof fn Bands.offset_is_in_part(self, moves: Int) {
-  require 0 <= moves < @turns(), @plan.bands > 1
+  require 0 <= moves < @turns(), @division.bands > 1
 
   claim 3 * @layout.margin() <= @offset(moves) <= 3 * (@width - @layout.margin())
 }
 
 proof fn Bands.edges_are_on_path(self, band: Size, round: Int, stretch: Stretch, taken: Int) {
-  require @is_on_path(band, round, stretch), band < @plan.bands, 0 <= taken < 3 * stretch.sweeps
+  require @is_on_path(band, round, stretch), band < @division.bands, 0 <= taken < 3 * stretch.sweeps
 
   spec left = stretch.left.at(taken)
   spec right = stretch.right.at(taken)
@@ -69,16 +69,16 @@ proof fn Bands.edges_are_on_path(self, band: Size, round: Int, stretch: Stretch,
   spec moves = @moves(round, 3 * stretch.time - taken)
   prove 0 <= moves < @turns()
   prove band == 0 or left == @offset(moves)
-  prove band == @plan.bands - 1 or right == 3 * @width + @offset(@turns() - 1 - moves)
-  if @plan.bands > 1 {
+  prove band == @division.bands - 1 or right == 3 * @width + @offset(@turns() - 1 - moves)
+  if @division.bands > 1 {
     @offset_is_in_part(moves)
     @offset_is_in_part(@turns() - 1 - moves)
   }
 }
 
-// In any room and any plan, each band keeps its margins in every round.
+// In any room, however the work is divided, each band keeps its margins in every round.
 proof fn Bands.keeps_margins(self, sweeper: Sweeper, band: Size, round: Int, stretch: Stretch) {
-  require sweeper.layout == @layout, band < @plan.bands
+  require sweeper.layout == @layout, band < @division.bands
   require @is_on_path(band, round, stretch), 1 <= stretch.sweeps <= stretch.time
 
   spec window = sweeper.window(@first_word(band), 2 * @width)
@@ -325,9 +325,9 @@ proof fn Round.rest_is_idle(self, number: Int) {
     @bands.is_in_part(number, 0)
     @bands.is_flat_at_ends(0)
   } else {
-    prove last == @bands.plan.bands or last == @bands.plan.bands + 1
-    @bands.is_in_part(number, @bands.plan.bands)
-    @bands.is_in_part(number + 1, @bands.plan.bands)
+    prove last == @bands.division.bands or last == @bands.division.bands + 1
+    @bands.is_in_part(number, @bands.division.bands)
+    @bands.is_in_part(number + 1, @bands.division.bands)
   }
 }
 
@@ -389,7 +389,7 @@ proof fn Round.moves_on(self, before: [u64], after: [u64], history: History) {
 }
 
 proof fn Bands.holds_at_first(self, words: [u64], history: History, rounds: Int) {
-  require history.start >= 0, (rounds - 1) * @plan.sweeps_per_round >= history.start
+  require history.start >= 0, (rounds - 1) * @division.sweeps_per_round >= history.start
   require every n in 0..words.size { words[n] == history.first.word(n - 3 * @shift) }
 
   claim @holds_after(words, history, rounds)
