@@ -36,10 +36,11 @@ spec fn swaps(own: Steps, flanks: Flanks, coins: u64, bit: Int) -> Bool {
 
 // The rest of this file says what the move means for real cubes, and proves that the bits agree.
 
-pub spec data Levels { i: Int, j: Int, k: Int }
+// The levels of the three sites that are one step away along each axis.
+pub spec data Neighbors { i: Int, j: Int, k: Int }
 
 // The levels of a site and of its six neighbors.
-pub spec data Patch { own: Int, ahead: Levels, behind: Levels }
+pub spec data Patch { own: Int, ahead: Neighbors, behind: Neighbors }
 
 // A step ahead goes up by 1 along the side of a tile, or down by 2 across a tile.
 pub spec fn is_step(from: Int, to: Int) -> Bool { to == from + 1 or to == from - 2 }
@@ -103,7 +104,7 @@ spec fn is_under(lower: Patch, upper: Patch) -> Bool {
     and are_under(lower.behind, upper.behind)
 }
 
-spec fn are_under(lower: Levels, upper: Levels) -> Bool {
+spec fn are_under(lower: Neighbors, upper: Neighbors) -> Bool {
   lower.i <= upper.i and lower.j <= upper.j and lower.k <= upper.k
 }
 
@@ -128,7 +129,8 @@ pub proof fn the_move_is_fair(lower: Patch, upper: Patch) {
 // cube.
 pub proof fn a_corner_takes_a_cube(corner: Patch) {
   require corner.own == 0
-  require corner.ahead == Levels { i: 1, j: 1, k: 1 }, corner.behind == Levels { i: 2, j: 2, k: 2 }
+  require corner.ahead == Neighbors { i: 1, j: 1, k: 1 },
+    corner.behind == Neighbors { i: 2, j: 2, k: 2 }
 
   claim is_tiled(corner)
     and after_toss(corner, true).own == 3

@@ -13,7 +13,8 @@ pub fn Tile.corners(self) -> [Site; 4] {
   [@from, @from.behind(left), @from.ahead(@axis), @from.behind(right)]
 }
 
-pub type Floor { odd: Grid } where covers_exactly(odd.hexagon, (run, axis) => odd.tiles(run, axis))
+pub type Floor { odd: Parities }
+  where covers_exactly(odd.hexagon, (run, axis) => odd.tiles(run, axis))
 
 // Returns the floor that a stack of cubes looks like, given which sites have grout ahead of them
 // along i. The level changes by 1 along grout and by 2 across a tile, and is fixed at the walls.
@@ -23,7 +24,7 @@ pub fn Floor.of(hexagon: Hexagon, has_grout: fn(Site) -> Bool) -> Floor {
     every x in -hexagon.c..hexagon.a + 1 { result.follows(has_grout, x, y) }
   }
 
-  var odd = Grid.new(hexagon)
+  var odd = Parities.new(hexagon)
   for y in -hexagon.c..hexagon.b + 1 {
     invariant odd.hexagon == hexagon, odd.is_clear_from(odd.index(hexagon.first_x(y), y))
     invariant every row in -hexagon.c..y {
@@ -62,25 +63,25 @@ pub inline fn Floor.each_tile<E>(self, axis: Axis, visit: fn(Tile) fails E) {
 }
 
 // A bit for each site, which says whether its level is odd. The rows come one after another.
-type Grid { hexagon: Hexagon, row_size: Size, words: List<u64> }
+type Parities { hexagon: Hexagon, row_size: Size, words: List<u64> }
   claim @row_size == @hexagon.a + min(@hexagon.b, @hexagon.c) + 1
 
 // A spare word at each end lets any run be read, if it has a site of the room.
-fn Grid.new(hexagon: Hexagon) -> Grid {
+fn Parities.new(hexagon: Hexagon) -> Parities {
   claim result.hexagon == hexagon, result.is_clear_from(0)
 
   row_size = hexagon.a + min(hexagon.b, hexagon.c) + 1
   bits = row_size * (hexagon.b + hexagon.c + 1)
-  Grid { hexagon, row_size, words: List.filled(bits.ceil_div(64) + 2, u64(0)) }
+  Parities { hexagon, row_size, words: List.filled(bits.ceil_div(64) + 2, u64(0)) }
 }
 
-inline fn Grid.position(self, site: Site) -> Size {
+inline fn Parities.position(self, site: Site) -> Size {
   claim result == @index(site.x, site.y)
 
   64 + (site.y + @hexagon.c) * @row_size + site.x - @hexagon.first_x(site.y)
 }
 
-inline fn Grid.add(edit self, site: Site, is_odd: Bool) {
+inline fn Parities.add(edit self, site: Site, is_odd: Bool) {
   proved require @hexagon.contains(site.x, site.y), @is_clear_from(@index(site.x, site.y))
   claim @hexagon == old @hexagon, @is_clear_from(@index(site.x, site.y) + 1)
   claim @is_odd(site.x, site.y) == is_odd
@@ -97,7 +98,7 @@ inline fn Grid.add(edit self, site: Site, is_odd: Bool) {
   @words[at / 64] |= if is_odd { u64(1) << (at % 64) } else { 0 }
 }
 
-inline fn Grid.read(self, run: Site) -> u64 {
+inline fn Parities.read(self, run: Site) -> u64 {
   claim every n in 0..64 { has_bit(result, n) == @is_odd(run.x + n, run.y) }
 
   at = @position(run)
@@ -117,7 +118,7 @@ inline fn bits_from(low: u64, high: u64, start: Int) -> u64 {
 
 // Which sites of a run have a tile that goes ahead along the axis. That's wherever both ends of the
 // step are odd, or both are even.
-fn Grid.tiles(self, run: Site, axis: Axis) -> u64 {
+fn Parities.tiles(self, run: Site, axis: Axis) -> u64 {
   claim every n in 0..64 { has_bit(result, n) == @has_tile(run.x + n, run.y, axis) }
 
   steps = @hexagon.has_run(run) & @hexagon.has_run(run.ahead(axis))
@@ -163,7 +164,7 @@ pub spec fn Floor.follows(self, has_grout: fn(Site) -> Bool, x: Int, y: Int) -> 
   @odd.follows(has_grout, x, y)
 }
 
-spec fn Grid.has_tile(self, x: Int, y: Int, axis: Axis) -> Bool {
+spec fn Parities.has_tile(self, x: Int, y: Int, axis: Axis) -> Bool {
   (next_x, next_y) = (x + axis.dx, y + axis.dy)
   @hexagon.contains(x, y)
     and @hexagon.contains(next_x, next_y)
@@ -171,28 +172,28 @@ spec fn Grid.has_tile(self, x: Int, y: Int, axis: Axis) -> Bool {
 }
 
 // Whether the site's bit is the one that the wall, or the step that arrives at it, calls for.
-spec fn Grid.follows(self, has_grout: fn(Site) -> Bool, x: Int, y: Int) -> Bool {
+spec fn Parities.follows(self, has_grout: fn(Site) -> Bool, x: Int, y: Int) -> Bool {
   not @hexagon.contains(x, y) or @is_odd(x, y) == @due(has_grout, x, y)
 }
 
-spec fn Grid.due(self, has_grout: fn(Site) -> Bool, x: Int, y: Int) -> Bool {
+spec fn Parities.due(self, has_grout: fn(Site) -> Bool, x: Int, y: Int) -> Bool {
   if not @hexagon.contains(x - 1, y) { return lowest_level(x, y) % 2 == 1 }
   @is_odd(x - 1, y) != has_grout(Site { x: x - 1, y })
 }
 
-spec fn Grid.is_odd(self, x: Int, y: Int) -> Bool {
+spec fn Parities.is_odd(self, x: Int, y: Int) -> Bool {
   opaque
   @has(@index(x, y))
 }
 
-spec fn Grid.index(self, x: Int, y: Int) -> Int {
+spec fn Parities.index(self, x: Int, y: Int) -> Int {
   64 + (y + @hexagon.c) * @row_size + x - max(-@hexagon.c, y - @hexagon.b)
 }
 
-spec fn Grid.is_clear_from(self, start: Int) -> Bool {
+spec fn Parities.is_clear_from(self, start: Int) -> Bool {
   every at in start..64 * @words.size { not @has(at) }
 }
 
-spec fn Grid.has(self, at: Int) -> Bool { has_bit(@word(at.floor_div(64)), at.floor_mod(64)) }
+spec fn Parities.has(self, at: Int) -> Bool { has_bit(@word(at.floor_div(64)), at.floor_mod(64)) }
 
-spec fn Grid.word(self, at: Int) -> u64 { @words.get(at) else 0 }
+spec fn Parities.word(self, at: Int) -> u64 { @words.get(at) else 0 }

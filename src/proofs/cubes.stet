@@ -5,7 +5,7 @@
 // first of that time's sweep, and turn 1 is the last of all. A stack "at turn n" is about to take
 // it.
 import ../coins { Coins, Time }
-import ../flip { Levels, Patch, after_toss, is_step, is_tiled, order_is_kept }
+import ../flip { Neighbors, Patch, after_toss, is_step, is_tiled, order_is_kept }
 import ../hexagon { Site, lowest_level }
 import ../layout { Layout }
 
@@ -38,12 +38,12 @@ pub spec fn Shuffle.patch(self, turn: Int, x: Int, y: Int) -> Patch {
 
   Patch {
     own: @level(turn, x, y),
-    ahead: Levels {
+    ahead: Neighbors {
       i: @level(turn, x + 1, y),
       j: @level(turn, x, y + 1),
       k: @level(turn, x - 1, y - 1),
     },
-    behind: Levels {
+    behind: Neighbors {
       i: @level(turn, x - 1, y),
       j: @level(turn, x, y - 1),
       k: @level(turn, x + 1, y + 1),
