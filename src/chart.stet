@@ -14,7 +14,7 @@ pub fn Chart.new(room: Hexagon) -> Chart {
 }
 
 pub fn Chart.of(floor: Floor) -> Chart {
-  var chart = Chart.new(floor.hexagon())
+  var chart = Chart.new(floor.room())
   for axis in Axis.all { floor.each_tile(axis, tile => chart.lay(tile)) }
   chart
 }

@@ -214,7 +214,7 @@ pub spec fn is_within_cycle(layout: Layout, time: Time) -> Bool {
 
 // Two sites, or one site at two times, never take the same bit from the same position.
 pub proof fn no_coin_is_shared(seed: u64, layout: Layout, one: (Time, Site), other: (Time, Site)) {
-  require layout.hexagon.has(one.1), layout.hexagon.has(other.1), one != other
+  require layout.room.has(one.1), layout.room.has(other.1), one != other
   require is_within_cycle(layout, one.0), is_within_cycle(layout, other.0)
 
   spec coins = Coins.new(seed, layout)

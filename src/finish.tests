@@ -15,7 +15,7 @@ test "a stack's grout puts back the tiles that were taken up" (
   seed: u64,
 ) {
   stack = Stack.bumpy(Hexagon { a, b, c }, seed)
-  var kept = Chart.new(stack.box), rng = random.new(seed)
+  var kept = Chart.new(stack.room), rng = random.new(seed)
   for tile in stack.faces() {
     if rng.below(3) == 0 { kept.lay(tile) }
   }

@@ -13,30 +13,29 @@ pub fn Tile.corners(self) -> [Site; 4] {
   [@from, @from.behind(left), @from.ahead(@axis), @from.behind(right)]
 }
 
-pub type Floor { odd: Parities }
-  where covers_exactly(odd.hexagon, (run, axis) => odd.tiles(run, axis))
+pub type Floor { odd: Parities } where covers_exactly(odd.room, (run, axis) => odd.tiles(run, axis))
 
 // Returns the floor that a stack of cubes looks like, given which sites have grout ahead of them
 // along i. The level changes by 1 along grout and by 2 across a tile, and is fixed at the walls.
-pub fn Floor.of(hexagon: Hexagon, has_grout: fn(Site) -> Bool) -> Floor {
-  claim result.hexagon() == hexagon
-  claim every y in -hexagon.c..hexagon.b + 1 {
-    every x in -hexagon.c..hexagon.a + 1 { result.follows(has_grout, x, y) }
+pub fn Floor.of(room: Hexagon, has_grout: fn(Site) -> Bool) -> Floor {
+  claim result.room() == room
+  claim every y in -room.c..room.b + 1 {
+    every x in -room.c..room.a + 1 { result.follows(has_grout, x, y) }
   }
 
-  var odd = Parities.new(hexagon)
-  for y in -hexagon.c..hexagon.b + 1 {
-    invariant odd.hexagon == hexagon, odd.is_clear_from(odd.index(hexagon.first_x(y), y))
-    invariant every row in -hexagon.c..y {
-      every x in -hexagon.c..hexagon.a + 1 { odd.follows(has_grout, x, row) }
+  var odd = Parities.new(room)
+  for y in -room.c..room.b + 1 {
+    invariant odd.room == room, odd.is_clear_from(odd.index(room.first_x(y), y))
+    invariant every row in -room.c..y {
+      every x in -room.c..room.a + 1 { odd.follows(has_grout, x, row) }
     }
 
-    var is_odd = hexagon.empty_level(Site { x: hexagon.first_x(y), y }) % 2 == 1
-    for x in hexagon.first_x(y)..hexagon.last_x(y) + 1 {
-      invariant odd.hexagon == hexagon, odd.is_clear_from(odd.index(x, y))
+    var is_odd = room.empty_level(Site { x: room.first_x(y), y }) % 2 == 1
+    for x in room.first_x(y)..room.last_x(y) + 1 {
+      invariant odd.room == room, odd.is_clear_from(odd.index(x, y))
       invariant is_odd == odd.due(has_grout, x, y)
-      invariant every row in -hexagon.c..y + 1 {
-        every column in -hexagon.c..hexagon.a + 1 {
+      invariant every row in -room.c..y + 1 {
+        every column in -room.c..room.a + 1 {
           (row == y and column >= x) or odd.follows(has_grout, column, row)
         }
       }
@@ -49,11 +48,11 @@ pub fn Floor.of(hexagon: Hexagon, has_grout: fn(Site) -> Bool) -> Floor {
   Floor { odd }
 }
 
-pub fn Floor.hexagon(self) -> Hexagon { @odd.hexagon }
+pub fn Floor.room(self) -> Hexagon { @odd.room }
 
 // Visits the tiles that face one way, a row at a time.
 pub inline fn Floor.each_tile<E>(self, axis: Axis, visit: fn(Tile) fails E) {
-  @odd.hexagon.each_run(run => {
+  @odd.room.each_run(run => {
     var tiles = @odd.tiles(run, axis)
     while tiles != 0 {
       visit(Tile { from: Site { x: run.x + masks.first_set_bit(tiles), y: run.y }, axis })
@@ -63,31 +62,31 @@ pub inline fn Floor.each_tile<E>(self, axis: Axis, visit: fn(Tile) fails E) {
 }
 
 // A bit for each site, which says whether its level is odd. The rows come one after another.
-type Parities { hexagon: Hexagon, row_size: Size, words: List<u64> }
-  claim @row_size == @hexagon.a + min(@hexagon.b, @hexagon.c) + 1
+type Parities { room: Hexagon, row_size: Size, words: List<u64> }
+  claim @row_size == @room.a + min(@room.b, @room.c) + 1
 
 // A spare word at each end lets any run be read, if it has a site of the room.
-fn Parities.new(hexagon: Hexagon) -> Parities {
-  claim result.hexagon == hexagon, result.is_clear_from(0)
+fn Parities.new(room: Hexagon) -> Parities {
+  claim result.room == room, result.is_clear_from(0)
 
-  row_size = hexagon.a + min(hexagon.b, hexagon.c) + 1
-  bits = row_size * (hexagon.b + hexagon.c + 1)
-  Parities { hexagon, row_size, words: List.filled(bits.ceil_div(64) + 2, u64(0)) }
+  row_size = room.a + min(room.b, room.c) + 1
+  bits = row_size * (room.b + room.c + 1)
+  Parities { room, row_size, words: List.filled(bits.ceil_div(64) + 2, u64(0)) }
 }
 
 inline fn Parities.position(self, site: Site) -> Size {
   claim result == @index(site.x, site.y)
 
-  64 + (site.y + @hexagon.c) * @row_size + site.x - @hexagon.first_x(site.y)
+  64 + (site.y + @room.c) * @row_size + site.x - @room.first_x(site.y)
 }
 
 inline fn Parities.add(edit self, site: Site, is_odd: Bool) {
-  proved require @hexagon.contains(site.x, site.y), @is_clear_from(@index(site.x, site.y))
-  claim @hexagon == old @hexagon, @is_clear_from(@index(site.x, site.y) + 1)
+  proved require @room.contains(site.x, site.y), @is_clear_from(@index(site.x, site.y))
+  claim @room == old @room, @is_clear_from(@index(site.x, site.y) + 1)
   claim @is_odd(site.x, site.y) == is_odd
-  claim every y in -@hexagon.c..site.y + 1 {
-    every x in -@hexagon.c..@hexagon.a + 1 {
-      if @hexagon.contains(x, y) and (y < site.y or x < site.x) {
+  claim every y in -@room.c..site.y + 1 {
+    every x in -@room.c..@room.a + 1 {
+      if @room.contains(x, y) and (y < site.y or x < site.x) {
         @is_odd(x, y) == (old self).is_odd(x, y)
       }
     }
@@ -121,16 +120,16 @@ inline fn bits_from(low: u64, high: u64, start: Int) -> u64 {
 fn Parities.tiles(self, run: Site, axis: Axis) -> u64 {
   claim every n in 0..64 { has_bit(result, n) == @has_tile(run.x + n, run.y, axis) }
 
-  steps = @hexagon.has_run(run) & @hexagon.has_run(run.ahead(axis))
+  steps = @room.has_run(run) & @room.has_run(run.ahead(axis))
   if steps == 0 { 0 } else { steps & ~(@read(run) ^ @read(run.ahead(axis))) }
 }
 
 // Whether no tile crosses a wall, and each of the room's triangles is under just one tile.
-fn covers_exactly(hexagon: Hexagon, tiles: fn(Site, Axis) -> u64) -> Bool {
+fn covers_exactly(room: Hexagon, tiles: fn(Site, Axis) -> u64) -> Bool {
   var faults: u64 = 0
-  hexagon.each_run(run => {
+  room.each_run(run => {
     for axis in Axis.all {
-      faults |= tiles(run, axis) & ~has_all(hexagon, Tile { from: run, axis }.corners())
+      faults |= tiles(run, axis) & ~has_all(room, Tile { from: run, axis }.corners())
     }
 
     // Every triangle is three steps ahead, along i, j and k or along j, i and k.
@@ -138,16 +137,16 @@ fn covers_exactly(hexagon: Hexagon, tiles: fn(Site, Axis) -> u64) -> Bool {
       middle = run.ahead(first)
       last = middle.ahead(second)
       once = just_one(tiles(run, first), tiles(middle, second), tiles(last, :k))
-      faults |= has_all(hexagon, [run, middle, last]) & ~once
+      faults |= has_all(room, [run, middle, last]) & ~once
     }
   })
 
   faults == 0
 }
 
-fn has_all(hexagon: Hexagon, runs: [Site]) -> u64 {
+fn has_all(room: Hexagon, runs: [Site]) -> u64 {
   var all = u64.max_value()
-  for run in runs { all &= hexagon.has_run(run) }
+  for run in runs { all &= room.has_run(run) }
   all
 }
 
@@ -166,18 +165,18 @@ pub spec fn Floor.follows(self, has_grout: fn(Site) -> Bool, x: Int, y: Int) -> 
 
 spec fn Parities.has_tile(self, x: Int, y: Int, axis: Axis) -> Bool {
   (next_x, next_y) = (x + axis.dx, y + axis.dy)
-  @hexagon.contains(x, y)
-    and @hexagon.contains(next_x, next_y)
+  @room.contains(x, y)
+    and @room.contains(next_x, next_y)
     and @is_odd(x, y) == @is_odd(next_x, next_y)
 }
 
 // Whether the site's bit is the one that the wall, or the step that arrives at it, calls for.
 spec fn Parities.follows(self, has_grout: fn(Site) -> Bool, x: Int, y: Int) -> Bool {
-  not @hexagon.contains(x, y) or @is_odd(x, y) == @due(has_grout, x, y)
+  not @room.contains(x, y) or @is_odd(x, y) == @due(has_grout, x, y)
 }
 
 spec fn Parities.due(self, has_grout: fn(Site) -> Bool, x: Int, y: Int) -> Bool {
-  if not @hexagon.contains(x - 1, y) { return lowest_level(x, y) % 2 == 1 }
+  if not @room.contains(x - 1, y) { return lowest_level(x, y) % 2 == 1 }
   @is_odd(x - 1, y) != has_grout(Site { x: x - 1, y })
 }
 
@@ -187,7 +186,7 @@ spec fn Parities.is_odd(self, x: Int, y: Int) -> Bool {
 }
 
 spec fn Parities.index(self, x: Int, y: Int) -> Int {
-  64 + (y + @hexagon.c) * @row_size + x - max(-@hexagon.c, y - @hexagon.b)
+  64 + (y + @room.c) * @row_size + x - max(-@room.c, y - @room.b)
 }
 
 spec fn Parities.is_clear_from(self, start: Int) -> Bool {

@@ -2,26 +2,26 @@ import ./plain { Stack }
 
 type Small = Int where 1 <= it <= 5
 
-fn empty_floor(hexagon: Hexagon) -> Floor { Stack.level_with(hexagon, 0).floor() }
+fn empty_floor(room: Hexagon) -> Floor { Stack.level_with(room, 0).floor() }
 
 // If the tiles are all in the room, don't overlap and have the room's area, they leave no gap.
-fn plain_covers_exactly(hexagon: Hexagon, tiles: [Tile]) -> Bool {
+fn plain_covers_exactly(room: Hexagon, tiles: [Tile]) -> Bool {
   var covered = Set<(Int, Int)>()
   for tile in tiles {
     corners = tile.corners()
-    if not corners.all(corner => hexagon.has(corner)) { return false }
+    if not corners.all(corner => room.has(corner)) { return false }
 
     // No two triangles have the same center, so the sum of a triangle's corners identifies it.
     [from, left, to, right] = corners
     for tip in [left, right] { covered.add((from.x + to.x + tip.x, from.y + to.y + tip.y)) }
   }
 
-  covered.size == 2 * tiles.size and tiles.size == hexagon.tile_count()
+  covered.size == 2 * tiles.size and tiles.size == room.tile_count()
 }
 
 // Asks the program's check, and expects the plain one to agree.
-fn is_accepted(hexagon: Hexagon, tiles: [Tile]) -> Bool {
-  verdict = covers_exactly(hexagon, (run, axis) => {
+fn is_accepted(room: Hexagon, tiles: [Tile]) -> Bool {
+  verdict = covers_exactly(room, (run, axis) => {
     var found: u64 = 0
     for tile in tiles {
       along = tile.from.x - run.x
@@ -31,7 +31,7 @@ fn is_accepted(hexagon: Hexagon, tiles: [Tile]) -> Bool {
     found
   })
 
-  expect verdict == plain_covers_exactly(hexagon, tiles)
+  expect verdict == plain_covers_exactly(room, tiles)
   verdict
 }
 
@@ -49,23 +49,23 @@ test "an empty box shows its three back faces" (a: Small, b: Small, c: Small) {
 }
 
 test "a floor with a tile missing is refused" (a: Small, b: Small, c: Small, pick: u8) {
-  hexagon = Hexagon { a, b, c }
-  var tiles = plain.tiles(empty_floor(hexagon))
+  room = Hexagon { a, b, c }
+  var tiles = plain.tiles(empty_floor(room))
   _ = tiles.remove(Int(pick) % tiles.size)
-  expect not is_accepted(hexagon, tiles)
+  expect not is_accepted(room, tiles)
 }
 
 // This tries overlaps and tiles that cross a wall, while the number of tiles stays right.
 test "a floor with any one tile moved or turned is refused" {
-  hexagon = Hexagon { a: 1, b: 2, c: 3 }
-  right = plain.tiles(empty_floor(hexagon))
+  room = Hexagon { a: 1, b: 2, c: 3 }
+  right = plain.tiles(empty_floor(room))
   for at, original in right {
     for x in -4..=4 {
       for y in -4..=4 {
         for axis in Axis.all {
           var tiles = copy right
           tiles[at] = Tile { from: Site { x, y }, axis }
-          expect is_accepted(hexagon, tiles) == (tiles[at] == original)
+          expect is_accepted(room, tiles) == (tiles[at] == original)
         }
       }
     }
@@ -74,12 +74,12 @@ test "a floor with any one tile moved or turned is refused" {
 
 // A run's bits can't say that the same tile is there twice, so the extra one has to be new.
 test "a floor with an extra tile is refused, even one that's wholly outside a corner" {
-  hexagon = Hexagon { a: 1, b: 2, c: 3 }
-  tiles = plain.tiles(empty_floor(hexagon))
-  hexagon.each_site(from => {
+  room = Hexagon { a: 1, b: 2, c: 3 }
+  tiles = plain.tiles(empty_floor(room))
+  room.each_site(from => {
     for axis in Axis.all {
       extra = Tile { from, axis }
-      if not tiles.has(extra) { expect not is_accepted(hexagon, tiles + [extra]) }
+      if not tiles.has(extra) { expect not is_accepted(room, tiles + [extra]) }
     }
   })
 }
@@ -92,12 +92,12 @@ test "the tiles are a stack's faces, in order, even if a row takes several runs"
 }
 
 test "a wrong level is noticed in any run of a row" {
-  hexagon = Hexagon { a: 130, b: 2, c: 2 }
-  right = empty_floor(hexagon).odd
-  for x in hexagon.first_x(1)..=hexagon.last_x(1) {
+  room = Hexagon { a: 130, b: 2, c: 2 }
+  right = empty_floor(room).odd
+  for x in room.first_x(1)..=room.last_x(1) {
     var odd = copy right
     at = odd.position(Site { x, y: 1 })
     odd.words[at / 64] ^= u64(1) << (at % 64)
-    expect not covers_exactly(hexagon, (run, axis) => odd.tiles(run, axis))
+    expect not covers_exactly(room, (run, axis) => odd.tiles(run, axis))
   }
 }

@@ -37,7 +37,7 @@ pub fn Hexagon.has(self, site: Site) -> Bool {
   -@c <= site.x <= @a and -@c <= site.y <= @b and -@b <= site.x - site.y <= @a
 }
 
-// Visits every site that the hexagon has, a row at a time.
+// Visits every site that the room has, a row at a time.
 pub fn Hexagon.each_site(self, visit: fn(Site)) {
   for y in -@c..=@b {
     for x in @first_x(y)..=@last_x(y) { visit(Site { x, y }) }
@@ -68,7 +68,7 @@ pub inline fn Hexagon.each_run<E>(self, visit: fn(Site) fails E) {
   }
 }
 
-// Which sites of a run the hexagon has.
+// Which sites of a run the room has.
 pub fn Hexagon.has_run(self, run: Site) -> u64 {
   claim every n in 0..64 { has_bit(result, n) == @contains(run.x + n, run.y) }
 

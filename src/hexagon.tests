@@ -12,20 +12,18 @@ test "the sites and levels are those of the box's points" (a: Small, b: Small, c
     }
   }
 
-  hexagon = Hexagon { a, b, c }
+  room = Hexagon { a, b, c }
   var visited = List<Site>()
-  hexagon.each_site(site => visited.push(site))
+  room.each_site(site => visited.push(site))
   expect visited.size == levels.size and Set.of(visited) == Set.of(levels.keys())
 
   for site, seen in levels {
-    expect seen.min() == hexagon.empty_level(site)
-    expect seen.max() == Stack.level_with(hexagon, c).level(site)
+    expect seen.min() == room.empty_level(site)
+    expect seen.max() == Stack.level_with(room, c).level(site)
   }
 
   for x in -8..=8 {
-    for y in -8..=8 {
-      expect hexagon.has(Site { x, y }) == levels.has(Site { x, y })
-    }
+    for y in -8..=8 { expect room.has(Site { x, y }) == levels.has(Site { x, y }) }
   }
 }
 
@@ -34,9 +32,9 @@ test "a run has a bit for each of its sites that's in the room" (
   x: i8,
   y: i8,
 ) {
-  hexagon = Hexagon { a: Int(sides.0) + 1, b: Int(sides.1) + 1, c: Int(sides.2) + 1 }
-  bits = hexagon.has_run(Site { x, y })
+  room = Hexagon { a: Int(sides.0) + 1, b: Int(sides.1) + 1, c: Int(sides.2) + 1 }
+  bits = room.has_run(Site { x, y })
   for n in 0..64 {
-    expect ((bits >> n) & 1 == 1) == hexagon.has(Site { x: Int(x) + n, y })
+    expect ((bits >> n) & 1 == 1) == room.has(Site { x: Int(x) + n, y })
   }
 }

@@ -26,14 +26,14 @@ pub fn Span.size(self) -> Size { @end - @start }
 // what the widest room needs.
 pub type RowStep = Int where 0 <= it <= 683
 
-pub type Layout { pub readonly hexagon: Hexagon, pub readonly row_step: RowStep }
-  claim 64 * (3 * @row_step + 1) > min(@hexagon.a + @hexagon.c, @hexagon.a + @hexagon.b - 64)
+pub type Layout { pub readonly room: Hexagon, pub readonly row_step: RowStep }
+  claim 64 * (3 * @row_step + 1) > min(@room.a + @room.c, @room.a + @room.b - 64)
 
 // Two sites would share a bit if they were 64 rows and 64 strides apart. This picks the shortest
 // stride with which two such sites can't both be in the room.
-pub fn Layout.new(hexagon: Hexagon) -> Layout {
-  width = min(hexagon.a + hexagon.c, max(hexagon.a + hexagon.b - 64, 0))
-  Layout { hexagon, row_step: (width / 64).ceil_div(3) }
+pub fn Layout.new(room: Hexagon) -> Layout {
+  width = min(room.a + room.c, max(room.a + room.b - 64, 0))
+  Layout { room, row_step: (width / 64).ceil_div(3) }
 }
 
 pub fn Layout.place(self, site: Site) -> Place {
@@ -63,14 +63,14 @@ pub fn Layout.neighbor_distance(self) -> Size { 3 * @row_step + 2 }
 
 // The words that hold the sites inside the walls, and a few more to fill the lanes.
 pub fn Layout.movable_span(self) -> Span {
-  start = @place(Site { x: 1 - @hexagon.c, y: 1 - @hexagon.c }).word
-  last = @place(Site { x: @hexagon.a - 1, y: @hexagon.b - 1 }).word
+  start = @place(Site { x: 1 - @room.c, y: 1 - @room.c }).word
+  last = @place(Site { x: @room.a - 1, y: @room.b - 1 }).word
   Span { start, end: start + (last + 1 - start).round_up(lanes) }
 }
 
 // The words that hold the room's sites.
 pub fn Layout.span(self) -> Span {
-  Span { start: @reach(), end: @place(Site { x: @hexagon.a, y: @hexagon.b }).word + 1 }
+  Span { start: @reach(), end: @place(Site { x: @room.a, y: @room.b }).word + 1 }
 }
 
 // This includes spare words at both ends. The coins are numbered by it, so a seed's floor depends
@@ -78,20 +78,20 @@ pub fn Layout.span(self) -> Span {
 pub fn Layout.plane_size(self) -> Size { @span().end + lanes + @reach() }
 
 // The word of the site (0, 0). The room's first site is (-c, -c).
-fn Layout.origin(self) -> Int { @reach() + ((3 * @row_step + 2) * @hexagon.c).ceil_div(3) }
+fn Layout.origin(self) -> Int { @reach() + ((3 * @row_step + 2) * @room.c).ceil_div(3) }
 
 // One bit for each site of the room. All other bits are 0.
 pub data Bits { planes: [List<u64>; 3] }
 
 pub fn Layout.pack(self, is_set: fn(Site) -> Bool) -> Bits {
-  claim @has_packed(result, is_set, @hexagon.b + 1, 0)
+  claim @has_packed(result, is_set, @room.b + 1, 0)
 
   plane = List.filled(@plane_size(), u64(0))
   var bits = Bits { planes: [plane, plane, plane] }
-  for y in -@hexagon.c..@hexagon.b + 1 {
-    invariant @has_packed(bits, is_set, y, -@hexagon.c)
+  for y in -@room.c..@room.b + 1 {
+    invariant @has_packed(bits, is_set, y, -@room.c)
 
-    for x in @hexagon.first_x(y)..@hexagon.last_x(y) + 1 {
+    for x in @room.first_x(y)..@room.last_x(y) + 1 {
       invariant @has_packed(bits, is_set, y, x)
 
       if is_set(Site { x, y }) { bits.add(@place(Site { x, y })) }
@@ -154,7 +154,7 @@ pub fn Bits.has(self, place: Place) -> Bool {
 
 // No two sites of the room share a bit, so flipping one can't disturb another.
 pub proof fn places_differ(layout: Layout, one: Site, other: Site) {
-  require layout.hexagon.has(one), layout.hexagon.has(other), one != other
+  require layout.room.has(one), layout.room.has(other), one != other
 
   claim layout.place(one) != layout.place(other)
 
@@ -165,14 +165,14 @@ pub proof fn places_differ(layout: Layout, one: Site, other: Site) {
 
 // Neighbors are never in the same sublattice, so a whole one can be flipped at once.
 pub proof fn sublattices_are_independent(layout: Layout, site: Site, axis: Axis) {
-  require layout.hexagon.has(site)
+  require layout.room.has(site)
 
   claim layout.place(site).sublattice != layout.place(site.ahead(axis)).sublattice
 }
 
 // Every site of the room has a word in its plane.
 pub proof fn places_are_in_span(layout: Layout, site: Site) {
-  require layout.hexagon.has(site)
+  require layout.room.has(site)
 
   claim layout.span().start <= layout.place(site).word < layout.span().end
 }
@@ -182,21 +182,19 @@ pub spec fn Layout.row_at(self, number: Int, bit: Int) -> Int? {
   opaque
 
   claim if result is some(y) { @is_row_of(number, bit, y) }
-  claim every y in -@hexagon.c..@hexagon.b + 1 {
-    result is not none or not @is_row_of(number, bit, y)
-  }
+  claim every y in -@room.c..@room.b + 1 { result is not none or not @is_row_of(number, bit, y) }
 
-  rows = range_list(-@hexagon.c, @hexagon.b + 1)
-  prove every y in -@hexagon.c..@hexagon.b + 1 { rows[y + @hexagon.c] == y }
+  rows = range_list(-@room.c, @room.b + 1)
+  prove every y in -@room.c..@room.b + 1 { rows[y + @room.c] == y }
   rows.first_where(y => @is_row_of(number, bit, y))
 }
 
 pub spec fn Layout.is_row_of(self, number: Int, bit: Int, y: Int) -> Bool {
-  y.floor_mod(64) == bit and @hexagon.contains(number - @number(0, y), y)
+  y.floor_mod(64) == bit and @room.contains(number - @number(0, y), y)
 }
 
 pub proof fn Layout.finds_row(self, x: Int, y: Int) {
-  require @hexagon.contains(x, y)
+  require @room.contains(x, y)
 
   claim @row_at(@number(x, y), y.floor_mod(64)) == y
 
@@ -215,15 +213,15 @@ pub proof fn Layout.rows_are_apart(self, y: Int, other: Int) {
 
 // The movable span has every site that's inside the walls.
 pub proof fn Layout.is_movable(self, x: Int, y: Int) {
-  claim if @hexagon.surrounds(x, y) {
+  claim if @room.surrounds(x, y) {
     3 * @movable_span().start <= @number(x, y) < 3 * @movable_span().end
   }
 
-  if @hexagon.surrounds(x, y) { mul_monotonic(1 - @hexagon.c, y, @row_step) }
+  if @room.surrounds(x, y) { mul_monotonic(1 - @room.c, y, @row_step) }
 }
 
 pub proof fn Layout.is_in_planes(self, x: Int, y: Int) {
-  require @hexagon.contains(x, y)
+  require @room.contains(x, y)
 
   claim 0 <= @number(x, y) < 3 * @plane_size()
 }

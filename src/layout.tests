@@ -1,10 +1,10 @@
 type Small = Int where 1 <= it <= 8
 
-fn check_places(hexagon: Hexagon) {
-  layout = Layout.new(hexagon)
+fn check_places(room: Hexagon) {
+  layout = Layout.new(room)
   span = layout.span()
   var taken = Set<Place>(), count = 0
-  hexagon.each_site(site => {
+  room.each_site(site => {
     place = layout.place(site)
     expect span.start <= place.word < span.end
     expect place.sublattice == (site.x + site.y).floor_mod(3)
@@ -30,8 +30,8 @@ test "the stride is no longer than it has to be" {
     == [0, 1, 1, 2]
 }
 
-test "a site's neighbors are within reach, in the other planes" (hexagon: Hexagon, x: i16, y: i16) {
-  layout = Layout.new(hexagon)
+test "a site's neighbors are within reach, in the other planes" (room: Hexagon, x: i16, y: i16) {
+  layout = Layout.new(room)
   site = Site { x, y }
   own = layout.place(site)
   for axis in Axis.all {
@@ -43,9 +43,9 @@ test "a site's neighbors are within reach, in the other planes" (hexagon: Hexago
 }
 
 test "packed bits read back" (a: Small, b: Small, c: Small, chosen: List<(Small, Small)>) {
-  hexagon = Hexagon { a, b, c }
-  layout = Layout.new(hexagon)
+  room = Hexagon { a, b, c }
+  layout = Layout.new(room)
   sites = chosen.map(((x, y)) => Site { x: x - 4, y: y - 4 })
   bits = layout.pack(site => sites.has(site))
-  hexagon.each_site(site => { expect bits.has(layout.place(site)) == sites.has(site) })
+  room.each_site(site => { expect bits.has(layout.place(site)) == sites.has(site) })
 }

@@ -29,7 +29,7 @@ Options is cli.Cli {
   sides as "SIDE", keep as "--keep FILE", out as "-o --out FILE"
 }
 
-fn hexagon_of(sides: Sides) -> Hexagon {
+fn room_of(sides: Sides) -> Hexagon {
   if sides is [a, b, c] { return Hexagon { a, b, c } }
   Hexagon { a: sides[0], b: sides[0], c: sides[0] }
 }
@@ -41,14 +41,12 @@ fn new_seed() -> u64 {
   seed
 }
 
-fn title_of(hexagon: Hexagon, seed: u64) -> Text {
-  "Lozenge floor {plan.sides_of(hexagon)}, seed {seed}"
-}
+fn title_of(room: Hexagon, seed: u64) -> Text { "Lozenge floor {plan.sides_of(room)}, seed {seed}" }
 
-fn lay_whole_room(options: Options, hexagon: Hexagon) {
+fn lay_whole_room(options: Options, room: Hexagon) {
   seed = options.seed else new_seed()
-  title = title_of(hexagon, seed)
-  floor = sample.random_floor(hexagon, seed, cores.count())
+  title = title_of(room, seed)
+  floor = sample.random_floor(room, seed, cores.count())
   io.save_or_print(options.out?.path(), add => {
     if options.plan {
       plan.write(Chart.of(floor), none, title, add)
@@ -77,7 +75,7 @@ table Overwrite | message: LogLine {
   printed       | "printing to the file that --keep reads would change the marks"
 }
 
-fn lay_around_marks(options: Options, hexagon: Hexagon, file: Path) {
+fn lay_around_marks(options: Options, room: Hexagon, file: Path) {
   // Nothing is written until the marks are known to be elsewhere, and have been accepted.
   claim before io.save_or_print(target, _) {
     would_overwrite(file: file, out: target) returned false and Extremes.of returned _
@@ -90,9 +88,9 @@ fn lay_around_marks(options: Options, hexagon: Hexagon, file: Path) {
     fail if out is none { Overwrite.printed } else { Overwrite.saved }
   }
 
-  extremes = Extremes.of(Marks.new(plan.parse(hexagon, io.read(file))))
+  extremes = Extremes.of(Marks.new(plan.parse(room, io.read(file))))
   seed = options.seed else new_seed()
-  title = title_of(hexagon, seed)
+  title = title_of(room, seed)
   floor = sample.random_floor_around(extremes, seed, cores.count())
   io.save_or_print(out, add => {
     if options.plan {
@@ -106,12 +104,12 @@ fn lay_around_marks(options: Options, hexagon: Hexagon, file: Path) {
 fn main() -> u8 {
   options = cli.read<Options>("lozenge") catch e { return cli.report(e) }
   if options.threads is some(threads) { cores.at_most(threads) }
-  hexagon = hexagon_of(options.sides)
+  room = room_of(options.sides)
   {
     if options.keep is some(file) {
-      lay_around_marks(options, hexagon, file.path())
+      lay_around_marks(options, room, file.path())
     } else {
-      lay_whole_room(options, hexagon)
+      lay_whole_room(options, room)
     }
   } catch e {
     if e is Overwrite(how) { return cli.report(cli.invalid("lozenge", how.message)) }

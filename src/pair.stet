@@ -21,7 +21,7 @@ pub fn Pair.empty_and_full(layout: Layout) -> Pair {
     starts_packed(if shuffle.stack is :empty { result.lower } else { result.upper }, shuffle)
   }
 
-  room = layout.hexagon
+  room = layout.room
   Pair {
     lower: layout.pack(site => has_grout_when_empty(room, site)),
     upper: layout.pack(site => has_grout_when_full(room, site)),
@@ -36,7 +36,7 @@ fn has_grout_when_full(room: Hexagon, site: Site) -> Bool { site.x - room.first_
 
 proof fn starts_packed(bits: Bits, shuffle: Shuffle) {
   spec layout = shuffle.layout
-  spec room = layout.hexagon
+  spec room = layout.room
 
   require (shuffle.stack is :empty
       and layout.has_packed(bits, site => has_grout_when_empty(room, site), room.b + 1, 0))
@@ -60,9 +60,9 @@ proof fn starts_packed(bits: Bits, shuffle: Shuffle) {
 }
 
 proof fn first_grout(shuffle: Shuffle, x: Int, y: Int) {
-  require shuffle.layout.hexagon.contains(x, y)
+  require shuffle.layout.room.contains(x, y)
 
-  spec room = shuffle.layout.hexagon
+  spec room = shuffle.layout.room
   spec is_grout = has_grout(shuffle, 3 * shuffle.start, x, y)
   claim if shuffle.stack is :empty { is_grout == has_grout_when_empty(room, Site { x, y }) }
   claim if shuffle.stack is :full { is_grout == has_grout_when_full(room, Site { x, y }) }

@@ -26,7 +26,7 @@ const piece_size = 16 * 1024
 
 // Passes the picture to `add`, a piece at a time.
 pub fn draw<E>(floor: Floor, title: Str, add: fn([u8]) fails E) {
-  add(opening(floor.hexagon(), title))
+  add(opening(floor.room(), title))
   draw_tiles(floor, add)
 }
 
@@ -62,7 +62,7 @@ trait Tiled {
 }
 
 Floor is Tiled {
-  fn walls(self) -> Hexagon { @hexagon() }
+  fn walls(self) -> Hexagon { @room() }
   inline fn visit_tiles<E>(self, axis: Axis, visit: fn(Tile) fails E) fails E {
     @each_tile(axis, visit)
   }
@@ -96,8 +96,8 @@ fn draw_tiles<E>(floor: any Tiled, add: fn([u8]) fails E) {
 }
 
 // All that comes before the tiles.
-fn opening(hexagon: Hexagon, title: Str) -> Text {
-  Hexagon { a, b, c } = hexagon
+fn opening(room: Hexagon, title: Str) -> Text {
+  Hexagon { a, b, c } = room
   left = -b * slant_width - margin
   top = -2 * c * slant_height - margin
   width = (a + b) * slant_width + 2 * margin
@@ -126,12 +126,12 @@ fn Numeral.new(text: Str) -> Numeral {
 }
 
 // Every coordinate that the room has, from left to right and from top to bottom.
-type Rulers { hexagon: Hexagon, across: List<Numeral>, down: List<Numeral> }
+type Rulers { room: Hexagon, across: List<Numeral>, down: List<Numeral> }
 
-fn Rulers.new(hexagon: Hexagon) -> Rulers {
-  Hexagon { a, b, c } = hexagon
+fn Rulers.new(room: Hexagon) -> Rulers {
+  Hexagon { a, b, c } = room
   Rulers {
-    hexagon,
+    room,
     across: List.filled_by(a + b + 1, n => Numeral.new("{(n - b) * slant_width},")),
     down: List.filled_by(a + b + 2 * c + 1, n => Numeral.new("{(n - 2 * c) * slant_height} ")),
   }
@@ -168,8 +168,8 @@ const tile_start = `<polygon points="`
 const tile_end = "\"/>\n"
 
 inline fn Piece.add_tile(edit self, rulers: Rulers, from: Site, outline: Outline) {
-  across = i32(from.x - from.y + rulers.hexagon.b)
-  down = i32(from.x + from.y + 2 * rulers.hexagon.c)
+  across = i32(from.x - from.y + rulers.room.b)
+  down = i32(from.x + from.y + 2 * rulers.room.c)
   edit line = @bytes[@size..][..line_bytes]
   line[..tile_start.size].copy_from(tile_start)
   var size: Size = tile_start.size

@@ -11,7 +11,7 @@ fn svg(floor: Floor, title: Str) -> Text {
 
 // The plain version, which builds the whole picture as markup.
 fn plain_svg(floor: Floor, title: Str) -> Text {
-  Hexagon { a, b, c } = floor.hexagon()
+  Hexagon { a, b, c } = floor.room()
   left = -b * slant_width - margin
   top = -2 * c * slant_height - margin
   width = (a + b) * slant_width + 2 * margin
@@ -49,8 +49,8 @@ fn plain_point(site: Site) -> Text {
   "{(site.x - site.y) * slant_width},{(site.x + site.y) * slant_height}"
 }
 
-fn check_picture(box: Hexagon, seed: u64, title: Str) {
-  floor = Stack.bumpy(box, seed).floor()
+fn check_picture(room: Hexagon, seed: u64, title: Str) {
+  floor = Stack.bumpy(room, seed).floor()
   expect svg(floor, title) == plain_svg(floor, title)
 }
 
@@ -72,8 +72,8 @@ test "the largest room's coordinates fit" {
 }
 
 test "a full box of one cube is drawn with its light face on top" {
-  hexagon = Hexagon { a: 1, b: 1, c: 1 }
-  floor = Stack.level_with(hexagon, 1).floor()
+  room = Hexagon { a: 1, b: 1, c: 1 }
+  floor = Stack.level_with(room, 1).floor()
   expect svg(floor, "One cube") == """
     <svg xmlns="http://www.w3.org/2000/svg" width="840" height="900" viewBox="-56 -60 112 120">
     <title>One cube</title>

@@ -15,7 +15,7 @@ pub fn Pins.unused() -> Pins {
 }
 
 pub fn Pins.around(kept: Chart, layout: Layout) -> Pins {
-  proved require layout.hexagon == kept.room
+  proved require layout.room == kept.room
   claim result.hold_the_walls(layout)
 
   // Just the sites that have bare floor all around them are free.

@@ -6,20 +6,20 @@ import ./floor { Floor, Tile }
 import ./hexagon { Axis, Hexagon, Site }
 import ./layout { Bits, Layout }
 
-pub data Stack { box: Hexagon, heights: List<List<Int>> }
+pub data Stack { room: Hexagon, heights: List<List<Int>> }
 
-pub fn Stack.level_with(box: Hexagon, height: Int) -> Stack {
-  Stack { box, heights: List.filled(box.a, List.filled(box.b, height)) }
+pub fn Stack.level_with(room: Hexagon, height: Int) -> Stack {
+  Stack { room, heights: List.filled(room.a, List.filled(room.b, height)) }
 }
 
 // A bumpy stack, which has sites that can flip all over it.
-pub fn Stack.bumpy(box: Hexagon, seed: u64) -> Stack {
-  var stack = Stack.level_with(box, 0), rng = random.new(seed)
-  for i in 0..box.a {
-    for j in 0..box.b {
-      slope = box.c - box.c * (i + j) / (box.a + box.b)
-      room = min(stack.height(i - 1, j), stack.height(i, j - 1))
-      stack.heights[i][j] = (slope - rng.below(2)).clamp(0, room)
+pub fn Stack.bumpy(room: Hexagon, seed: u64) -> Stack {
+  var stack = Stack.level_with(room, 0), rng = random.new(seed)
+  for i in 0..room.a {
+    for j in 0..room.b {
+      slope = room.c - room.c * (i + j) / (room.a + room.b)
+      ceiling = min(stack.height(i - 1, j), stack.height(i, j - 1))
+      stack.heights[i][j] = (slope - rng.below(2)).clamp(0, ceiling)
     }
   }
 
@@ -28,17 +28,17 @@ pub fn Stack.bumpy(box: Hexagon, seed: u64) -> Stack {
 
 // The box acts as full columns behind the stack, and empty ones in front.
 fn Stack.height(self, i: Int, j: Int) -> Int {
-  if i < 0 or j < 0 { @box.c } else if i >= @box.a or j >= @box.b { 0 } else { @heights[i][j] }
+  if i < 0 or j < 0 { @room.c } else if i >= @room.a or j >= @room.b { 0 } else { @heights[i][j] }
 }
 
 // Each cube that could be added or removed is there afterward if its coin is heads, unless
 // its site is pinned.
 pub fn Stack.sweep(edit self, seed: u64, time: Int, pinned: Set<Site> = Set()) {
-  layout = Layout.new(@box)
+  layout = Layout.new(@room)
   coins = Coins.new(seed, layout)
   for turn in 0..3 {
-    for i in 0..@box.a {
-      for j in 0..@box.b {
+    for i in 0..@room.a {
+      for j in 0..@room.b {
         height = @heights[i][j]
         can_add = height < min(@height(i - 1, j), @height(i, j - 1))
           and not pinned.has(Site { x: i - height, y: j - height })
@@ -60,8 +60,8 @@ fn is_heads(layout: Layout, coins: Coins, time: Int, i: Int, j: Int, k: Int) -> 
 }
 
 pub fn Stack.is_nowhere_above(self, other: Stack) -> Bool {
-  every i in 0..@box.a {
-    every j in 0..@box.b { @heights[i][j] <= other.heights[i][j] }
+  every i in 0..@room.a {
+    every j in 0..@room.b { @heights[i][j] <= other.heights[i][j] }
   }
 }
 
@@ -73,26 +73,26 @@ pub fn Stack.level(self, site: Site) -> Int {
 }
 
 pub fn Stack.has_grout(self, site: Site) -> Bool {
-  @box.has(site.ahead(:i)) and @level(site.ahead(:i)) == @level(site) + 1
+  @room.has(site.ahead(:i)) and @level(site.ahead(:i)) == @level(site) + 1
 }
 
-pub fn Stack.bits(self) -> Bits { Layout.new(@box).pack(site => @has_grout(site)) }
+pub fn Stack.bits(self) -> Bits { Layout.new(@room).pack(site => @has_grout(site)) }
 
-pub fn Stack.floor(self) -> Floor { Floor.of(@box, site => @has_grout(site)) }
+pub fn Stack.floor(self) -> Floor { Floor.of(@room, site => @has_grout(site)) }
 
 // The faces that can be seen, each by its corner that is nearest to the viewer.
 pub fn Stack.faces(self) -> Set<Tile> {
   var faces = Set<Tile>()
-  for i in 0..@box.a {
-    for j in 0..@box.b { faces.add(face(i + 1, j + 1, @heights[i][j], :k)) }
+  for i in 0..@room.a {
+    for j in 0..@room.b { faces.add(face(i + 1, j + 1, @heights[i][j], :k)) }
   }
 
-  for k in 0..@box.c {
-    for j in 0..@box.b {
+  for k in 0..@room.c {
+    for j in 0..@room.b {
       faces.add(face(@heights.count(row => row[j] > k), j + 1, k + 1, :i))
     }
 
-    for i in 0..@box.a {
+    for i in 0..@room.a {
       faces.add(face(i + 1, @heights[i].count(top => top > k), k + 1, :j))
     }
   }
@@ -104,10 +104,10 @@ fn face(i: Int, j: Int, k: Int, axis: Axis) -> Tile {
   Tile { from: Site { x: i - k, y: j - k }, axis }
 }
 
-pub fn couple_from_the_past(box: Hexagon, seed: u64) -> Stack {
+pub fn couple_from_the_past(room: Hexagon, seed: u64) -> Stack {
   var start = 1
   loop {
-    var lower = Stack.level_with(box, 0), upper = Stack.level_with(box, box.c)
+    var lower = Stack.level_with(room, 0), upper = Stack.level_with(room, room.c)
     for time in reverse 1..start + 1 {
       lower.sweep(seed, time)
       upper.sweep(seed, time)

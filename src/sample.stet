@@ -23,17 +23,17 @@ import ./proofs/faces {
 import ./proofs/grout { is_trapped, packed_bit_is_grout, packing_is_unique, packs }
 import ./sweep { Sweeper }
 
-pub fn random_floor(hexagon: Hexagon, seed: u64, threads: Int) -> Floor {
+pub fn random_floor(room: Hexagon, seed: u64, threads: Int) -> Floor {
   require threads > 0
 
   // The tiles cover the room with no gap or overlap.
-  claim result.hexagon() == hexagon, is_exact_cover(result)
+  claim result.room() == room, is_exact_cover(result)
 
   // They show what any stack at all becomes under this seed's coins, if it starts long enough ago.
-  claim any start: Time { all_end_showing(result, Sweeper.new(hexagon, seed), start) }
+  claim any start: Time { all_end_showing(result, Sweeper.new(room, seed), start) }
 
-  sweeper = Sweeper.new(hexagon, seed)
-  bits = couple(sweeper, Division.new(sweeper.layout, threads), likely_start(hexagon))
+  sweeper = Sweeper.new(room, seed)
+  bits = couple(sweeper, Division.new(sweeper.layout, threads), likely_start(room))
   floor = floor_of(sweeper.layout, bits)
   prove every start: Time {
     if all_end_as(bits, sweeper, start) {
@@ -57,7 +57,7 @@ pub fn random_floor_around(extremes: Extremes, seed: u64, threads: Int) -> Chart
   layout = sweeper.layout
   first = first_pair(extremes, sweeper.coins)
   proof pinned_room_is_confined(sweeper, first)
-  bits = couple_from(sweeper, Division.new(layout, threads), first, likely_start(layout.hexagon))
+  bits = couple_from(sweeper, Division.new(layout, threads), first, likely_start(layout.room))
   chart_of(extremes.kept, layout, bits)
 }
 
@@ -68,10 +68,10 @@ fn chart_of(kept: Chart, layout: Layout, bits: Bits) -> Chart {
 }
 
 fn floor_of(layout: Layout, bits: Bits) -> Floor {
-  claim result.hexagon() == layout.hexagon, draws(result, layout, bits)
+  claim result.room() == layout.room, draws(result, layout, bits)
 
-  floor = Floor.of(layout.hexagon, site => bits.has(layout.place(site)))
-  spec room = layout.hexagon
+  floor = Floor.of(layout.room, site => bits.has(layout.place(site)))
+  spec room = layout.room
   prove every shuffle: Shuffle {
     if shuffle.layout == layout and shuffle.starts_as_stack() and packs(bits, shuffle, 0) {
       shows(floor, shuffle)
@@ -92,9 +92,9 @@ fn floor_of(layout: Layout, bits: Bits) -> Floor {
 // In measurements, the chance that the stacks still differ fell by a factor of e in every
 // 0.08 * length^2 sweeps, after a delay that grows with the logarithm of the box's cross-section.
 // This is fitted to the start that wastes least on average. It's enough for about 19 seeds in 20.
-fn likely_start(hexagon: Hexagon) -> Time {
-  length = F64(hexagon.a + hexagon.b + hexagon.c)
-  cross_section = F64(hexagon.a * hexagon.b * hexagon.c) / length
+fn likely_start(room: Hexagon) -> Time {
+  length = F64(room.a + room.b + room.c)
+  cross_section = F64(room.a * room.b * room.c) / length
   sweeps = length * length * (0.3 + 0.06 * cross_section.ln())
   sweeps.ceil().to_int() else panic("the sides' limits keep the start in range")
 }
@@ -181,15 +181,15 @@ spec fn draws(floor: Floor, layout: Layout, bits: Bits) -> Bool {
 }
 
 // One seed gives one floor, whatever the number of threads.
-pub proof fn threads_make_no_difference(hexagon: Hexagon, seed: u64, threads: Int, others: Int) {
+pub proof fn threads_make_no_difference(room: Hexagon, seed: u64, threads: Int, others: Int) {
   require threads > 0, others > 0
 
-  claim if random_floor(hexagon, seed, threads) returns floor
-      and random_floor(hexagon, seed, others) returns other {
+  claim if random_floor(room, seed, threads) returns floor
+      and random_floor(room, seed, others) returns other {
     floor == other
   }
 
-  only_one_end(Sweeper.new(hexagon, seed))
+  only_one_end(Sweeper.new(room, seed))
 }
 
 // So do one seed and one set of marks.
@@ -209,7 +209,7 @@ pub proof fn threads_make_no_difference_with_marks(
   spec sweeper = Sweeper.around(extremes.kept, seed)
   if first_pair(extremes, sweeper.coins) returns first {
     pinned_room_is_confined(sweeper, first)
-    only_one_agreement(sweeper, first, likely_start(sweeper.layout.hexagon))
+    only_one_agreement(sweeper, first, likely_start(sweeper.layout.room))
   }
 }
 

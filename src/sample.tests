@@ -9,9 +9,9 @@ import ./triangle { Triangle }
 type Small = Int where 1 <= it <= 4
 
 test "the floor is the plain version's" (a: Small, b: Small, c: Small, seed: u64) {
-  box = Hexagon { a, b, c }
-  expect Set.of(plain.tiles(random_floor(box, seed, 1)))
-    == plain.couple_from_the_past(box, seed).faces()
+  room = Hexagon { a, b, c }
+  expect Set.of(plain.tiles(random_floor(room, seed, 1)))
+    == plain.couple_from_the_past(room, seed).faces()
 }
 
 // This fails if a restart changes the coins of any time that was already visited.
@@ -35,16 +35,16 @@ test "restarts make no difference, wherever they fall in several bands' rounds" 
 }
 
 test "any stack from long ago ends up as the same floor" (seed: u64, shape: u64) {
-  box = Hexagon { a: 2, b: 3, c: 3 }
-  var stack = Stack.bumpy(box, shape)
+  room = Hexagon { a: 2, b: 3, c: 3 }
+  var stack = Stack.bumpy(room, shape)
   for time in reverse 1..500 { stack.sweep(seed, time) }
-  expect stack.faces() == Set.of(plain.tiles(random_floor(box, seed, 1)))
+  expect stack.faces() == Set.of(plain.tiles(random_floor(room, seed, 1)))
 }
 
 // The numbers of tilings are from MacMahon's formula. A fair sampler's chi-squared statistic is
 // over the limit once in a thousand times.
 test "every tiling comes up, and about equally often" {
-  (box, tilings, limit) = each(
+  (room, tilings, limit) = each(
     (Hexagon { a: 1, b: 1, c: 1 }, 2, 10.83),
     (Hexagon { a: 1, b: 2, c: 3 }, 10, 27.88),
     (Hexagon { a: 2, b: 2, c: 2 }, 20, 43.82),
@@ -52,7 +52,7 @@ test "every tiling comes up, and about equally often" {
   expected = 100
   var counts = Map<List<Tile>, Int>()
   for seed in 0..tilings * expected {
-    counts.increment(plain.tiles(random_floor(box, u64(seed), 1)))
+    counts.increment(plain.tiles(random_floor(room, u64(seed), 1)))
   }
 
   expect counts.size == tilings
@@ -60,14 +60,14 @@ test "every tiling comes up, and about equally often" {
 }
 
 test "the first start is usually far enough back, but not twice as far as it need be" {
-  box = Hexagon { a: 8, b: 8, c: 8 }
-  expect seeds_that_agree(box, likely_start(box)) >= 15
-  expect seeds_that_agree(box, likely_start(box) / 2) <= 10
+  room = Hexagon { a: 8, b: 8, c: 8 }
+  expect seeds_that_agree(room, likely_start(room)) >= 15
+  expect seeds_that_agree(room, likely_start(room) / 2) <= 10
 }
 
 // Counts them among 20 seeds.
-fn seeds_that_agree(box: Hexagon, start: Time) -> Int {
-  List.filled_by(20, seed => Sweeper.new(box, u64(seed))).count(sweeper => {
+fn seeds_that_agree(room: Hexagon, start: Time) -> Int {
+  List.filled_by(20, seed => Sweeper.new(room, u64(seed))).count(sweeper => {
     pair = bands.run_from(
       sweeper,
       Division.new(sweeper.layout, 1),

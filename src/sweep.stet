@@ -14,11 +14,11 @@ import ./stretch { Group, Stretch, Turn, Window, all_lanes, masks }
 // All that a sweep reads, apart from the stacks.
 pub type Sweeper { pub readonly layout: Layout, pub readonly coins: Coins, pub readonly pins: Pins }
 
-pub fn Sweeper.new(hexagon: Hexagon, seed: u64) -> Sweeper {
-  claim result.layout.hexagon == hexagon, result.coins == Coins.new(seed, result.layout)
+pub fn Sweeper.new(room: Hexagon, seed: u64) -> Sweeper {
+  claim result.layout.room == room, result.coins == Coins.new(seed, result.layout)
   claim not result.pins.are_used
 
-  layout = Layout.new(hexagon)
+  layout = Layout.new(room)
   Sweeper { layout, coins: Coins.new(seed, layout), pins: Pins.unused() }
 }
 

@@ -8,7 +8,7 @@ type Small = Int where 1 <= it <= 6
 
 // Runs both versions, and compares every bit after each sweep.
 fn check_sweeps(take lower: Stack, take upper: Stack, seed: u64, count: Size) {
-  sweeper = Sweeper.new(lower.box, seed)
+  sweeper = Sweeper.new(lower.room, seed)
   var pair = Pair { lower: lower.bits(), upper: upper.bits() }
   for time in reverse 1..count + 1 {
     unbanded.sweep_whole(sweeper, edit pair, time)
@@ -25,21 +25,21 @@ test "sweeps match the plain version, and the lower stack stays lower" (
   c: Small,
   seed: u64,
 ) {
-  box = Hexagon { a, b, c }
-  check_sweeps(Stack.level_with(box, 0), Stack.level_with(box, c), seed, 40)
+  room = Hexagon { a, b, c }
+  check_sweeps(Stack.level_with(room, 0), Stack.level_with(room, c), seed, 40)
 }
 
 test "sweeps match the plain version when rows take several words, or wrap around a word's bits" {
   (a, b, c) = each((63, 64, 64), (64, 64, 64), (2, 150, 3), (3, 2, 150), (260, 64, 5))
-  box = Hexagon { a, b, c }
-  check_sweeps(Stack.level_with(box, 0), Stack.bumpy(box, 1), 7, 2)
-  check_sweeps(Stack.bumpy(box, 2), Stack.level_with(box, c), 8, 2)
+  room = Hexagon { a, b, c }
+  check_sweeps(Stack.level_with(room, 0), Stack.bumpy(room, 1), 7, 2)
+  check_sweeps(Stack.bumpy(room, 2), Stack.level_with(room, c), 8, 2)
 }
 
 test "sweeps match the plain version around kept tiles, whose corners never flip" {
   (a, b, c) = each((3, 4, 5), (9, 8, 7), (64, 64, 64), (2, 150, 3))
   var stack = Stack.bumpy(Hexagon { a, b, c }, 1), rng = random.new(2)
-  var kept = Chart.new(stack.box), pinned = Set<Site>()
+  var kept = Chart.new(stack.room), pinned = Set<Site>()
   for tile in stack.faces() {
     if rng.below(10) == 0 {
       kept.lay(tile)

@@ -24,7 +24,7 @@ pub spec fn Shuffle.level(self, turn: Int, x: Int, y: Int) -> Int {
   if turn >= 3 * @start {
     return match @stack {
       :empty => lowest_level(x, y)
-      :full => @layout.hexagon.highest_level(x, y)
+      :full => @layout.room.highest_level(x, y)
       :other(levels) => levels.get((x, y)) else 0
     }
   }
@@ -53,7 +53,7 @@ pub spec fn Shuffle.patch(self, turn: Int, x: Int, y: Int) -> Patch {
 
 // Whether the turn is this site's. A wall never has one.
 pub spec fn Shuffle.tosses(self, turn: Int, x: Int, y: Int) -> Bool {
-  @layout.hexagon.surrounds(x, y) and (turn + x + y).floor_mod(3) == 0
+  @layout.room.surrounds(x, y) and (turn + x + y).floor_mod(3) == 0
 }
 
 // The coin doesn't depend on the stack or the start.
@@ -64,15 +64,15 @@ pub spec fn Shuffle.is_heads(self, turn: Int, x: Int, y: Int) -> Bool {
 // Whether the levels at that turn are those of a stack of cubes in the box.
 pub spec fn Shuffle.is_stack(self, turn: Int) -> Bool {
   opaque
-  every x in -@layout.hexagon.c..@layout.hexagon.a + 1 {
-    every y in -@layout.hexagon.c..@layout.hexagon.b + 1 { @fits(turn, x, y) }
+  every x in -@layout.room.c..@layout.room.a + 1 {
+    every y in -@layout.room.c..@layout.room.b + 1 { @fits(turn, x, y) }
   }
 }
 
 // The site is a point of the box, and each step ahead from it follows or crosses a tile.
 pub spec fn Shuffle.fits(self, turn: Int, x: Int, y: Int) -> Bool {
   opaque
-  (room, own) = (@layout.hexagon, @level(turn, x, y))
+  (room, own) = (@layout.room, @level(turn, x, y))
   if not room.contains(x, y) { return true }
   lowest_level(x, y) <= own <= room.highest_level(x, y)
     and (own - x - y).floor_mod(3) == 0
@@ -88,7 +88,7 @@ pub spec fn Shuffle.starts_as_stack(self) -> Bool {
 // Whether it's nowhere above the other one, at that turn.
 pub spec fn Shuffle.is_below(self, other: Shuffle, turn: Int) -> Bool {
   opaque
-  room = @layout.hexagon
+  room = @layout.room
   every x in -room.c..room.a + 1 {
     every y in -room.c..room.b + 1 {
       if room.contains(x, y) { @level(turn, x, y) <= other.level(turn, x, y) }
@@ -103,7 +103,7 @@ pub proof fn stays_a_stack(shuffle: Shuffle, turn: Int) {
 
   claim shuffle.is_stack(turn)
 
-  spec room = shuffle.layout.hexagon
+  spec room = shuffle.layout.room
   if turn < 3 * shuffle.start { stays_a_stack(shuffle, turn + 1) }
   prove every x in -room.c..room.a + 1 {
     every y in -room.c..room.b + 1 { shuffle.fits(turn, x, y) }
@@ -119,17 +119,17 @@ pub proof fn site_fits(shuffle: Shuffle, turn: Int, x: Int, y: Int) {
 }
 
 pub proof fn patch_is_tiled(shuffle: Shuffle, turn: Int, x: Int, y: Int) {
-  require shuffle.is_stack(turn), shuffle.layout.hexagon.surrounds(x, y)
+  require shuffle.is_stack(turn), shuffle.layout.room.surrounds(x, y)
 
   claim is_tiled(shuffle.patch(turn, x, y))
 }
 
 // A site that moves is still in the box, since its neighbors are.
 proof fn stays_in_box(shuffle: Shuffle, turn: Int, x: Int, y: Int, heads: Bool) {
-  require shuffle.is_stack(turn), shuffle.layout.hexagon.surrounds(x, y)
+  require shuffle.is_stack(turn), shuffle.layout.room.surrounds(x, y)
 
   spec own = after_toss(shuffle.patch(turn, x, y), heads).own
-  claim lowest_level(x, y) <= own <= shuffle.layout.hexagon.highest_level(x, y)
+  claim lowest_level(x, y) <= own <= shuffle.layout.room.highest_level(x, y)
 }
 
 // What a turn does to one site, and how it's left with its neighbors.
@@ -141,7 +141,7 @@ pub proof fn one_toss(shuffle: Shuffle, turn: Int, x: Int, y: Int) {
   claim if shuffle.tosses(turn + 1, x, y) {
     own == after_toss(was, shuffle.is_heads(turn + 1, x, y)).own
       and is_tiled(Patch { ..was, own })
-      and lowest_level(x, y) <= own <= shuffle.layout.hexagon.highest_level(x, y)
+      and lowest_level(x, y) <= own <= shuffle.layout.room.highest_level(x, y)
       and (own - was.own).floor_mod(3) == 0
   } else {
     own == was.own
@@ -180,7 +180,7 @@ pub proof fn stays_below(lower: Shuffle, upper: Shuffle, since: Int, turn: Int) 
   stays_below(lower, upper, since, turn + 1)
   stays_a_stack(lower, turn + 1)
   stays_a_stack(upper, turn + 1)
-  spec room = lower.layout.hexagon
+  spec room = lower.layout.room
   prove every x in -room.c..room.a + 1 {
     every y in -room.c..room.b + 1 {
       if room.contains(x, y) { lower.level(turn, x, y) <= upper.level(turn, x, y) }
@@ -194,7 +194,7 @@ pub proof fn stays_below(lower: Shuffle, upper: Shuffle, since: Int, turn: Int) 
 
 proof fn site_stays_below(lower: Shuffle, upper: Shuffle, turn: Int, x: Int, y: Int) {
   require lower.layout == upper.layout, lower.coins == upper.coins
-  require turn < 3 * min(lower.start, upper.start), lower.layout.hexagon.contains(x, y)
+  require turn < 3 * min(lower.start, upper.start), lower.layout.room.contains(x, y)
   require lower.is_stack(turn + 1), upper.is_stack(turn + 1), lower.is_below(upper, turn + 1)
 
   claim lower.level(turn, x, y) <= upper.level(turn, x, y)
@@ -229,7 +229,7 @@ pub proof fn is_sandwiched(shuffle: Shuffle, start: Int, turn: Int) {
 
   // It starts between them, and can cross neither.
   stays_a_stack(shuffle, 3 * start)
-  spec room = shuffle.layout.hexagon
+  spec room = shuffle.layout.room
   prove every x in -room.c..room.a + 1 {
     every y in -room.c..room.b + 1 {
       if room.contains(x, y) {
@@ -261,7 +261,7 @@ pub proof fn lower_stays_lower(layout: Layout, coins: Coins, start: Time, turn: 
 // A site has one turn in each sweep. Its coin there is the one for that time and site, whatever the
 // stack or the start. So it's the coin that `no_coin_is_shared` speaks of.
 pub proof fn coin_is_the_sites_own(shuffle: Shuffle, time: Time, site: Site) {
-  require shuffle.layout.hexagon.surrounds(site.x, site.y)
+  require shuffle.layout.room.surrounds(site.x, site.y)
 
   spec place = shuffle.layout.place(site)
   spec turn = 3 * time - place.sublattice

@@ -7,8 +7,8 @@ import ./grout { has_grout }
 // Whether the floor has a tile across just those steps that go down by 2, at time zero.
 pub spec fn shows(floor: Floor, shuffle: Shuffle) -> Bool {
   opaque
-  room = shuffle.layout.hexagon
-  floor.hexagon() == room and every y in -room.c..room.b + 1 {
+  room = shuffle.layout.room
+  floor.room() == room and every y in -room.c..room.b + 1 {
     every x in -room.c..room.a + 1 {
       shows_step(floor, shuffle, x, y, :i)
         and shows_step(floor, shuffle, x, y, :j)
@@ -18,7 +18,7 @@ pub spec fn shows(floor: Floor, shuffle: Shuffle) -> Bool {
 }
 
 spec fn shows_step(floor: Floor, shuffle: Shuffle, x: Int, y: Int, axis: Axis) -> Bool {
-  (room, next_x, next_y) = (shuffle.layout.hexagon, x + axis.dx, y + axis.dy)
+  (room, next_x, next_y) = (shuffle.layout.room, x + axis.dx, y + axis.dy)
   floor.has_tile(x, y, axis)
     == (room.contains(x, y)
       and room.contains(next_x, next_y)
@@ -28,7 +28,7 @@ spec fn shows_step(floor: Floor, shuffle: Shuffle, x: Int, y: Int, axis: Axis) -
 // Whether each of the room's triangles is under just one tile, and no tile crosses a wall.
 pub spec fn is_exact_cover(floor: Floor) -> Bool {
   opaque
-  room = floor.hexagon()
+  room = floor.room()
   every y in -room.c..room.b + 1 {
     every x in -room.c..room.a + 1 { is_covered_at(floor, x, y) }
   }
@@ -37,7 +37,7 @@ pub spec fn is_exact_cover(floor: Floor) -> Bool {
 // Each triangle is three steps ahead, along i, j and k or along j, i and k. A tile is the triangles
 // on both sides of a step.
 spec fn is_covered_at(floor: Floor, x: Int, y: Int) -> Bool {
-  room = floor.hexagon()
+  room = floor.room()
   (along_i, along_j) = (floor.has_tile(x, y, :i), floor.has_tile(x, y, :j))
   back = floor.has_tile(x + 1, y + 1, :k)
   has_ends = room.contains(x, y) and room.contains(x + 1, y + 1)
@@ -56,7 +56,7 @@ spec fn is_one(first: Bool, second: Bool, third: Bool) -> Bool {
 
 // Whether a site's bit is what the wall, or the stack's grout behind it, calls for.
 pub spec fn follows_grout(floor: Floor, shuffle: Shuffle, x: Int, y: Int) -> Bool {
-  room = shuffle.layout.hexagon
+  room = shuffle.layout.room
   not room.contains(x, y)
     or floor.is_odd(x, y)
       == if room.contains(x - 1, y) {
@@ -67,21 +67,21 @@ pub spec fn follows_grout(floor: Floor, shuffle: Shuffle, x: Int, y: Int) -> Boo
 }
 
 pub spec fn follows_all_grout(floor: Floor, shuffle: Shuffle) -> Bool {
-  room = shuffle.layout.hexagon
-  floor.hexagon() == room and every y in -room.c..room.b + 1 {
+  room = shuffle.layout.room
+  floor.room() == room and every y in -room.c..room.b + 1 {
     every x in -room.c..room.a + 1 { follows_grout(floor, shuffle, x, y) }
   }
 }
 
 proof fn bit_is_parity(floor: Floor, shuffle: Shuffle, x: Int, y: Int) {
   require shuffle.is_stack(0), follows_all_grout(floor, shuffle)
-  decreases max(x + shuffle.layout.hexagon.c + 1, 0)
+  decreases max(x + shuffle.layout.room.c + 1, 0)
 
-  claim if shuffle.layout.hexagon.contains(x, y) {
+  claim if shuffle.layout.room.contains(x, y) {
     floor.is_odd(x, y) == (shuffle.level(0, x, y).floor_mod(2) == 1)
   }
 
-  if not shuffle.layout.hexagon.contains(x, y) { return }
+  if not shuffle.layout.room.contains(x, y) { return }
   bit_is_parity(floor, shuffle, x - 1, y)
   site_fits(shuffle, 0, x - 1, y)
   site_fits(shuffle, 0, x, y)
@@ -93,7 +93,7 @@ pub proof fn grout_gives_faces(floor: Floor, shuffle: Shuffle) {
   claim shows(floor, shuffle)
 
   stays_a_stack(shuffle, 0)
-  spec room = shuffle.layout.hexagon
+  spec room = shuffle.layout.room
   prove every y in -room.c..room.b + 1 {
     every x in -room.c..room.a + 1 {
       shows_step(floor, shuffle, x, y, :i)
@@ -118,11 +118,11 @@ proof fn step_is_shown(floor: Floor, shuffle: Shuffle, x: Int, y: Int) {
 pub proof fn faces_cover_exactly(floor: Floor, shuffle: Shuffle) {
   require shuffle.starts_as_stack(), shows(floor, shuffle)
 
-  claim is_exact_cover(floor), floor.hexagon() == shuffle.layout.hexagon
+  claim is_exact_cover(floor), floor.room() == shuffle.layout.room
 
   stays_a_stack(shuffle, 0)
-  prove floor.hexagon() == shuffle.layout.hexagon by { unfold shows(floor, shuffle) }
-  spec room = shuffle.layout.hexagon
+  prove floor.room() == shuffle.layout.room by { unfold shows(floor, shuffle) }
+  spec room = shuffle.layout.room
   prove every y in -room.c..room.b + 1 {
     every x in -room.c..room.a + 1 { is_covered_at(floor, x, y) }
   } by {

@@ -6,8 +6,8 @@ import ./cubes { Shuffle, one_toss, patch_is_tiled, site_fits, stays_a_stack }
 
 // Whether the step along i from this site is in the room, and follows the side of a tile.
 pub spec fn has_grout(shuffle: Shuffle, turn: Int, x: Int, y: Int) -> Bool {
-  shuffle.layout.hexagon.contains(x, y)
-    and shuffle.layout.hexagon.contains(x + 1, y)
+  shuffle.layout.room.contains(x, y)
+    and shuffle.layout.room.contains(x + 1, y)
     and shuffle.level(turn, x + 1, y) == shuffle.level(turn, x, y) + 1
 }
 
@@ -55,7 +55,7 @@ pub proof fn same_bits(one: u64, other: u64) {
 // A site's bit says whether it has grout. That goes for the steps just outside the room too, which
 // the sites on its walls read: they never share a bit with a step inside, so they read as 0.
 pub proof fn bit_is_grout(shuffle: Shuffle, turn: Int, x: Int, y: Int) {
-  spec room = shuffle.layout.hexagon
+  spec room = shuffle.layout.room
 
   require room.contains(x, y)
     or room.contains(x + 1, y)
@@ -111,7 +111,7 @@ proof fn rotated_bits(bits: u64, bit: Int) {
 
 // The words at those distances hold a site's own steps and its flanks.
 proof fn reads_its_neighbors(shuffle: Shuffle, turn: Int, x: Int, y: Int) {
-  require shuffle.layout.hexagon.contains(x, y)
+  require shuffle.layout.room.contains(x, y)
 
   spec number = shuffle.layout.number(x, y)
   spec bit = y.floor_mod(64)
@@ -133,7 +133,7 @@ proof fn reads_its_neighbors(shuffle: Shuffle, turn: Int, x: Int, y: Int) {
 // Nothing marks the walls. But in every room and at every turn, flipping leaves their bits alone.
 pub proof fn walls_never_move(shuffle: Shuffle, turn: Int, x: Int, y: Int, coins: u64) {
   require shuffle.starts_as_stack()
-  require shuffle.layout.hexagon.contains(x, y), not shuffle.layout.hexagon.surrounds(x, y)
+  require shuffle.layout.room.contains(x, y), not shuffle.layout.room.surrounds(x, y)
 
   spec number = shuffle.layout.number(x, y)
   spec own = own_steps(shuffle, turn, number)
@@ -165,7 +165,7 @@ spec fn flips_bit(shuffle: Shuffle, turn: Int, number: Int, bit: Int) -> Bool {
 
 proof fn flips_a_site(shuffle: Shuffle, turn: Int, x: Int, y: Int) {
   require shuffle.starts_as_stack(), turn <= 3 * shuffle.start
-  require shuffle.layout.hexagon.contains(x, y), (turn + x + y).floor_mod(3) == 0
+  require shuffle.layout.room.contains(x, y), (turn + x + y).floor_mod(3) == 0
 
   claim flips_bit(shuffle, turn, shuffle.layout.number(x, y), y.floor_mod(64))
 
@@ -173,7 +173,7 @@ proof fn flips_a_site(shuffle: Shuffle, turn: Int, x: Int, y: Int) {
   spec coins = shuffle.coins.tossed(turn, number)
   reads_its_neighbors(shuffle, turn, x, y)
   reads_its_neighbors(shuffle, turn - 1, x, y)
-  if shuffle.layout.hexagon.surrounds(x, y) {
+  if shuffle.layout.room.surrounds(x, y) {
     stays_a_stack(shuffle, turn)
     patch_is_tiled(shuffle, turn, x, y)
     one_toss(shuffle, turn - 1, x - 1, y)
@@ -309,12 +309,12 @@ proof fn bits_give_levels(bits: Bits, one: Shuffle, other: Shuffle, turn: Int, x
   spec layout = one.layout
 
   require other.layout == layout, packs(bits, one, turn), packs(bits, other, turn)
-  require one.is_stack(turn), other.is_stack(turn), layout.hexagon.contains(x, y)
-  decreases x + layout.hexagon.c
+  require one.is_stack(turn), other.is_stack(turn), layout.room.contains(x, y)
+  decreases x + layout.room.c
 
   claim one.level(turn, x, y) == other.level(turn, x, y)
 
-  if layout.hexagon.contains(x - 1, y) {
+  if layout.room.contains(x - 1, y) {
     bits_give_levels(bits, one, other, turn, x - 1, y)
     packed_bit_is_grout(bits, one, turn, x - 1, y)
     packed_bit_is_grout(bits, other, turn, x - 1, y)
@@ -324,7 +324,7 @@ proof fn bits_give_levels(bits: Bits, one: Shuffle, other: Shuffle, turn: Int, x
 }
 
 pub proof fn packed_bit_is_grout(bits: Bits, shuffle: Shuffle, turn: Int, x: Int, y: Int) {
-  require packs(bits, shuffle, turn), shuffle.layout.hexagon.contains(x, y)
+  require packs(bits, shuffle, turn), shuffle.layout.room.contains(x, y)
 
   claim has_bit(bits.word(shuffle.layout.number(x, y)), y.floor_mod(64))
     == has_grout(shuffle, turn, x, y)
@@ -347,7 +347,7 @@ pub proof fn is_trapped(bits: Bits, lower: Shuffle, middle: Shuffle, upper: Shuf
   claim packs(bits, middle, turn)
 
   stays_a_stack(lower, turn)
-  spec room = layout.hexagon
+  spec room = layout.room
   prove every x in -room.c..room.a + 1 {
     every y in -room.c..room.b + 1 {
       if room.contains(x, y) { middle.level(turn, x, y) == lower.level(turn, x, y) }
