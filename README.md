@@ -188,7 +188,8 @@ the seed picks a level in proportion. The stacks then start as that level's lowe
 | coins.stet | The coin for a seed, a time and a site |
 | layout.stet, pair.stet, workspace.stet | A stack as one bit for each site, and where both are kept in memory |
 | hexagon.stet, floor.stet, picture.stet | The room, its tiles and the SVG |
-| plan.stet, chart.stet, triangle.stet | A plan's text, the mark on each triangle, and where those are |
+| plan.stet, sheet.stet | Writing a plan, and reading one |
+| chart.stet, triangle.stet | The mark on each triangle, and where those are |
 | marks.stet, extremes.stet | Refusing marks that don't fit, and the lowest and highest floors that do |
 | pins.stet, finish.stet | The sites that marks hold still, and the checked floor around them |
 | drain.stet, paths.stet | Picking a free drain's level, and counting the floors at each |

@@ -2,7 +2,7 @@ import ./finish { finish }
 import ./helpers { extremes_of, marks_of }
 import ./hexagon { Hexagon }
 import ./layout { Bits }
-import ./plan
+import ./sheet
 import ./tiler { Grid }
 
 type Small = Int where 1 <= it <= 3
@@ -40,8 +40,8 @@ fn check_extremes(grid: Grid) -> Bool {
 fn check_pair(marks: Marks, pair: Pair, floors: [Grid]) {
   lowest = floors.min_by(floor => cubes(floor)) else panic("it should have been refused")
   highest = floors.max_by(floor => cubes(floor)) else panic("it should have been refused")
-  expect floor_of(marks, pair.lower) == plan.parse(lowest.room, lowest.text()).marks
-  expect floor_of(marks, pair.upper) == plan.parse(highest.room, highest.text()).marks
+  expect floor_of(marks, pair.lower) == sheet.parse(lowest.room, lowest.text()).marks
+  expect floor_of(marks, pair.upper) == sheet.parse(highest.room, highest.text()).marks
 }
 
 test "with no marks, the extremes are the empty and the full stack" (a: u8, b: Small, c: Small) {

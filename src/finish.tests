@@ -2,11 +2,11 @@ import random
 import ./chart { Mark }
 import ./hexagon { Axis, Hexagon }
 import ./plain { Stack }
-import ./plan
+import ./sheet
 
 type Small = Int where 1 <= it <= 6
 
-fn chart(text: Str) -> Chart { plan.parse(Hexagon { a: 1, b: 1, c: 1 }, text).marks }
+fn chart(text: Str) -> Chart { sheet.parse(Hexagon { a: 1, b: 1, c: 1 }, text).marks }
 
 test "a stack's grout puts back the tiles that were taken up" (
   a: Small,

@@ -11,6 +11,7 @@ import ./marks { Marks }
 import ./picture
 import ./plan
 import ./sample
+import ./sheet
 
 // Draws a random lozenge tiling of a hexagonal floor, as an SVG picture or a plan to lay from.
 data Options {
@@ -88,7 +89,7 @@ fn lay_around_marks(options: Options, room: Hexagon, file: Path) {
     fail if out is none { Overwrite.printed } else { Overwrite.saved }
   }
 
-  extremes = Extremes.of(Marks.new(plan.parse(room, io.read(file))))
+  extremes = Extremes.of(Marks.new(sheet.parse(room, io.read(file))))
   seed = options.seed else new_seed()
   title = title_of(room, seed)
   floor = sample.random_floor_around(extremes, seed, cores.count())

@@ -2,7 +2,7 @@
 import ./chart { Chart }
 import ./floor { Tile }
 import ./hexagon { Axis, Site }
-import ./plan { Sheet }
+import ./sheet { Sheet }
 import ./triangle { Corner, Pointing, Sector, Triangle, half }
 
 // The kept tiles are whole, and nothing overlaps. All of it is joined to a wall, except for a drain

@@ -1,6 +1,6 @@
 import ./helpers { marks_of, regular }
 import ./hexagon { Hexagon }
-import ./plan
+import ./sheet
 import ./tiler { Grid }
 
 type Small = Int where 1 <= it <= 4
@@ -56,7 +56,7 @@ test "marks are refused just when the plain version finds one at fault, and by i
   }
 
   expect at_fault.is_empty()
-  expect marks.kept == plan.parse(grid.room, grid.with_whole_tiles().text()).marks
+  expect marks.kept == sheet.parse(grid.room, grid.with_whole_tiles().text()).marks
 }
 
 test "a drain can lie any of the three ways" {

@@ -1,9 +1,9 @@
-import ./plan
+import ./sheet
 import ./tiler { Grid }
 import ./triangle { Triangle }
 
 fn counts_of(grid: Grid) -> List<Nat> {
-  kept = plan.parse(grid.room, grid.with_whole_tiles().text()).marks
+  kept = sheet.parse(grid.room, grid.with_whole_tiles().text()).marks
   var drains = List<Tile>()
   kept.each((triangle, mark) => {
     for axis in Axis.all {

@@ -1,5 +1,5 @@
 import ./plain { Stack }
-import ./plan
+import ./sheet
 
 type Small = Int where 1 <= it <= 9
 
@@ -111,7 +111,7 @@ test "a chart with no fixture has the same picture as its floor" (
 }
 
 test "a fixture's triangles are plain grey" {
-  floor = plan.parse(Hexagon { a: 1, b: 1, c: 1 }, "XXL\nXXL").marks
+  floor = sheet.parse(Hexagon { a: 1, b: 1, c: 1 }, "XXL\nXXL").marks
   expect chart_svg(floor, "Bath").lines()[3..].join("\n") == """
     <g stroke="#f7f3ea" stroke-width="2" stroke-linejoin="round">
     <g fill="#9a9a9a" stroke="#9a9a9a">

@@ -2,7 +2,7 @@ import ./extremes { Untileable }
 import ./floor { Tile }
 import ./helpers { extremes_of }
 import ./plain { Stack }
-import ./plan
+import ./sheet
 import ./tiler { Grid }
 import ./triangle { Triangle }
 
@@ -157,7 +157,7 @@ test "every floor comes up about equally often around a free drain, lying any of
 }
 
 fn check_uniform(grid: Grid) {
-  floors = grid.floors().map(floor => plan.parse(grid.room, floor.text()).marks)
+  floors = grid.floors().map(floor => sheet.parse(grid.room, floor.text()).marks)
   extremes = extremes_of(grid.room, grid.text())
   expected = 30
   var counts = List.filled(floors.size, 0)
