@@ -12,6 +12,7 @@ import ./picture
 import ./plan
 import ./sample
 import ./sheet
+import ./title { title_of }
 
 // Draws a random lozenge tiling of a hexagonal floor, as an SVG picture or a plan to lay from.
 data Options {
@@ -41,8 +42,6 @@ fn new_seed() -> u64 {
   Log.line("lozenge: using --seed {seed}")
   seed
 }
-
-fn title_of(room: Hexagon, seed: u64) -> Text { "Lozenge floor {plan.sides_of(room)}, seed {seed}" }
 
 fn lay_whole_room(options: Options, room: Hexagon) {
   seed = options.seed else new_seed()

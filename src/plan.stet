@@ -1,6 +1,6 @@
 // Writes a floor as a plan, which has a line for each strip and a letter for each triangle.
 import ./chart { Chart, Mark }
-import ./hexagon { Axis, Hexagon }
+import ./hexagon { Axis }
 import ./triangle { Strip, strip_count }
 
 table letter(mark: Mark) -> u8 {
@@ -15,9 +15,6 @@ table letter(mark: Mark) -> u8 {
 const all_marks: [Mark; 6] = [:bare, :tile(:k), :tile(:j), :tile(:i), :fixture, :drain]
 
 pub fn mark_of(byte: u8) -> Mark? { all_marks.first_where(mark => letter(mark) == byte) }
-
-// How a title names the room.
-pub fn sides_of(room: Hexagon) -> Text { "{room.a} by {room.b} by {room.c}" }
 
 // Passes the plan to `add`, a line at a time. Given what was kept, it also counts the new tiles.
 pub fn write<E>(floor: Chart, kept: Chart?, title: Str, add: fn([u8]) fails E) {

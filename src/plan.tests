@@ -1,3 +1,4 @@
+import ./hexagon { Hexagon }
 import ./plain { Stack }
 import ./sheet
 
