@@ -189,6 +189,7 @@ the seed picks a level in proportion. The stacks then start as that level's lowe
 | layout.stet, pair.stet, workspace.stet | A stack as one bit for each site, and where both are kept in memory |
 | hexagon.stet, floor.stet, picture.stet | The room, its tiles and the SVG |
 | plan.stet, sheet.stet | Writing a plan, and reading one |
+| tiling.stet | A finished floor, with or without marks |
 | title.stet, lines.stet | Writing and checking the title, and the lines of a plan's file |
 | chart.stet, triangle.stet | The mark on each triangle, and where those are |
 | marks.stet, extremes.stet | Refusing marks that don't fit, and the lowest and highest floors that do |

@@ -1,4 +1,4 @@
-// What's on each of a room's triangles.
+// What's on each of a room's triangles: the marks of a plan, or the floor that's laid around them.
 import ./floor { Floor, Tile }
 import ./hexagon { Axis, Hexagon, Site }
 import ./triangle { Corner, Pointing, Triangle, half }

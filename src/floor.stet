@@ -1,4 +1,5 @@
-// A tiled floor. There is no way to make one that has a gap or an overlap.
+// A whole room of tiles. There is no way to make one that has a gap or an overlap. A floor with
+// marks is a Chart instead, and tiling.stet says why.
 import masks
 import ./hexagon { Axis, Hexagon, Site, lowest_level }
 

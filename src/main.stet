@@ -4,7 +4,6 @@
 import cli
 import cores
 import io
-import ./chart { Chart }
 import ./extremes { Extremes }
 import ./hexagon { Hexagon, Side }
 import ./marks { Marks }
@@ -12,6 +11,7 @@ import ./picture
 import ./plan
 import ./sample
 import ./sheet
+import ./tiling { Tiling }
 import ./title { title_of }
 
 // Draws a random lozenge tiling of a hexagonal floor, as an SVG picture or a plan to lay from.
@@ -46,13 +46,9 @@ fn new_seed() -> u64 {
 fn lay_whole_room(options: Options, room: Hexagon) {
   seed = options.seed else new_seed()
   title = title_of(room, seed)
-  floor = sample.random_floor(room, seed, cores.count())
+  tiling = Tiling.whole(sample.random_floor(room, seed, cores.count()))
   io.save_or_print(options.out?.path(), add => {
-    if options.plan {
-      plan.write(Chart.of(floor), none, title, add)
-    } else {
-      picture.draw(floor, title, add)
-    }
+    if options.plan { plan.write(tiling, title, add) } else { picture.draw(tiling, title, add) }
   })
 }
 
@@ -91,13 +87,10 @@ fn lay_around_marks(options: Options, room: Hexagon, file: Path) {
   extremes = Extremes.of(Marks.new(sheet.parse(room, io.read(file))))
   seed = options.seed else new_seed()
   title = title_of(room, seed)
-  floor = sample.random_floor_around(extremes, seed, cores.count())
+  tiling =
+    Tiling.around_marks(sample.random_floor_around(extremes, seed, cores.count()), extremes.kept)
   io.save_or_print(out, add => {
-    if options.plan {
-      plan.write(floor, extremes.kept, title, add)
-    } else {
-      picture.draw_chart(floor, title, add)
-    }
+    if options.plan { plan.write(tiling, title, add) } else { picture.draw(tiling, title, add) }
   })
 }
 

@@ -1,8 +1,8 @@
 // Draws a floor as an SVG picture.
 import markup
-import ./chart { Chart }
-import ./floor { Floor, Tile }
+import ./floor { Tile }
 import ./hexagon { Axis, Hexagon, Site }
+import ./tiling { Tiling }
 
 // A tile's side is 30 units long. 26 is within 0.1% of the width that a slanted side should have,
 // and whole numbers make neighboring tiles meet exactly.
@@ -25,62 +25,40 @@ table glaze(axis: Axis) -> Str {
 const piece_size = 16 * 1024
 
 // Passes the picture to `add`, a piece at a time.
-pub fn draw<E>(floor: Floor, title: Str, add: fn([u8]) fails E) {
-  add(opening(floor.room(), title))
-  draw_tiles(floor, add)
+pub fn draw<E>(tiling: Tiling, title: Str, add: fn([u8]) fails E) {
+  add(opening(tiling.room(), title))
+  draw_fixtures(tiling, add)
+  draw_tiles(tiling, add)
 }
 
-// The same, for a floor that may have fixtures. They come first, so the tiles' grout is on top.
-pub fn draw_chart<E>(floor: Chart, title: Str, add: fn([u8]) fails E) {
-  add(opening(floor.room, title))
-  draw_fixtures(floor, add)
-  draw_tiles(floor, add)
-}
-
-// A grey outline hides the seams between a fixture's triangles.
-fn draw_fixtures<E>(floor: Chart, add: fn([u8]) fails E) {
-  var has_fixture = false
-  floor.each((_, mark) => { has_fixture = has_fixture or mark.is_fixture() })
-  if not has_fixture { return }
-  add("<g fill=\"{fixture_grey}\" stroke=\"{fixture_grey}\">\n")
-  floor.each((triangle, mark) => {
-    if mark.is_fixture() {
-      add("{tile_start}{triangle.corners().map(point).join(" ")}{tile_end}")
+// Fixtures come first, so the tiles' grout is on top. A grey outline hides the seams between their
+// triangles. A room with none has no group for them.
+fn draw_fixtures<E>(tiling: Tiling, add: fn([u8]) fails E) {
+  var has_group = false
+  tiling.each_fixture(triangle => {
+    if not has_group {
+      add("<g fill=\"{fixture_grey}\" stroke=\"{fixture_grey}\">\n")
     }
+
+    has_group = true
+    add("{tile_start}{triangle.corners().map(point).join(" ")}{tile_end}")
   })
 
-  add("</g>\n")
+  if has_group { add("</g>\n") }
 }
 
 fn point(site: Site) -> Text {
   "{(site.x - site.y) * slant_width},{(site.x + site.y) * slant_height}"
 }
 
-trait Tiled {
-  walls(self) -> Hexagon
-  visit_tiles<E>(self, axis: Axis, visit: fn(Tile) fails E) fails E
-}
-
-Floor is Tiled {
-  fn walls(self) -> Hexagon { @room() }
-  inline fn visit_tiles<E>(self, axis: Axis, visit: fn(Tile) fails E) fails E {
-    @each_tile(axis, visit)
-  }
-}
-
-Chart is Tiled {
-  fn walls(self) -> Hexagon { @room }
-  fn visit_tiles<E>(self, axis: Axis, visit: fn(Tile) fails E) fails E { @each_tile(axis, visit) }
-}
-
 // Draws the tiles, and ends the picture.
-fn draw_tiles<E>(floor: any Tiled, add: fn([u8]) fails E) {
-  rulers = Rulers.new(floor.walls())
+fn draw_tiles<E>(tiling: Tiling, add: fn([u8]) fails E) {
+  rulers = Rulers.new(tiling.room())
   var piece = Piece { bytes: List.filled(piece_size + spare_bytes, u8(0)) }
   for axis in Axis.all {
     piece.add("<g fill=\"{glaze(axis)}\">\n")
     outline = outline_of(axis)
-    floor.visit_tiles(axis, tile => {
+    tiling.each_tile(axis, tile => {
       piece.add_tile(rulers, tile.from, outline)
       if piece.size >= piece_size {
         add(piece.bytes[..piece.size])

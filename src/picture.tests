@@ -1,11 +1,13 @@
+import ./chart { Chart }
+import ./floor { Floor }
 import ./plain { Stack }
 import ./sheet
 
 type Small = Int where 1 <= it <= 9
 
-fn svg(floor: Floor, title: Str) -> Text {
+fn svg(tiling: Tiling, title: Str) -> Text {
   var bytes = List<u8>()
-  draw(floor, title, piece => bytes.extend(piece))
+  draw(tiling, title, piece => bytes.extend(piece))
   bytes.into_text() else panic("the picture isn't UTF-8")
 }
 
@@ -51,7 +53,7 @@ fn plain_point(site: Site) -> Text {
 
 fn check_picture(room: Hexagon, seed: u64, title: Str) {
   floor = Stack.bumpy(room, seed).floor()
-  expect svg(floor, title) == plain_svg(floor, title)
+  expect svg(:whole(floor), title) == plain_svg(floor, title)
 }
 
 test "the picture is the plain version's" (a: Small, b: Small, c: Small, seed: u64, title: Text) {
@@ -74,7 +76,7 @@ test "the largest room's coordinates fit" {
 test "a full box of one cube is drawn with its light face on top" {
   room = Hexagon { a: 1, b: 1, c: 1 }
   floor = Stack.level_with(room, 1).floor()
-  expect svg(floor, "One cube") == """
+  expect svg(:whole(floor), "One cube") == """
     <svg xmlns="http://www.w3.org/2000/svg" width="840" height="900" viewBox="-56 -60 112 120">
     <title>One cube</title>
     <rect x="-56" y="-60" width="112" height="120" fill="#f7f3ea"/>
@@ -94,12 +96,6 @@ test "a full box of one cube is drawn with its light face on top" {
     """
 }
 
-fn chart_svg(floor: Chart, title: Str) -> Text {
-  var bytes = List<u8>()
-  draw_chart(floor, title, piece => bytes.extend(piece))
-  bytes.into_text() else panic("the picture isn't UTF-8")
-}
-
 test "a chart with no fixture has the same picture as its floor" (
   a: Small,
   b: Small,
@@ -107,12 +103,13 @@ test "a chart with no fixture has the same picture as its floor" (
   seed: u64,
 ) {
   floor = Stack.bumpy(Hexagon { a, b, c }, seed).floor()
-  expect chart_svg(Chart.of(floor), "Hall") == svg(floor, "Hall")
+  expect svg(:around_marks(Chart.of(floor), Chart.new(floor.room())), "Hall")
+    == svg(:whole(floor), "Hall")
 }
 
 test "a fixture's triangles are plain grey" {
   floor = sheet.parse(Hexagon { a: 1, b: 1, c: 1 }, "XXL\nXXL").marks
-  expect chart_svg(floor, "Bath").lines()[3..].join("\n") == """
+  expect svg(:around_marks(floor, floor), "Bath").lines()[3..].join("\n") == """
     <g stroke="#f7f3ea" stroke-width="2" stroke-linejoin="round">
     <g fill="#9a9a9a" stroke="#9a9a9a">
     <polygon points="26,-15 0,0 26,15"/>

@@ -1,6 +1,7 @@
 // Writes a floor as a plan, which has a line for each strip and a letter for each triangle.
 import ./chart { Chart, Mark }
 import ./hexagon { Axis }
+import ./tiling { Tiling }
 import ./triangle { Strip, strip_count }
 
 table letter(mark: Mark) -> u8 {
@@ -16,8 +17,16 @@ const all_marks: [Mark; 6] = [:bare, :tile(:k), :tile(:j), :tile(:i), :fixture, 
 
 pub fn mark_of(byte: u8) -> Mark? { all_marks.first_where(mark => letter(mark) == byte) }
 
-// Passes the plan to `add`, a line at a time. Given what was kept, it also counts the new tiles.
-pub fn write<E>(floor: Chart, kept: Chart?, title: Str, add: fn([u8]) fails E) {
+// Passes the plan to `add`, a line at a time.
+pub fn write<E>(tiling: Tiling, title: Str, add: fn([u8]) fails E) {
+  match tiling {
+    :whole(floor) => write_chart(Chart.of(floor), none, title, add)
+    :around_marks(floor, kept) => write_chart(floor, kept, title, add)
+  }
+}
+
+// Given what was kept, it also counts the new tiles.
+fn write_chart<E>(floor: Chart, kept: Chart?, title: Str, add: fn([u8]) fails E) {
   add("# {title}\n")
   add("# Tiles: {by_color(axis => tile_count(floor, axis))}\n")
   if kept is some(before) {

@@ -5,8 +5,8 @@ import ./sheet
 type Small = Int where 1 <= it <= 6
 
 test "a plan that was written reads back the same" (a: Small, b: Small, c: Small, seed: u64) {
-  floor = Chart.of(Stack.bumpy(Hexagon { a, b, c }, seed).floor())
+  floor = Stack.bumpy(Hexagon { a, b, c }, seed).floor()
   var file = List<u8>()
-  write(floor, none, "Hall", line => file.extend(line))
-  expect sheet.parse(floor.room, file).marks == floor
+  write(:whole(floor), "Hall", line => file.extend(line))
+  expect sheet.parse(floor.room(), file).marks == Chart.of(floor)
 }
