@@ -47,8 +47,19 @@ fn draw_fixtures<E>(tiling: Tiling, add: fn([u8]) fails E) {
   if has_group { add("</g>\n") }
 }
 
+// A place on the page, in slant widths and slant heights from the site (0, 0).
+data Spot { across: Int, down: Int }
+
+// The k axis points straight up the page.
+inline fn Spot.of(site: Site) -> Spot { Spot { across: site.x - site.y, down: site.x + site.y } }
+
+// The left wall and the top corner.
+inline fn Spot.top_left(room: Hexagon) -> Spot { Spot { across: -room.b, down: -2 * room.c } }
+
+// Tiles are too many to format like this, so they copy their corners from the Rulers.
 fn point(site: Site) -> Text {
-  "{(site.x - site.y) * slant_width},{(site.x + site.y) * slant_height}"
+  spot = Spot.of(site)
+  "{spot.across * slant_width},{spot.down * slant_height}"
 }
 
 // Draws the tiles, and ends the picture.
@@ -76,8 +87,9 @@ fn draw_tiles<E>(tiling: Tiling, add: fn([u8]) fails E) {
 // All that comes before the tiles.
 fn opening(room: Hexagon, title: Str) -> Text {
   Hexagon { a, b, c } = room
-  left = -b * slant_width - margin
-  top = -2 * c * slant_height - margin
+  corner = Spot.top_left(room)
+  left = corner.across * slant_width - margin
+  top = corner.down * slant_height - margin
   width = (a + b) * slant_width + 2 * margin
   height = (a + b + 2 * c) * slant_height + 2 * margin
   longer = max(width, height)
@@ -108,21 +120,22 @@ type Rulers { room: Hexagon, across: List<Numeral>, down: List<Numeral> }
 
 fn Rulers.new(room: Hexagon) -> Rulers {
   Hexagon { a, b, c } = room
+  first = Spot.top_left(room)
   Rulers {
     room,
-    across: List.filled_by(a + b + 1, n => Numeral.new("{(n - b) * slant_width},")),
-    down: List.filled_by(a + b + 2 * c + 1, n => Numeral.new("{(n - 2 * c) * slant_height} ")),
+    across: List.filled_by(a + b + 1, n => Numeral.new("{(first.across + n) * slant_width},")),
+    down: List.filled_by(a + b + 2 * c + 1, n => Numeral.new("{(first.down + n) * slant_height} ")),
   }
 }
 
 // How far along the two rulers each corner of a tile is from its first.
 type Outline = [(i8, i8); 4]
 
-// The k axis points straight up the page.
 fn outline_of(axis: Axis) -> Outline {
   var outline: Outline = [(0, 0); 4]
   for n, corner in Tile { from: Site { x: 0, y: 0 }, axis }.corners() {
-    outline[n] = (i8(corner.x - corner.y), i8(corner.x + corner.y))
+    spot = Spot.of(corner)
+    outline[n] = (i8(spot.across), i8(spot.down))
   }
 
   outline
@@ -146,8 +159,9 @@ const tile_start = `<polygon points="`
 const tile_end = "\"/>\n"
 
 inline fn Piece.add_tile(edit self, rulers: Rulers, from: Site, outline: Outline) {
-  across = i32(from.x - from.y + rulers.room.b)
-  down = i32(from.x + from.y + 2 * rulers.room.c)
+  (spot, first) = (Spot.of(from), Spot.top_left(rulers.room))
+  across = i32(spot.across - first.across)
+  down = i32(spot.down - first.down)
   edit line = @bytes[@size..][..line_bytes]
   line[..tile_start.size].copy_from(tile_start)
   var size: Size = tile_start.size
