@@ -62,23 +62,20 @@ pub inline fn Floor.each_tile<E>(self, axis: Axis, visit: fn(Tile) fails E) {
   })
 }
 
-// A bit for each site, which says whether its level is odd. The rows come one after another.
-type Parities { room: Hexagon, row_size: Size, words: List<u64> }
-  claim @row_size == @room.a + min(@room.b, @room.c) + 1
+// A bit for each site, which says whether its level is odd. They're in the order of the slots.
+type Parities { room: Hexagon, words: List<u64> }
 
 // A spare word at each end lets any run be read, if it has a site of the room.
 fn Parities.new(room: Hexagon) -> Parities {
   claim result.room == room, result.is_clear_from(0)
 
-  row_size = room.a + min(room.b, room.c) + 1
-  bits = row_size * (room.b + room.c + 1)
-  Parities { room, row_size, words: List.filled(bits.ceil_div(64) + 2, u64(0)) }
+  Parities { room, words: List.filled(room.slot_count().ceil_div(64) + 2, u64(0)) }
 }
 
 inline fn Parities.position(self, site: Site) -> Size {
   claim result == @index(site.x, site.y)
 
-  64 + (site.y + @room.c) * @row_size + site.x - @room.first_x(site.y)
+  64 + @room.offset(site)
 }
 
 inline fn Parities.add(edit self, site: Site, is_odd: Bool) {
@@ -187,7 +184,8 @@ spec fn Parities.is_odd(self, x: Int, y: Int) -> Bool {
 }
 
 spec fn Parities.index(self, x: Int, y: Int) -> Int {
-  64 + (y + @room.c) * @row_size + x - max(-@room.c, y - @room.b)
+  row_size = @room.a + min(@room.b, @room.c) + 1
+  64 + (y + @room.c) * row_size + x - max(-@room.c, y - @room.b)
 }
 
 spec fn Parities.is_clear_from(self, start: Int) -> Bool {

@@ -55,6 +55,11 @@ pub fn Hexagon.slot_count(self) -> Size { @longest_row() * (@b + @c + 1) }
 pub fn Hexagon.slot(self, site: Site) -> Size {
   require @has(site)
 
+  @offset(site)
+}
+
+// The same count, which goes on past the ends of a row. A run can begin just outside the walls.
+pub inline fn Hexagon.offset(self, site: Site) -> Int {
   (site.y + @c) * @longest_row() + site.x - @first_x(site.y)
 }
 
