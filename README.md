@@ -196,6 +196,7 @@ the seed picks a level in proportion. The stacks then start as that level's lowe
 | pins.stet, finish.stet | The sites that marks hold still, and the checked floor around them |
 | drain.stet, paths.stet | Picking a free drain's level, and counting the floors at each |
 | matrix.stet, modular.stet | Exact determinants for those counts |
+| overwrite.stet | Recognizing output that would change the marks |
 | proofs/ | Only proofs, which aren't compiled |
 
 ## What's proved
@@ -245,7 +246,7 @@ And this is proved of the files, with `--keep`:
 
 | Rule | Claim |
 |-|-|
-| No file is saved but the output. It's saved only after the check that it isn't the marks' file has passed, and the marks have been accepted | `lay_around_marks` |
+| No file is saved but the output. It's saved only after the check that it isn't the marks' file has passed, and the marks have been accepted | `run` in src/main.stet |
 | Reading a plan succeeds only if every title that's found in it has the sides that were asked for | `parse`, `check_titles` |
 
 Where the proofs stop:

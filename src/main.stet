@@ -7,6 +7,7 @@ import io
 import ./extremes { Extremes }
 import ./hexagon { Hexagon, Side }
 import ./marks { Marks }
+import ./overwrite { overwrite_message, would_overwrite }
 import ./picture
 import ./plan
 import ./sample
@@ -43,71 +44,50 @@ fn new_seed() -> u64 {
   seed
 }
 
-fn lay_whole_room(options: Options, room: Hexagon) {
+fn read_marks(room: Hexagon, file: Path) -> Extremes {
+  Extremes.of(Marks.new(sheet.parse(room, io.read(file))))
+}
+
+fn random_tiling(room: Hexagon, marks: Extremes?, seed: u64) -> Tiling {
+  extremes = marks else return :whole(sample.random_floor(room, seed, cores.count()))
+  :around_marks(sample.random_floor_around(extremes, seed, cores.count()), extremes.kept)
+}
+
+fn lay_floor(options: Options) {
+  room = room_of(options.sides)
+
+  // The marks come before the seed, so that a refused run reports no new one.
+  marks = if options.keep is some(file) { read_marks(room, file.path()) } else { none }
   seed = options.seed else new_seed()
+  tiling = random_tiling(room, marks, seed)
   title = title_of(room, seed)
-  tiling = Tiling.whole(sample.random_floor(room, seed, cores.count()))
   io.save_or_print(options.out?.path(), add => {
     if options.plan { plan.write(tiling, title, add) } else { picture.draw(tiling, title, add) }
   })
 }
 
-// Whether the output would go to the ordinary file that has the marks, however either is named.
-fn would_overwrite(file: Path, out: Path?) -> Bool {
-  source = io.stat(file) else return false
-  if source.kind is not :file { return false }
-
-  // A path that can't be followed can't be saved to either, and the save reports that.
-  target = io.stat(out else "/dev/stdout") catch io.Error { reason: :invalid | :denied, .. } {
-    none
-  }
-
-  target is some(found) and found.is_same_file(source)
-}
-
-// The output would go to the marks' file, by --out or by the shell's redirection.
-table Overwrite | message: LogLine {
-  saved         | "--out would replace the marks"
-  printed       | "printing to the file that --keep reads would change the marks"
-}
-
-fn lay_around_marks(options: Options, room: Hexagon, file: Path) {
-  // Nothing is written until the marks are known to be elsewhere, and have been accepted.
+// Output that would change the marks makes the command line wrong, whatever is in them.
+fn run(options: Options) -> u8 {
+  // Nothing is written until any marks are known to be elsewhere, and have been accepted.
   claim before io.save_or_print(target, _) {
-    would_overwrite(file: file, out: target) returned false and Extremes.of returned _
+    if options.keep is some(marks) {
+      would_overwrite(file: marks.path(), out: target) returned false and Extremes.of returned _
+    }
   }
 
   claim never uses files except [files.read, io.save_or_print]
 
   out = options.out?.path()
-  if would_overwrite(file, out) {
-    fail if out is none { Overwrite.printed } else { Overwrite.saved }
+  if options.keep is some(file) and would_overwrite(file.path(), out) {
+    return cli.report(cli.invalid("lozenge", overwrite_message(out)))
   }
 
-  extremes = Extremes.of(Marks.new(sheet.parse(room, io.read(file))))
-  seed = options.seed else new_seed()
-  title = title_of(room, seed)
-  tiling =
-    Tiling.around_marks(sample.random_floor_around(extremes, seed, cores.count()), extremes.kept)
-  io.save_or_print(out, add => {
-    if options.plan { plan.write(tiling, title, add) } else { picture.draw(tiling, title, add) }
-  })
+  lay_floor(options)
+  0
 }
 
 fn main() -> u8 {
   options = cli.read<Options>("lozenge") catch e { return cli.report(e) }
   if options.threads is some(threads) { cores.at_most(threads) }
-  room = room_of(options.sides)
-  {
-    if options.keep is some(file) {
-      lay_around_marks(options, room, file.path())
-    } else {
-      lay_whole_room(options, room)
-    }
-  } catch e {
-    if e is Overwrite(how) { return cli.report(cli.invalid("lozenge", how.message)) }
-    return io.report(1, "lozenge: {e}")
-  }
-
-  0
+  run(options) catch e { io.report(1, "lozenge: {e}") }
 }
