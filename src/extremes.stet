@@ -15,7 +15,7 @@ import ./hexagon { Site }
 import ./layout { Layout }
 import ./marks { Marks }
 import ./pair { Pair }
-import ./triangle { Corner, Pointing, Triangle, half }
+import ./triangle { Corner, Pointing, half }
 
 // The numbers of bare triangles that point each way.
 pub data Untileable { up: Int, down: Int }

@@ -1,6 +1,6 @@
 import random
 import ./chart { Mark }
-import ./hexagon { Axis, Hexagon }
+import ./hexagon { Hexagon }
 import ./plain { Stack }
 import ./sheet
 

@@ -152,6 +152,16 @@ pub fn Bits.has(self, place: Place) -> Bool {
   (@planes[place.sublattice][place.word] >> place.bit) & 1 == 1
 }
 
+// A copy of the plane that begins at `start`, with zeros around it to make up the size.
+pub fn padded(plane: [u64], start: Size, size: Size) -> List<u64> {
+  claim result.size == size
+  claim every at, word in result { word == (plane.get(at - start) else 0) }
+
+  var words = List.filled(size, u64(0))
+  words[start..][..plane.size].copy_from(plane)
+  words
+}
+
 // No two sites of the room share a bit, so flipping one can't disturb another.
 pub proof fn places_differ(layout: Layout, one: Site, other: Site) {
   require layout.room.has(one), layout.room.has(other), one != other
@@ -218,10 +228,4 @@ pub proof fn Layout.is_movable(self, x: Int, y: Int) {
   }
 
   if @room.surrounds(x, y) { mul_monotonic(1 - @room.c, y, @row_step) }
-}
-
-pub proof fn Layout.is_in_planes(self, x: Int, y: Int) {
-  require @room.contains(x, y)
-
-  claim 0 <= @number(x, y) < 3 * @plane_size()
 }

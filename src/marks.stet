@@ -3,7 +3,7 @@ import ./chart { Chart }
 import ./floor { Tile }
 import ./hexagon { Axis, Site }
 import ./sheet { Sheet }
-import ./triangle { Corner, Pointing, Sector, Triangle, half }
+import ./triangle { Corner, Triangle }
 
 // The kept tiles are whole, and nothing overlaps. All of it is joined to a wall, except for a drain
 // that stands free. So that's the only hole that any part of the bare floor can have.

@@ -15,7 +15,7 @@ import ./floor { Tile }
 import ./hexagon { Axis, Hexagon, Site }
 import ./matrix { Matrix, unit_row }
 import ./modular { Prime, magnitudes }
-import ./triangle { Pointing, half }
+import ./triangle { half }
 
 // Returns the counts from the drain's lowest level to its highest. There has to be some floor.
 pub fn floors_by_level(kept: Chart, drain: Tile) -> List<Nat> {

@@ -1,7 +1,7 @@
 // Which sites are held still, because a kept tile or a fixture has a corner there.
 import ./chart { Chart }
 import ./hexagon { Site }
-import ./layout { Lanes, Layout, Sublattice, lanes }
+import ./layout { Lanes, Layout, Sublattice, lanes, padded }
 
 // The planes have a bit for each site that's free to flip, and a group of zeros at each end.
 pub type Pins { pub readonly are_used: Bool, planes: [List<u64>; 3] }
@@ -29,9 +29,14 @@ pub fn Pins.around(kept: Chart, layout: Layout) -> Pins {
   }
 
   free = layout.pack(site => kept.is_bare_around(site))
+  size = layout.plane_size() + 2 * lanes
   pins = Pins {
     are_used: true,
-    planes: [padded(free.planes[0]), padded(free.planes[1]), padded(free.planes[2])],
+    planes: [
+      padded(free.planes[0], lanes, size),
+      padded(free.planes[1], lanes, size),
+      padded(free.planes[2], lanes, size),
+    ],
   }
 
   prove every number: Int { pins.free(number) == free.word(number) }
@@ -46,15 +51,6 @@ pub fn Pins.around(kept: Chart, layout: Layout) -> Pins {
   }
 
   pins
-}
-
-fn padded(plane: [u64]) -> List<u64> {
-  claim result.size == plane.size + 2 * lanes
-  claim every at, word in result { word == (plane.get(at - lanes) else 0) }
-
-  var words = List.filled(plane.size + 2 * lanes, u64(0))
-  words[lanes..][..plane.size].copy_from(plane)
-  words
 }
 
 // Which sites are free, in the group that's `at` words on from `first_word`. A band's groups can be

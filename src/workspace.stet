@@ -1,5 +1,5 @@
 // Holds both stacks while they're swept, with spare words around their planes.
-import ./layout { Bits, Layout }
+import ./layout { Bits, Layout, padded }
 import ./pair { Pair }
 import ./proofs/words { woven }
 
@@ -77,15 +77,6 @@ fn spread(bits: Bits, stack: Size, shift: Size, size: Size) -> [List<u64>; 3] {
     padded(bits.planes[1], lead(stack, 1) + shift, lead(stack, 1) + size),
     padded(bits.planes[2], lead(stack, 2) + shift, lead(stack, 2) + size),
   ]
-}
-
-fn padded(plane: [u64], start: Size, size: Size) -> List<u64> {
-  claim result.size == size
-  claim every at, word in result { word == (plane.get(at - start) else 0) }
-
-  var words = List.filled(size, u64(0))
-  words[start..][..plane.size].copy_from(plane)
-  words
 }
 
 // Stacks that are equal stay equal, even if some of their sites have had more turns than others.
