@@ -1,4 +1,5 @@
-// The two stacks that are run side by side, which start empty and full.
+// The two stacks that are run side by side. In a whole room they start empty and full. With marks,
+// they start as the lowest and highest that fit, which extremes.stet finds.
 import ./hexagon { Hexagon, Site }
 import ./layout { Bits, Layout }
 import ./proofs/cubes { Shuffle }

@@ -1,9 +1,12 @@
 // Picks a floor at random, by coupling from the past.
 //
-// Sweeps keep stacks in order, so any stack at all would stay between the empty one and the full
-// one. If those two agree at time zero, so would a stack that had been shuffled forever, and that
-// one is uniformly random. Stopping when they first meet, or tossing new coins for a new attempt,
-// would favor some floors.
+// Sweeps keep stacks in order, so any stack that fits the room would stay between the lowest and
+// the highest. Those are the empty and the full stack, unless there are marks. If they agree at
+// time zero, so would a stack that had been shuffled forever, and that one is uniformly random.
+// Stopping when they first meet, or tossing new coins for a new attempt, would favor some floors.
+//
+// No sweep moves a drain that stands free, so drain.stet picks its level first. The two stacks are
+// then the lowest and the highest that have it there.
 part proofs/coupling
 
 import ./bands { Division }

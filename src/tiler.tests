@@ -1,5 +1,5 @@
-// The plain version of --keep, from the ticket's words. It works on a plan's text, by rows and
-// columns, and tries every way to lay the tiles. It shares nothing with the program.
+// The plain version of --keep, which the program is compared with. It works on a plan's text, by
+// rows and columns, and tries every way to lay the tiles. It shares nothing with the program.
 import random
 import ./hexagon { Hexagon }
 

@@ -10,7 +10,8 @@ test "$(grep -c '<polygon' saved.svg)" = 47
 # A floor a few dozen tiles along each side takes seconds at most.
 timeout 5 "$PROGRAM" 60 --seed 1 --out dozens.svg
 
-# A seed's floor is the same on every processor, and in later versions.
+# The same room, marks and seed give the same floor on every processor, and in later versions. The
+# three sums in this file guard that rule, so one that changes means that the program is wrong.
 test "$(grep '<polygon' dozens.svg | cksum)" = "1822431067 620905"
 
 # These rooms are large enough to be split. STET_CORES splits them even if there are fewer cores.
@@ -23,10 +24,10 @@ for sides in "120" "20 170 90" "10 10 500" "170"; do
   cat one.svg >> large.svg
 done
 
-# This sum is from the version before the tuning.
+# The rule holds for rooms that are split among threads.
 test "$(cksum < large.svg)" = "3563284957 9838913"
 
-# This one is from the version before the drain, for a room with fixtures and kept tiles.
+# It holds for a room with fixtures and kept tiles too.
 "$PROGRAM" 40 --seed 2 --plan | sed 's/M/X/g; 20,$s/[LXD]/./g' > marks.txt
 for seed in 1 2 3; do
   "$PROGRAM" 40 --seed $seed --keep marks.txt
