@@ -33,6 +33,8 @@ pub fn Chart.is_bare_around(self, site: Site) -> Bool {
   every sector in 0..6 { @is_bare(Corner { site, sector }.triangle()) }
 }
 
+pub fn Chart.has_fixture(self) -> Bool { @marks.any(mark => mark.is_fixture()) }
+
 pub fn Chart.set(edit self, triangle: Triangle, mark: Mark) {
   require triangle.is_in(@room)
 

@@ -32,19 +32,15 @@ pub fn draw<E>(tiling: Tiling, title: Str, add: fn([u8]) fails E) {
 }
 
 // Fixtures come first, so the tiles' grout is on top. A grey outline hides the seams between their
-// triangles. A room with none has no group for them.
+// triangles.
 fn draw_fixtures<E>(tiling: Tiling, add: fn([u8]) fails E) {
-  var has_group = false
+  if not tiling.has_fixture() { return }
+  add("<g fill=\"{fixture_grey}\" stroke=\"{fixture_grey}\">\n")
   tiling.each_fixture(triangle => {
-    if not has_group {
-      add("<g fill=\"{fixture_grey}\" stroke=\"{fixture_grey}\">\n")
-    }
-
-    has_group = true
     add("{tile_start}{triangle.corners().map(point).join(" ")}{tile_end}")
   })
 
-  if has_group { add("</g>\n") }
+  add("</g>\n")
 }
 
 // A place on the page, in slant widths and slant heights from the site (0, 0).

@@ -26,6 +26,8 @@ pub inline fn Tiling.each_tile<E>(self, axis: Axis, visit: fn(Tile) fails E) {
   }
 }
 
+pub fn Tiling.has_fixture(self) -> Bool { self is :around_marks(floor, _) and floor.has_fixture() }
+
 // Visits the triangles of the fixtures and the drain.
 pub fn Tiling.each_fixture<E>(self, visit: fn(Triangle) fails E) {
   :around_marks(floor, _) = self else return
