@@ -23,10 +23,6 @@
    - Marks that are kept in the hidden part of an interrupted save, which the next save removes.
 
 ## Other rules
-- A side is from 1 to 65,535, and a seed is from 0 to 2^64 - 1.
-- Three sides are the lengths of the upper right, upper left and upright walls, in that order.
-- `--threads` is an upper limit. The tool uses no more threads than there are cores, and fewer if the
-  floor is too small to keep them busy.
 - In a very large room, drawing a finished plan may be slow, though there's no tile to choose.
 - `--out` replaces its file all at once, and only opens it when the floor is finished. So Ctrl-C
   during the sweeps leaves nothing behind, but a wrong path is reported late. Ctrl-C during the save
@@ -40,6 +36,6 @@
   always one where a letter was written, and never that of a tile's dotted half. If marks touch a
   drain that stands free, the line is theirs, and not the drain's.
 - A kept tile on the drain is refused in the same words as one on any other fixture.
-- The counts of triangles that point up and down are for the whole room. They aren't given if they're
-  equal, even if a fixture cuts off a part where they differ.
+- The counts of triangles that point up and down are for the whole room. They aren't given if
+  they're equal, even if a fixture cuts off a part where they differ.
 - A refused run reports no new seed.
