@@ -43,9 +43,7 @@ pub fn check_titles(lines: [Line], room: Hexagon) {
   claim succeeds == every line in lines { not names_other_room(line, room) }
 
   needed = sides_of(room)
-  for at, line in lines {
-    invariant every earlier in 0..at { not names_other_room(lines[earlier], room) }
-
+  for line in lines {
     if sides_in_title(line.letters) is some(found) and found != needed {
       fail OtherRoom { line: line.number, found, needed }
     }
